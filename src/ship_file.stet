@@ -1,0 +1,89 @@
+// The JSON file that describes a ship, and the checks that she could be built and would float.
+import json { Json }
+import ./geometry { Block, Liters, Point }
+import ./hull { Hull }
+import ./ship { Ship, Tanks }
+import ./tank { Name, Tank }
+
+data TankEntry is Json { name: Name, size: Block, floor_center: Point, liters: Liters }
+
+pub data ShipFile { hull: Hull, tanks: List<TankEntry> }
+pub ShipFile is Json
+
+pub type Flaw =
+  | too_many_tanks
+  | repeated_name(Text)
+  | overfilled(Text)
+  | outside_hull(Text)
+  | overlap(Text, Text)
+  | sinks
+
+pub Flaw is Shown {
+  fn text(self) -> LogLine {
+    match self {
+      :too_many_tanks => "there are more than {ship.max_tanks} tanks"
+      :repeated_name(name) => "the name {name} is used twice"
+      :overfilled(name) => "tank {name} has more water than it can hold"
+      :outside_hull(name) => "tank {name} isn't inside the hull"
+      :overlap(first, second) => "tanks {first} and {second} overlap"
+      :sinks => "the ship is too heavy to float"
+    }
+  }
+}
+
+pub fn ShipFile.to_ship(self) -> Ship {
+  loaded = Ship { hull: @hull, tanks: build_tanks(@hull, @tanks) }
+  if loaded.displacement() >= @hull.size.capacity() { fail Flaw.sinks }
+  loaded
+}
+
+fn build_tanks(hull: Hull, entries: [TankEntry]) -> Tanks {
+  if entries.size > ship.max_tanks { fail Flaw.too_many_tanks }
+
+  keel = Point { forward_m: 0, starboard_m: 0, up_m: 0 }
+  for at, entry in entries {
+    space = space_of(entry.size, entry.floor_center)
+    if not space_of(hull.size, keel).encloses(space) { fail Flaw.outside_hull(entry.name) }
+    for earlier in entries[..at] {
+      if earlier.name == entry.name { fail Flaw.repeated_name(entry.name) }
+      if space_of(earlier.size, earlier.floor_center).overlaps(space) {
+        fail Flaw.overlap(earlier.name, entry.name)
+      }
+    }
+  }
+
+  entries.map(entry => {
+    Tank.filled(entry.name, entry.size, entry.floor_center, entry.liters)
+      else fail Flaw.overfilled(entry.name)
+  })
+}
+
+// Where a block begins and ends on each axis. These are half millimeters, so that a block of odd
+// length can be centered exactly.
+data Space { low: [Int; 3], high: [Int; 3] }
+
+fn space_of(size: Block, floor_center: Point) -> Space {
+  forward = 2 * floor_center.forward_m.units
+  starboard = 2 * floor_center.starboard_m.units
+  floor = 2 * floor_center.up_m.units
+  Space {
+    low: [forward - size.length_m.units, starboard - size.width_m.units, floor],
+    high: [
+      forward + size.length_m.units,
+      starboard + size.width_m.units,
+      floor + 2 * size.height_m.units,
+    ],
+  }
+}
+
+fn Space.encloses(self, other: Space) -> Bool {
+  every axis in 0..3 {
+    @low[axis] <= other.low[axis] and other.high[axis] <= @high[axis]
+  }
+}
+
+fn Space.overlaps(self, other: Space) -> Bool {
+  every axis in 0..3 {
+    @low[axis] < other.high[axis] and other.low[axis] < @high[axis]
+  }
+}

@@ -1,0 +1,39 @@
+import ./samples { bothnia, bothnia_file }
+
+// Loads the sample ship after one change to her file.
+fn load_with(change: fn(edit ShipFile)) -> Ship {
+  var file = bothnia_file()
+  change(edit file)
+  file.to_ship()
+}
+
+test "the sample loads, though her tanks touch each other and the hull" {
+  expect bothnia().ballast_liters() == 1_320_000
+  expect bothnia().displacement() == 10_560_000
+}
+
+test "a tank can't stick out of the hull by a millimeter" {
+  expect load_with(file => file.tanks[0].size.width_m = 3.001) fails :outside_hull("port")
+  expect load_with(file => file.tanks[2].floor_center.up_m = 5.001) fails :outside_hull("bow")
+  expect load_with(file => file.tanks[3].size.length_m = 8.001) fails :outside_hull("stern")
+}
+
+test "tanks can't share space or a name" {
+  expect load_with(file => file.tanks[5].size.length_m = 12.001) fails :overlap(
+    "bottom-fore",
+    "bottom-aft",
+  )
+  expect load_with(file => file.tanks[3].name = "bow") fails :repeated_name("bow")
+}
+
+test "a tank can't start with more than it holds" {
+  expect load_with(file => file.tanks[4].liters = 360_001) fails :overfilled("bottom-fore")
+}
+
+test "a ship whose deck would be awash is rejected" {
+  expect load_with(file => file.hull.weight_kg = 19_899_000) fails :sinks
+}
+
+test "a ship has at most 64 tanks" {
+  expect load_with(file => file.tanks = List.filled(65, file.tanks[0])) fails :too_many_tanks
+}
