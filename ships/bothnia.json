@@ -5,6 +5,7 @@
     "center_of_gravity": { "forward_m": 0, "starboard_m": 0, "up_m": 8.6 },
     "water_kg_per_m3": 1005
   },
+  "limits": { "min_gm_m": 0.5, "max_lean_deg": 6 },
   "tanks": [
     {
       "name": "port",

@@ -1,8 +1,7 @@
 // The ship without her ballast: a rectangular block that floats.
-must not panic
-
 import json { Json }
 import ./geometry { Block, Point }
+import ./moments { Moments }
 
 pub type Kilograms = Int where 1_000 <= it <= 100_000_000_000
 pub type Density = Int where 900 <= it <= 1_300
@@ -18,3 +17,5 @@ pub Hull is Json
 
 // The liters of water that weigh as much as the empty ship.
 pub fn Hull.weight_in_liters(self) -> Int { @weight_kg * 1_000 / @water_kg_per_m3 }
+
+pub fn Hull.moments(self) -> Moments { @center_of_gravity.moments(@weight_in_liters()) }

@@ -28,6 +28,15 @@ test "TANKS lists the tanks from the ship's file" with scenarios {
   })
 }
 
+test "STATUS and STABILITY show how the ship floats" with scenarios {
+  with_server(() => {
+    expect ask("mate", "STATUS") == "OK lean=0.00 trim=0.000 draft=6.000 gm=1.763 alarm=none"
+    expect ask("mate", "STABILITY")
+      == "OK cg_forward=0.000 cg_starboard=0.000 cg_up=7.853 slosh_loss=0.105 gm=1.763 "
+        + "min_gm=0.500 max_lean=6.00"
+  })
+}
+
 test "a misused command keeps the connection, and a line that's no command ends it" with scenarios {
   with_server(() => {
     expect ask("mate", "\r\ntanks please\r") == "ERR usage TANKS"

@@ -1,14 +1,16 @@
 // Reads a line from an officer as a command.
 
-pub type Command = tanks | help | quit
+pub type Command = status | stability | tanks | help | quit
 
 // A line is `:usage` if it has a command's verb with the wrong words after it.
 pub type BadLine = unknown_verb | usage(Verb)
 
-pub table Verb | usage: Str | purpose: Str {
-  tanks        | "TANKS"    | "list each tank's level"
-  help         | "HELP"     | "list the commands"
-  quit         | "QUIT"     | "close the connection"
+pub table Verb | usage: Str  | purpose: Str {
+  status       | "STATUS"    | "show the lean, trim and draft"
+  stability    | "STABILITY" | "show the center of gravity, the loss to sloshing and the limits"
+  tanks        | "TANKS"     | "list each tank's level"
+  help         | "HELP"      | "list the commands"
+  quit         | "QUIT"      | "close the connection"
 }
 
 // Upper and lower case are the same, in verbs and in names.
@@ -21,6 +23,8 @@ pub fn parse(line: [u8]) -> Command {
 
 fn parse_arguments(verb: Verb, words: [Str]) -> Command? {
   match (verb, words) {
+    (:status, []) => :status
+    (:stability, []) => :stability
     (:tanks, []) => :tanks
     (:help, []) => :help
     (:quit, []) => :quit

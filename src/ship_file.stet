@@ -3,11 +3,13 @@ import json { Json }
 import ./geometry { Block, Liters, Point }
 import ./hull { Hull }
 import ./ship { Ship, Tanks }
+import ./stability { Limits, MaxLean, MinGm }
 import ./tank { Name, Tank }
 
-data TankEntry is Json { name: Name, size: Block, floor_center: Point, liters: Liters }
+pub data LimitsEntry { min_gm_m: MinGm, max_lean_deg: MaxLean }
+pub data TankEntry { name: Name, size: Block, floor_center: Point, liters: Liters }
 
-pub data ShipFile { hull: Hull, tanks: List<TankEntry> }
+pub data ShipFile { hull: Hull, limits: LimitsEntry, tanks: List<TankEntry> }
 pub ShipFile is Json
 
 pub type Flaw =
@@ -32,7 +34,8 @@ pub Flaw is Shown {
 }
 
 pub fn ShipFile.to_ship(self) -> Ship {
-  loaded = Ship { hull: @hull, tanks: build_tanks(@hull, @tanks) }
+  limits = Limits(@limits.min_gm_m, @limits.max_lean_deg)
+  loaded = Ship { hull: @hull, limits, tanks: build_tanks(@hull, @tanks) }
   if loaded.displacement() >= @hull.size.capacity() { fail Flaw.sinks }
   loaded
 }

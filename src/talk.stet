@@ -37,6 +37,8 @@ pub fn handle_connection(edit connection: listener.Connection, ship: Ship) {
 
 fn carry_out(ship: Ship, command: Command) -> Text {
   match command {
+    :status => replies.status(ship)
+    :stability => replies.balance(ship)
     :tanks => replies.tanks(ship)
     :help => replies.help()
     :quit => "OK bye"

@@ -1,7 +1,6 @@
 // One ballast tank.
-must not panic
-
 import ./geometry { Block, Liters, Point }
+import ./moments { Moments }
 
 // A name is one word of the protocol.
 pub type Name = Text
@@ -23,3 +22,16 @@ pub fn Tank.filled(name: Name, size: Block, floor_center: Point, liters: Liters)
 }
 
 pub fn Tank.room(self) -> Liters { @size.capacity() - @liters }
+
+// Water that neither fills its tank nor is absent has a free surface, which runs to the low side.
+pub fn Tank.sloshes(self) -> Bool { 0 < @liters < @size.capacity() }
+
+pub fn Tank.moments(self) -> Moments {
+  on_floor = @floor_center.moments(@liters)
+  Moments {
+    ..on_floor,
+    up: on_floor.up + @size.water_moment(@liters),
+    slosh_across: if @sloshes() { @size.surface_across() } else { 0 },
+    slosh_along: if @sloshes() { @size.surface_along() } else { 0 },
+  }
+}

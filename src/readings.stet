@@ -1,0 +1,44 @@
+// What the console shows of a Stability, in meters and degrees. GM is rounded down and the lean is
+// rounded up, so a reading is past a limit exactly when the ship is.
+import ./geometry { Meters }
+import ./hull { Hull }
+import ./stability { Degrees, Stability, slope_scale }
+
+// A moment divided by the displacement is a distance, such as that of the center of gravity.
+pub fn arm(state: Stability, moment: i128) -> Meters {
+  nearest_millimeter(F64(moment) / F64(state.displacement))
+}
+
+pub fn gm(state: Stability) -> Meters {
+  Meters.units(Int(state.stiffness().floor_div(i128(state.displacement))))
+}
+
+// Positive to starboard. A ship with no stability has no steady lean.
+pub fn lean(state: Stability) -> Degrees? {
+  if state.stiffness() <= 0 { return none }
+
+  slope = (state.weight.starboard.abs() * slope_scale).div_round(state.stiffness_across, :up)
+    else panic("the stiffness is positive")
+  degrees = (F64(slope) / F64(slope_scale)).atan().to_degrees()
+  hundredths = (degrees * 100.0).ceil().to_int() else panic("an angle is at most 90 degrees")
+  Degrees.units(if state.weight.starboard < 0 { -hundredths } else { hundredths })
+}
+
+// How much deeper the bow is than the stern. There's none if she has no stability, or has so little
+// that the trim would be more than her length.
+pub fn trim(hull: Hull, state: Stability) -> Meters? {
+  if state.stiffness() <= 0 or state.weight.forward.abs() > state.stiffness_along { return none }
+
+  slope = F64(state.weight.forward) / F64(state.stiffness_along)
+  nearest_millimeter(slope * F64(hull.size.length_m.units))
+}
+
+// The draft amidships.
+pub fn draft(hull: Hull, state: Stability) -> Meters {
+  area = hull.size.length_m.units * hull.size.width_m.units
+  nearest_millimeter(F64(state.displacement) * F64(geometry.cubic_mm_per_liter) / F64(area))
+}
+
+fn nearest_millimeter(millimeters: F64) -> Meters {
+  Meters.units(millimeters.round().to_int() else panic("a distance on a ship fits in an Int"))
+}

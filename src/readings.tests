@@ -1,0 +1,64 @@
+// The expected numbers were worked out separately, from the textbook formulas for a box.
+import ./samples { bothnia, bothnia_file }
+
+// The sample ship, with other levels in her six tanks.
+fn loaded(liters: [Int; 6]) -> Stability {
+  var file = bothnia_file()
+  for at, amount in liters { file.tanks[at].liters = amount }
+  file.to_ship().stability()
+}
+
+test "the sample ship floats level" {
+  state = bothnia().stability()
+
+  // 10,560 m3 over 80 m by 22 m.
+  expect draft(bothnia().hull, state) == 6.000
+  expect lean(state) == 0.00
+  expect trim(bothnia().hull, state) == 0.000
+
+  // KG is 82,929 m4 / 10,560 m3. KM is 6 / 2 + 22 * 22 / (12 * 6), or 9.722 m. The four partly
+  // full tanks have 1,112.5 m4 of free surface.
+  expect arm(state, state.weight.up) == 7.853
+  expect arm(state, state.weight.slosh_across) == 0.105
+  expect gm(state) == 1.763
+}
+
+test "she leans toward the heavier side" {
+  // 950 m4 of heeling moment, against 18,591.8 m4 of stiffness, is 2.925 degrees.
+  expect lean(loaded([250_000, 350_000, 150_000, 210_000, 360_000, 0])) == 2.93
+  expect lean(loaded([350_000, 250_000, 150_000, 210_000, 360_000, 0])) == -2.93
+}
+
+test "water in the bow puts the bow down" {
+  // 7,200 m4 of trimming moment, against 879,178 m4 of stiffness, over 80 m.
+  state = loaded([300_000, 300_000, 250_000, 110_000, 360_000, 0])
+  expect trim(bothnia().hull, state) == 0.655
+}
+
+test "one liter out of place makes both wide tanks slosh" {
+  // Each has 12 * 20 * 20 * 20 / 12, or 8,000 m4, of free surface.
+  expect gm(loaded([300_000, 300_000, 150_000, 210_000, 359_999, 1])) == 0.248
+}
+
+test "a ship with no stability has no lean or trim" {
+  state = Stability { ..bothnia().stability(), stiffness_across: each(0, -1) }
+  expect lean(state) is none
+  expect trim(bothnia().hull, state) is none
+}
+
+test "a reading is past its limit exactly when the ship is" (max_lean: stability.MaxLean) {
+  limits = stability.Limits(0.5, max_lean)
+  var state = bothnia().stability()
+  at_limit = state.stiffness_across * limits.max_slope / slope_scale
+  for (heeling, is_past) in [(at_limit, false), (at_limit + 1, true)] {
+    state.weight.starboard = heeling
+    expect (limits.broken_by(state) == :lean) == is_past
+    expect ((lean(state) else panic("she's stable")) > max_lean) == is_past
+  }
+
+  state.weight.starboard = 0
+  state.stiffness_across = 500 * 10_560_000
+  expect gm(state) == 0.5 and limits.broken_by(state) is none
+  state.stiffness_across -= 1
+  expect gm(state) == 0.499 and limits.broken_by(state) == :stability
+}

@@ -1,0 +1,85 @@
+// How the ship floats with one distribution of water, and the limits that she has to keep to.
+import ./geometry { Meters }
+import ./hull { Hull }
+import ./moments { Moments }
+
+// An angle is held as its tangent in millionths, so that limits are judged in whole numbers.
+pub const slope_scale = 1_000_000
+
+pub type Displacement = Int where it > 0
+
+// A stiffness is the metacentric height (GM), after the loss to free surfaces, times the
+// displacement. It's the moment with which she resists being tilted.
+pub data Stability {
+  displacement: Displacement,
+  weight: Moments,  // of the hull and the ballast together
+  stiffness_across: i128,
+  stiffness_along: i128,
+}
+
+pub fn Stability.of(hull: Hull, displacement: Displacement, ballast: Moments) -> Stability {
+  weight = hull.moments().plus(ballast)
+  buoyancy_over_weight = hull.size.water_moment(displacement) - weight.up
+  Stability {
+    displacement,
+    weight,
+    stiffness_across: buoyancy_over_weight + hull.size.surface_across() - weight.slosh_across,
+    stiffness_along: buoyancy_over_weight + hull.size.surface_along() - weight.slosh_along,
+  }
+}
+
+// The stiffness about her weaker axis. On any ordinary hull, that's the one across.
+pub fn Stability.stiffness(self) -> i128 { min(@stiffness_across, @stiffness_along) }
+
+pub type MinGm = Meters where 0.001 <= it <= 500
+pub type Degrees = Decimal(2)
+pub type MaxLean = Degrees where 0.01 <= it <= 30
+pub type Slope = Int where 0 <= it <= slope_scale
+
+pub type Limit = stability | lean
+
+pub type Limits {
+  pub readonly min_gm: MinGm,
+  pub readonly max_lean: MaxLean,
+  pub readonly max_slope: Slope,
+}
+
+pub fn Limits.new(min_gm: MinGm, max_lean: MaxLean) -> Limits {
+  tangent = (F64(max_lean.units) / 100.0).to_radians().tan()
+  max_slope = (tangent * F64(slope_scale)).floor().to_int(0, slope_scale)
+    else panic("the tangent of 30 degrees is less than 1")
+  Limits { min_gm, max_lean, max_slope }
+}
+
+// GM is at least the minimum.
+pub spec fn is_stable(limits: Limits, state: Stability) -> Bool {
+  state.stiffness_across >= limits.min_gm.units * state.displacement
+    and state.stiffness_along >= limits.min_gm.units * state.displacement
+}
+
+// The tangent of the lean, which is the heeling moment over the stiffness, is within the limit on
+// both sides.
+pub spec fn is_upright(limits: Limits, state: Stability) -> Bool {
+  state.weight.starboard * slope_scale <= limits.max_slope * state.stiffness_across
+    and -state.weight.starboard * slope_scale <= limits.max_slope * state.stiffness_across
+}
+
+pub spec fn is_safe(limits: Limits, state: Stability) -> Bool {
+  is_stable(limits, state) and is_upright(limits, state)
+}
+
+// If both limits are broken this names stability, since the lean means little without it.
+pub fn Limits.broken_by(self, state: Stability) -> Limit? {
+  claim (result is none) == is_safe(self, state)
+  claim (result == :stability) == not is_stable(self, state)
+
+  // The harm: a ship that passes always rights herself.
+  claim if result is none { state.stiffness_across > 0 and state.stiffness_along > 0 }
+
+  if state.stiffness() < i128(@min_gm.units) * state.displacement { return :stability }
+  if state.weight.starboard.abs() * slope_scale > state.stiffness_across * @max_slope {
+    return :lean
+  }
+
+  none
+}
