@@ -43,5 +43,14 @@
       "floor_center": { "forward_m": -6, "starboard_m": 0, "up_m": 0 },
       "liters": 0
     }
+  ],
+  "pumps": [
+    { "name": "heeling", "liters_per_second": 4000, "tanks": ["port", "starboard"] },
+    { "name": "trimming", "liters_per_second": 2000, "tanks": ["bow", "stern"] },
+    {
+      "name": "service",
+      "liters_per_second": 500,
+      "tanks": ["port", "starboard", "stern", "bottom-fore", "bottom-aft"]
+    }
   ]
 }

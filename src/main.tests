@@ -28,6 +28,17 @@ test "TANKS lists the tanks from the ship's file" with scenarios {
   })
 }
 
+test "PUMPS lists the pumps from the ship's file" with scenarios {
+  with_server(() => {
+    expect ask("mate", "PUMPS") == """
+      OK 3
+      heeling liters_per_second=4000 tanks=port,starboard
+      trimming liters_per_second=2000 tanks=bow,stern
+      service liters_per_second=500 tanks=port,starboard,stern,bottom-fore,bottom-aft
+      """
+  })
+}
+
 test "STATUS and STABILITY show how the ship floats" with scenarios {
   with_server(() => {
     expect ask("mate", "STATUS") == "OK lean=0.00 trim=0.000 draft=6.000 gm=1.763 alarm=none"

@@ -1,6 +1,6 @@
 // Reads a line from an officer as a command.
 
-pub type Command = status | stability | tanks | help | quit
+pub type Command = status | stability | tanks | pumps | help | quit
 
 // A line is `:usage` if it has a command's verb with the wrong words after it.
 pub type BadLine = unknown_verb | usage(Verb)
@@ -9,6 +9,7 @@ pub table Verb | usage: Str  | purpose: Str {
   status       | "STATUS"    | "show the lean, trim and draft"
   stability    | "STABILITY" | "show the center of gravity, the loss to sloshing and the limits"
   tanks        | "TANKS"     | "list each tank's level"
+  pumps        | "PUMPS"     | "list each pump's rate and tanks"
   help         | "HELP"      | "list the commands"
   quit         | "QUIT"      | "close the connection"
 }
@@ -26,6 +27,7 @@ fn parse_arguments(verb: Verb, words: [Str]) -> Command? {
     (:status, []) => :status
     (:stability, []) => :stability
     (:tanks, []) => :tanks
+    (:pumps, []) => :pumps
     (:help, []) => :help
     (:quit, []) => :quit
     else => none

@@ -48,6 +48,12 @@ fn level(tank: Tank) -> Str {
   if tank.liters == 0 { "empty" } else if tank.room() == 0 { "full" } else { "partly-full" }
 }
 
+pub fn pumps(ship: Ship) -> Text {
+  listing(ship.pumps.map(pump => {
+    "{pump.name} liters_per_second={pump.liters_per_second} tanks={pump.tanks.join(",")}"
+  }))
+}
+
 pub fn help() -> Text {
   listing(Verb.all.map(verb => "{verb.usage} - {verb.purpose}"))
 }

@@ -1,14 +1,16 @@
-// The hull and its tanks at one instant.
+// The hull, tanks and pumps at one instant.
 import ./hull { Hull }
 import ./moments { Moments }
+import ./pump { Pump }
 import ./stability { Limits, Stability }
 import ./tank { Tank }
 
 pub const max_tanks = 64
+pub const max_pumps = 64
 
 pub type Tanks = List<Tank> where it.size <= max_tanks
 
-pub data Ship { hull: Hull, limits: Limits, tanks: Tanks }
+pub data Ship { hull: Hull, limits: Limits, tanks: Tanks, pumps: List<Pump> }
 
 pub fn Ship.ballast_liters(self) -> Int { @tanks.sum(tank => tank.liters) }
 

@@ -2,6 +2,7 @@
 import json { Json }
 import ./geometry { Block, Liters, Point }
 import ./hull { Hull }
+import ./pump { Pump }
 import ./ship { Ship, Tanks }
 import ./stability { Limits, MaxLean, MinGm }
 import ./tank { Name, Tank }
@@ -9,25 +10,31 @@ import ./tank { Name, Tank }
 pub data LimitsEntry { min_gm_m: MinGm, max_lean_deg: MaxLean }
 pub data TankEntry { name: Name, size: Block, floor_center: Point, liters: Liters }
 
-pub data ShipFile { hull: Hull, limits: LimitsEntry, tanks: List<TankEntry> }
+pub data ShipFile { hull: Hull, limits: LimitsEntry, tanks: List<TankEntry>, pumps: List<Pump> }
 pub ShipFile is Json
 
 pub type Flaw =
   | too_many_tanks
+  | too_many_pumps
   | repeated_name(Text)
   | overfilled(Text)
   | outside_hull(Text)
   | overlap(Text, Text)
+  | piped_to_nothing(pump: Text, tank: Text)
+  | bad_piping(Text)
   | sinks
 
 pub Flaw is Shown {
   fn text(self) -> LogLine {
     match self {
       :too_many_tanks => "there are more than {ship.max_tanks} tanks"
+      :too_many_pumps => "there are more than {ship.max_pumps} pumps"
       :repeated_name(name) => "the name {name} is used twice"
       :overfilled(name) => "tank {name} has more water than it can hold"
       :outside_hull(name) => "tank {name} isn't inside the hull"
       :overlap(first, second) => "tanks {first} and {second} overlap"
+      :piped_to_nothing(pump, name) => "pump {pump} is piped to {name}, which isn't a tank"
+      :bad_piping(pump) => "pump {pump} has to list two or more tanks, each once"
       :sinks => "the ship is too heavy to float"
     }
   }
@@ -35,7 +42,8 @@ pub Flaw is Shown {
 
 pub fn ShipFile.to_ship(self) -> Ship {
   limits = Limits(@limits.min_gm_m, @limits.max_lean_deg)
-  loaded = Ship { hull: @hull, limits, tanks: build_tanks(@hull, @tanks) }
+  loaded = Ship { hull: @hull, limits, tanks: build_tanks(@hull, @tanks), pumps: @pumps }
+  check_pumps(@pumps, @tanks)
   if loaded.displacement() >= @hull.size.capacity() { fail Flaw.sinks }
   loaded
 }
@@ -59,6 +67,21 @@ fn build_tanks(hull: Hull, entries: [TankEntry]) -> Tanks {
     Tank.filled(entry.name, entry.size, entry.floor_center, entry.liters)
       else fail Flaw.overfilled(entry.name)
   })
+}
+
+fn check_pumps(pumps: [Pump], tanks: [TankEntry]) {
+  if pumps.size > ship.max_pumps { fail Flaw.too_many_pumps }
+
+  for at, pump in pumps {
+    if pumps[..at].any(earlier => earlier.name == pump.name) { fail Flaw.repeated_name(pump.name) }
+    if pump.tanks.size < 2 or Set.of(pump.tanks).size != pump.tanks.size {
+      fail Flaw.bad_piping(pump.name)
+    }
+
+    for name in pump.tanks {
+      if not tanks.any(entry => entry.name == name) { fail Flaw.piped_to_nothing(pump.name, name) }
+    }
+  }
 }
 
 // Where a block begins and ends on each axis. These are half millimeters, so that a block of odd

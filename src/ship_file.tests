@@ -34,6 +34,17 @@ test "a ship whose deck would be awash is rejected" {
   expect load_with(file => file.hull.weight_kg = 19_899_000) fails :sinks
 }
 
-test "a ship has at most 64 tanks" {
+test "a ship has at most 64 tanks and 64 pumps" {
+  expect load_with(file => file.pumps = List.filled(65, file.pumps[0])) fails :too_many_pumps
   expect load_with(file => file.tanks = List.filled(65, file.tanks[0])) fails :too_many_tanks
+}
+
+test "a pump has its own name, and joins two or more real tanks" {
+  expect load_with(file => file.pumps[1].name = "heeling") fails :repeated_name("heeling")
+  expect load_with(file => file.pumps[0].tanks = ["port"]) fails :bad_piping("heeling")
+  expect load_with(file => file.pumps[0].tanks = ["port", "port"]) fails :bad_piping("heeling")
+  expect load_with(file => file.pumps[0].tanks = ["port", "sea"]) fails :piped_to_nothing(
+    "heeling",
+    "sea",
+  )
 }

@@ -40,6 +40,7 @@ fn carry_out(ship: Ship, command: Command) -> Text {
     :status => replies.status(ship)
     :stability => replies.balance(ship)
     :tanks => replies.tanks(ship)
+    :pumps => replies.pumps(ship)
     :help => replies.help()
     :quit => "OK bye"
   }
