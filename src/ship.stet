@@ -3,7 +3,7 @@ import ./hull { Hull }
 import ./moments { Moments }
 import ./pump { Pump }
 import ./stability { Limits, Stability }
-import ./tank { Tank }
+import ./tank { Pumping, Tank }
 
 pub const max_tanks = 64
 pub const max_pumps = 64
@@ -11,6 +11,10 @@ pub const max_pumps = 64
 pub type Tanks = List<Tank> where it.size <= max_tanks
 
 pub data Ship { hull: Hull, limits: Limits, tanks: Tanks, pumps: List<Pump> }
+
+// Two tanks, by their positions in the ship's list. A *shift* along a route is the net liters that
+// have gone from the first to the second, so it's negative if they went the other way.
+pub data Route { from: Size, to: Size } where from != to
 
 pub fn Ship.ballast_liters(self) -> Int { @tanks.sum(tank => tank.liters) }
 
@@ -29,4 +33,32 @@ pub fn Ship.ballast_moments(self) -> Moments {
 
 pub fn Ship.stability(self) -> Stability {
   Stability.of(@hull, @displacement(), @ballast_moments())
+}
+
+pub spec fn can_shift(ship: Ship, route: Route, shift: Int) -> Bool {
+  route.from < ship.tanks.size
+    and route.to < ship.tanks.size
+    and 0 <= ship.tanks[route.from].liters - shift <= ship.tanks[route.from].size.capacity()
+    and 0 <= ship.tanks[route.to].liters + shift <= ship.tanks[route.to].size.capacity()
+}
+
+// The ship after a shift. This is the only function that moves water.
+pub fn Ship.shifted(self, route: Route, shift: Int, pumping: Pumping) -> Ship {
+  proved require can_shift(self, route, shift)
+
+  // One tank gains just what the other loses, and the rest are left alone.
+  claim result.tanks.size == @tanks.size
+  claim result.tanks[route.from].liters == @tanks[route.from].liters - shift
+  claim result.tanks[route.to].liters == @tanks[route.to].liters + shift
+  claim every at, tank in @tanks {
+    if at != route.from and at != route.to { result.tanks[at] == tank }
+  }
+
+  // The harm: no liter is gained or lost.
+  claim result.ballast_liters() == @ballast_liters()
+
+  var tanks = @tanks
+  tanks[route.from] = @tanks[route.from].after_gaining(-shift, pumping)
+  tanks[route.to] = @tanks[route.to].after_gaining(shift, pumping)
+  Ship { ..self, tanks }
 }

@@ -7,11 +7,14 @@ pub type Name = Text
   where 1 <= it.size <= 32 and it.bytes.all(byte => byte is 'a'..='z' | '0'..='9' | '-'),
     "must be 1 to 32 lower-case letters, digits or hyphens"
 
+pub type Pumping = running | stopped
+
 pub type Tank {
   pub readonly name: Name,
   pub readonly size: Block,
   pub readonly floor_center: Point,
   pub readonly liters: Liters,
+  pub readonly pumping: Pumping = :stopped,
 }
   // No tank is overfilled.
   claim @liters <= @size.capacity()
@@ -23,8 +26,18 @@ pub fn Tank.filled(name: Name, size: Block, floor_center: Point, liters: Liters)
 
 pub fn Tank.room(self) -> Liters { @size.capacity() - @liters }
 
-// Water that neither fills its tank nor is absent has a free surface, which runs to the low side.
-pub fn Tank.sloshes(self) -> Bool { 0 < @liters < @size.capacity() }
+pub fn Tank.can_gain(self, liters: Int) -> Bool { -@liters <= liters <= @room() }
+
+// The tank after it has gained some liters, or lost them if that's negative.
+pub fn Tank.after_gaining(self, liters: Int, pumping: Pumping) -> Tank {
+  proved require @can_gain(liters)
+
+  Tank { ..self, liters: @liters + liters, pumping }
+}
+
+// Water in a partly full tank has a free surface, which runs to the low side. A tank that is being
+// pumped always counts, or a step from full to empty would skip the moments when it sloshes.
+pub fn Tank.sloshes(self) -> Bool { 0 < @liters < @size.capacity() or @pumping is :running }
 
 pub fn Tank.moments(self) -> Moments {
   on_floor = @floor_center.moments(@liters)
