@@ -1,5 +1,7 @@
 // The hull and each tank are rectangular blocks. Lengths are exact to the millimeter, so a length's
 // `units` are millimeters.
+must not panic
+
 import json { Json }
 import ./moments { Moments }
 
@@ -9,6 +11,10 @@ pub type Offset = Meters where -500 <= it <= 500
 
 // The upper bound is the volume of the largest block.
 pub type Liters = Int where 0 <= it <= 125_000_000_000
+
+// A weight in liters of water. The upper bound is more than the heaviest hull with every tank full.
+pub type Weight = Int where 0 <= it <= 10_000_000_000_000
+pub type Displacement = Weight where it > 0
 
 pub const cubic_mm_per_liter = 1_000_000
 
@@ -25,7 +31,7 @@ pub fn Block.capacity(self) -> Liters {
 }
 
 // The moment about the floor of some water in the block: its liters times half its depth.
-pub fn Block.water_moment(self, liters: Int) -> i128 {
+pub fn Block.water_moment(self, liters: Weight) -> i128 {
   i128(liters) * liters * cubic_mm_per_liter / (2 * @length_m.units * @width_m.units)
 }
 
@@ -41,7 +47,7 @@ fn surface_inertia(axis: Extent, span: Extent) -> i128 {
 }
 
 // The moments of a weight whose center is at this point.
-pub fn Point.moments(self, liters: Int) -> Moments {
+pub fn Point.moments(self, liters: Weight) -> Moments {
   Moments {
     forward: i128(liters) * @forward_m.units,
     starboard: i128(liters) * @starboard_m.units,

@@ -1,20 +1,49 @@
 // What a mass adds to the ship's balance. Every weight is counted in liters of the water that she
 // floats in, so a moment is in liter-millimeters, and moments add up exactly.
+must not panic
+
+// These bounds are far above any real ship's. They show that the arithmetic can't overflow.
+pub const max_for_one_mass: i128 = 1_000_000_000_000_000_000_000_000
+pub const max_total: i128 = 100 * max_for_one_mass
+
+pub type Torque = i128 where -2 * max_total <= it <= 2 * max_total
 
 pub data Moments {
-  forward: i128,
-  starboard: i128,
-  up: i128,
-  slosh_across: i128 = 0,  // The stability that free surfaces take away when she leans.
-  slosh_along: i128 = 0,   // The same, when she trims.
+  forward: Torque,
+  starboard: Torque,
+  up: Torque,
+  slosh_across: Torque = 0,  // The stability that free surfaces take away when she leans.
+  slosh_along: Torque = 0,   // The same, when she trims.
+}
+
+pub spec fn are_within(moments: Moments, bound: Int) -> Bool {
+  -bound <= moments.forward <= bound
+    and -bound <= moments.starboard <= bound
+    and -bound <= moments.up <= bound
+    and -bound <= moments.slosh_across <= bound
+    and -bound <= moments.slosh_along <= bound
 }
 
 pub fn Moments.plus(self, other: Moments) -> Moments {
+  proved require are_within(self, max_total), are_within(other, max_total)
+
   Moments {
     forward: @forward + other.forward,
     starboard: @starboard + other.starboard,
     up: @up + other.up,
     slosh_across: @slosh_across + other.slosh_across,
     slosh_along: @slosh_along + other.slosh_along,
+  }
+}
+
+pub fn Moments.minus(self, other: Moments) -> Moments {
+  proved require are_within(self, max_total), are_within(other, max_total)
+
+  Moments {
+    forward: @forward - other.forward,
+    starboard: @starboard - other.starboard,
+    up: @up - other.up,
+    slosh_across: @slosh_across - other.slosh_across,
+    slosh_along: @slosh_along - other.slosh_along,
   }
 }

@@ -1,4 +1,6 @@
 // A pump moves water either way between any two of the tanks that are piped to it.
+must not panic
+
 import json { Json }
 import ./tank { Name }
 

@@ -1,6 +1,9 @@
 // The hull, tanks and pumps at one instant.
+must only panic explicitly
+
+import ./geometry { Displacement }
 import ./hull { Hull }
-import ./moments { Moments }
+import ./moments { Moments, are_within }
 import ./pump { Pump }
 import ./stability { Limits, Stability }
 import ./tank { Pumping, Tank }
@@ -19,16 +22,29 @@ pub data Route { from: Size, to: Size } where from != to
 pub fn Ship.ballast_liters(self) -> Int { @tanks.sum(tank => tank.liters) }
 
 // The liters of water that the ship displaces.
-pub fn Ship.displacement(self) -> Int { @hull.weight_in_liters() + @ballast_liters() }
+pub fn Ship.displacement(self) -> Displacement { @hull.weight_in_liters() + @ballast_liters() }
+
+pub spec fn add_up_to(tanks: [Tank], total: Moments) -> Bool {
+  total.forward == tanks.sum(tank => tank.moments().forward)
+    and total.starboard == tanks.sum(tank => tank.moments().starboard)
+    and total.up == tanks.sum(tank => tank.moments().up)
+    and total.slosh_across == tanks.sum(tank => tank.moments().slosh_across)
+    and total.slosh_along == tanks.sum(tank => tank.moments().slosh_along)
+}
 
 pub fn Ship.ballast_moments(self) -> Moments {
-  Moments {
-    forward: @tanks.sum(tank => tank.moments().forward),
-    starboard: @tanks.sum(tank => tank.moments().starboard),
-    up: @tanks.sum(tank => tank.moments().up),
-    slosh_across: @tanks.sum(tank => tank.moments().slosh_across),
-    slosh_along: @tanks.sum(tank => tank.moments().slosh_along),
+  claim add_up_to(@tanks, result)
+  claim are_within(result, max_tanks * moments.max_for_one_mass)
+  claim never panics
+
+  var total = Moments { forward: 0, starboard: 0, up: 0 }
+  for at, tank in @tanks {
+    invariant add_up_to(@tanks[..at], total), are_within(total, at * moments.max_for_one_mass)
+
+    total = total.plus(tank.moments())
   }
+
+  total
 }
 
 pub fn Ship.stability(self) -> Stability {

@@ -1,23 +1,25 @@
 // How the ship floats with one distribution of water, and the limits that she has to keep to.
-import ./geometry { Meters }
+import ./geometry { Displacement, Meters }
 import ./hull { Hull }
-import ./moments { Moments }
+import ./moments { Moments, are_within }
 
 // An angle is held as its tangent in millionths, so that limits are judged in whole numbers.
 pub const slope_scale = 1_000_000
 
-pub type Displacement = Int where it > 0
-
 // A stiffness is the metacentric height (GM), after the loss to free surfaces, times the
 // displacement. It's the moment with which she resists being tilted.
+pub type Stiffness = i128 where -100 * moments.max_total <= it <= 100 * moments.max_total
+
 pub data Stability {
   displacement: Displacement,
   weight: Moments,  // of the hull and the ballast together
-  stiffness_across: i128,
-  stiffness_along: i128,
+  stiffness_across: Stiffness,
+  stiffness_along: Stiffness,
 }
 
 pub fn Stability.of(hull: Hull, displacement: Displacement, ballast: Moments) -> Stability {
+  proved require are_within(ballast, moments.max_total)
+
   weight = hull.moments().plus(ballast)
   buoyancy_over_weight = hull.size.water_moment(displacement) - weight.up
   Stability {

@@ -1,6 +1,8 @@
 // One ballast tank.
+must not panic
+
 import ./geometry { Block, Liters, Point }
-import ./moments { Moments }
+import ./moments { Moments, are_within }
 
 // A name is one word of the protocol.
 pub type Name = Text
@@ -40,6 +42,8 @@ pub fn Tank.after_gaining(self, liters: Int, pumping: Pumping) -> Tank {
 pub fn Tank.sloshes(self) -> Bool { 0 < @liters < @size.capacity() or @pumping is :running }
 
 pub fn Tank.moments(self) -> Moments {
+  claim are_within(result, moments.max_for_one_mass)
+
   on_floor = @floor_center.moments(@liters)
   Moments {
     ..on_floor,

@@ -1,0 +1,54 @@
+// Simulates an order a second at a time, to find the first step that would break a limit.
+must only panic explicitly
+
+import ./moments { Moments }
+import ./order { Order, fits }
+import ./ship { Route, Ship, can_shift }
+import ./stability { Limit, Stability, is_safe }
+
+pub data Breach { limit: Limit, second: Size, state: Stability }
+
+pub spec fn is_safe_at(order: Order, start: Ship, second: Size) -> Bool {
+  fits(order, start) and is_safe(start.limits, order.ship_at(start, second).stability())
+}
+
+// `start` is the ship as she was when the order began.
+pub fn first_breach(order: Order, start: Ship) -> Breach? {
+  proved require fits(order, start)
+
+  claim if result is none {
+    every second in 0..=order.seconds() { is_safe_at(order, start, second) }
+  }
+
+  // A breach is real, it's the first, and it names the limit that is broken.
+  claim if result is some(breach) {
+    breach.second <= order.seconds()
+      and breach.state == order.ship_at(start, breach.second).stability()
+      and start.limits.broken_by(breach.state) == breach.limit
+      and every second in 0..breach.second { is_safe_at(order, start, second) }
+  }
+
+  displacement = start.displacement()
+  ballast = start.ballast_moments()
+  for second in 0..order.seconds() + 1 {
+    invariant every earlier in 0..second { is_safe_at(order, start, earlier) }
+
+    shifted = moments_while_pumping(start, ballast, order.route, order.shift_at(second))
+    state = Stability.of(start.hull, displacement, shifted)
+    if start.limits.broken_by(state) is some(limit) { return Breach { limit, second, state } }
+  }
+
+  none
+}
+
+// Only two tanks change, so a step needn't copy the ship or add up the others again.
+fn moments_while_pumping(start: Ship, ballast: Moments, route: Route, shift: Int) -> Moments {
+  proved require can_shift(start, route, shift), ballast == start.ballast_moments()
+  claim result == start.shifted(route, shift, :running).ballast_moments()
+
+  from = start.tanks[route.from]
+  to = start.tanks[route.to]
+  ballast.minus(from.moments().plus(to.moments()))
+    .plus(from.after_gaining(-shift, :running).moments())
+    .plus(to.after_gaining(shift, :running).moments())
+}
