@@ -4,10 +4,11 @@ must only panic explicitly
 import ./geometry { Liters }
 import ./pump { Rate }
 import ./ship { Route, Ship, can_shift }
+import ./tank { Name }
 
 pub type Amount = Liters where it >= 1
 
-pub data Order { route: Route, liters: Amount, liters_per_second: Rate }
+pub data Order { route: Route, liters: Amount, pump: Name, liters_per_second: Rate }
 
 // In the last second, the pump moves only what's left.
 pub fn Order.seconds(self) -> Size { @liters.ceil_div(@liters_per_second) }
@@ -32,7 +33,7 @@ pub fn Order.ship_at(self, start: Ship, second: Size) -> Ship {
 }
 
 test "a transfer runs at the pump's rate until it's done" {
-  order = Order { route: Route { from: 0, to: 1 }, liters: 25, liters_per_second: 10 }
+  order = Order { route: Route { from: 0, to: 1 }, liters: 25, pump: "p", liters_per_second: 10 }
   expect order.seconds() == 3
   expect List.filled_by(5, second => order.shift_at(second)) == [0, 10, 20, 25, 25]
   expect Order { ..order, liters: 30 }.seconds() == 3

@@ -1,0 +1,85 @@
+// Turns an officer's request into an order, and decides whether the order may run.
+must only panic explicitly
+
+import ./geometry { Liters }
+import ./order { Amount, Order, fits }
+import ./pump
+import ./safety { Breach, is_safe_at }
+import ./ship { Route, Ship }
+import ./tank { Name, Tank }
+
+// Every second of an order is simulated before it starts, so this bounds the work for one request.
+pub const max_seconds = 24 * 60 * 60
+
+pub data Request { from: Name, to: Name, liters: Amount }
+
+pub type Refusal =
+  | busy
+  | no_such_tank(Name)
+  | same_tank
+  | no_pump
+  | not_enough_water(tank: Name, liters: Liters)
+  | not_enough_room(tank: Name, room: Liters)
+  | too_long(seconds: Size)
+  | unsafe(Breach)
+
+pub fn find_tank(ship: Ship, name: Name) -> Size {
+  claim succeeds == ship.tanks.any(tank => tank.name == name)
+  claim if succeeds { result < ship.tanks.size and ship.tanks[result].name == name }
+
+  ship.tanks.find_where(tank => tank.name == name) else fail Refusal.no_such_tank(name)
+}
+
+pub spec fn is_order_for(order: Order, ship: Ship, request: Request) -> Bool {
+  order.route.from < ship.tanks.size
+    and order.route.to < ship.tanks.size
+    and ship.tanks[order.route.from].name == request.from
+    and ship.tanks[order.route.to].name == request.to
+    and order.liters == request.liters
+}
+
+pub fn order_for(ship: Ship, request: Request) -> Order {
+  claim if succeeds { is_order_for(result, ship, request) }
+  claim succeeds
+    == (request.from != request.to
+      and ship.tanks.any(tank => tank.name == request.from)
+      and ship.tanks.any(tank => tank.name == request.to)
+      and ship.pumps.any(each => each.joins(request.from, request.to)))
+
+  from = find_tank(ship, request.from)
+  to = find_tank(ship, request.to)
+  if request.from == request.to { fail Refusal.same_tank }
+  chosen = pump.fastest_between(ship.pumps, request.from, request.to) else fail Refusal.no_pump
+  Order {
+    route: Route { from, to },
+    liters: request.liters,
+    pump: chosen.name,
+    liters_per_second: chosen.liters_per_second,
+  }
+}
+
+pub spec fn is_allowed(order: Order, ship: Ship) -> Bool {
+  fits(order, ship)
+    and order.seconds() <= max_seconds
+    and every second in 0..=order.seconds() { is_safe_at(order, ship, second) }
+}
+
+pub fn refusal(order: Order, ship: Ship) -> Refusal? {
+  proved require order.route.from < ship.tanks.size, order.route.to < ship.tanks.size
+  claim (result is none) == is_allowed(order, ship)
+  claim if result is some(:unsafe(breach)) {
+    fits(order, ship) and safety.first_breach(order, ship) == breach
+  }
+
+  from = ship.tanks[order.route.from]
+  to = ship.tanks[order.route.to]
+  if shortage(from, to, order.liters) is some(why) { return why }
+  if order.seconds() > max_seconds { return :too_long(order.seconds()) }
+  :unsafe(try safety.first_breach(order, ship))
+}
+
+fn shortage(giver: Tank, taker: Tank, liters: Amount) -> Refusal? {
+  if liters > giver.liters { return :not_enough_water(giver.name, giver.liters) }
+  if liters > taker.room() { return :not_enough_room(taker.name, taker.room()) }
+  none
+}
