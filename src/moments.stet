@@ -24,6 +24,15 @@ pub spec fn are_within(moments: Moments, bound: Int) -> Bool {
     and -bound <= moments.slosh_along <= bound
 }
 
+// The weight is in the same place, and `calm` sloshes no more than `rough`.
+pub spec fn is_calmer(calm: Moments, rough: Moments) -> Bool {
+  calm.forward == rough.forward
+    and calm.starboard == rough.starboard
+    and calm.up == rough.up
+    and calm.slosh_across <= rough.slosh_across
+    and calm.slosh_along <= rough.slosh_along
+}
+
 pub fn Moments.plus(self, other: Moments) -> Moments {
   proved require are_within(self, max_total), are_within(other, max_total)
 

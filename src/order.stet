@@ -4,6 +4,7 @@ must only panic explicitly
 import ./geometry { Liters }
 import ./pump { Rate }
 import ./ship { Route, Ship, can_shift }
+import ./stability { is_safe }
 import ./tank { Name }
 
 pub type Amount = Liters where it >= 1
@@ -30,6 +31,20 @@ pub fn Order.ship_at(self, start: Ship, second: Size) -> Ship {
   proved require fits(self, start)
 
   start.shifted(@route, @shift_at(second), :running)
+}
+
+// The ship if the pump stops at that step.
+pub fn Order.ship_stopped_at(self, start: Ship, second: Size) -> Ship {
+  proved require fits(self, start)
+
+  // Stopping can only take away sloshing, so a safe step is a safe place to stop.
+  claim if is_safe(start.limits, @ship_at(start, second).stability()) {
+    is_safe(start.limits, result.stability())
+  }
+
+  stopped = start.shifted(@route, @shift_at(second), :stopped)
+  proof ship.calmer_is_as_safe(stopped, @ship_at(start, second))
+  stopped
 }
 
 test "a transfer runs at the pump's rate until it's done" {

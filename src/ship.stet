@@ -3,9 +3,9 @@ must only panic explicitly
 
 import ./geometry { Displacement }
 import ./hull { Hull }
-import ./moments { Moments, are_within }
+import ./moments { Moments, are_within, is_calmer }
 import ./pump { Pump }
-import ./stability { Limits, Stability }
+import ./stability { Limits, Stability, is_safe }
 import ./tank { Pumping, Tank }
 
 pub const max_tanks = 64
@@ -77,4 +77,35 @@ pub fn Ship.shifted(self, route: Route, shift: Int, pumping: Pumping) -> Ship {
   tanks[route.from] = @tanks[route.from].after_gaining(-shift, pumping)
   tanks[route.to] = @tanks[route.to].after_gaining(shift, pumping)
   Ship { ..self, tanks }
+}
+
+// The same water is in each tank, and sloshes no more in `calm` than in `rough`.
+pub spec fn are_calmer(calm: [Tank], rough: [Tank]) -> Bool {
+  calm.size == rough.size and every at in 0..calm.size {
+    calm[at].liters == rough[at].liters and is_calmer(calm[at].moments(), rough[at].moments())
+  }
+}
+
+// Less sloshing never breaks a limit.
+pub proof fn calmer_is_as_safe(calm: Ship, rough: Ship) {
+  require calm.hull == rough.hull, are_calmer(calm.tanks, rough.tanks)
+  claim if is_safe(rough.limits, rough.stability()) { is_safe(rough.limits, calm.stability()) }
+
+  calmer_in_total(calm.tanks, rough.tanks)
+}
+
+proof fn calmer_in_total(calm: [Tank], rough: [Tank]) {
+  require are_calmer(calm, rough)
+  claim calm.sum(tank => tank.liters) == rough.sum(tank => tank.liters)
+  claim calm.sum(tank => tank.moments().forward) == rough.sum(tank => tank.moments().forward)
+  claim calm.sum(tank => tank.moments().starboard) == rough.sum(tank => tank.moments().starboard)
+  claim calm.sum(tank => tank.moments().up) == rough.sum(tank => tank.moments().up)
+  claim calm.sum(tank => tank.moments().slosh_across)
+    <= rough.sum(tank => tank.moments().slosh_across)
+  claim calm.sum(tank => tank.moments().slosh_along)
+    <= rough.sum(tank => tank.moments().slosh_along)
+
+  if calm.size > 0 {
+    calmer_in_total(calm[..calm.size - 1], rough[..rough.size - 1])
+  }
 }

@@ -1,0 +1,89 @@
+// The one ship that all officers share, and the order that her pumps are carrying out.
+must only panic explicitly
+
+import ./order { Order, fits }
+import ./planning { Refusal, Request, is_allowed }
+import ./safety { is_safe_at }
+import ./ship { Ship }
+import ./stability { is_safe }
+
+// An order, and how many of its seconds have passed.
+pub data Job { order: Order, second: Size }
+
+// Every case but `running` is a way for the pumps to be at rest.
+pub type Pumps = idle | running(Job) | done
+
+pub type Rehearsal {
+  pub readonly as_loaded: Ship,
+  pub readonly at_rest: Ship,  // The ship as she was when the pumps were last at rest.
+  pub readonly pumps: Pumps = :idle,
+  pub readonly clock: Size = 0,  // in the ship's seconds
+}
+  // She always has the water that she was loaded with, and the same limits.
+  claim @at_rest.ballast_liters() == @as_loaded.ballast_liters()
+  claim @at_rest.limits == @as_loaded.limits
+  claim every method { @as_loaded == old @as_loaded }
+
+  // While a pump runs, this step and all those to come are within the limits.
+  claim if @pumps is :running(job) { is_safe_to_the_end(job, @at_rest) }
+
+spec fn is_safe_to_the_end(job: Job, start: Ship) -> Bool {
+  fits(job.order, start)
+    and job.second < job.order.seconds()
+    and every second in job.second..=job.order.seconds() { is_safe_at(job.order, start, second) }
+}
+
+pub fn Rehearsal.new(ship: Ship) -> Rehearsal { Rehearsal { as_loaded: ship, at_rest: ship } }
+
+// The ship as she is now. Every reading comes from here.
+pub fn Rehearsal.ship(self) -> Ship {
+  // The harms: officers never see water appear or vanish, or a pump running past a limit.
+  claim result.ballast_liters() == @as_loaded.ballast_liters()
+  claim if @pumps is :running(_) { is_safe(@as_loaded.limits, result.stability()) }
+
+  if @pumps is :running(job) { job.order.ship_at(@at_rest, job.second) } else { @at_rest }
+}
+
+pub fn Rehearsal.start(edit self, request: Request) -> Order fails Refusal {
+  claim if old @pumps is :running(_) { fails }
+  claim if old @pumps is not :running(_) {
+    if planning.order_for(old @at_rest, request) returns order {
+      succeeds == is_allowed(order, old @at_rest)
+    }
+  }
+
+  claim if succeeds {
+    planning.is_order_for(result, @at_rest, request)
+      and @pumps == :running(Job { order: result, second: 0 })
+      and @at_rest == old @at_rest
+  }
+
+  claim if fails { self == old self }
+
+  if @pumps is :running(_) { fail Refusal.busy }
+  order = planning.order_for(@at_rest, request)
+  if planning.refusal(order, @at_rest) is some(why) { fail why }
+  @pumps = :running(Job { order, second: 0 })
+  order
+}
+
+// Runs the pumps up to a time on the ship's clock.
+pub fn Rehearsal.advance_to(edit self, now: Size) {
+  // An order that ends has moved all that was asked, and leaves her within her limits.
+  claim if old @pumps is :running(job) and @pumps is :done {
+    @at_rest == (old @at_rest).shifted(job.order.route, job.order.liters, :stopped)
+      and is_safe(@as_loaded.limits, @at_rest.stability())
+  }
+
+  if now <= @clock { return }
+  elapsed = now - @clock
+  @clock = now
+
+  :running(job) = @pumps else return
+  if elapsed < job.order.seconds() - job.second {
+    @pumps = :running(Job { order: job.order, second: job.second + elapsed })
+  } else {
+    @at_rest = job.order.ship_stopped_at(@at_rest, job.order.seconds())
+    @pumps = :done
+  }
+}

@@ -1,0 +1,33 @@
+import ./samples { bothnia }
+
+fn Rehearsal.levels(self) -> List<Int> { @ship().tanks.map(tank => tank.liters) }
+
+const heel: Request = Request { from: "port", to: "starboard", liters: 10_000 }
+
+test "a transfer moves water a second at a time, from when it's ordered" {
+  var rehearsal = Rehearsal(bothnia())
+  rehearsal.advance_to(100)
+  expect rehearsal.start(heel).seconds() == 3
+  expect rehearsal.levels()[..2] == [300_000, 300_000]
+  rehearsal.advance_to(102)
+  expect rehearsal.levels()[..2] == [292_000, 308_000]
+  rehearsal.advance_to(each(103, 1 << 56))
+  expect rehearsal.levels() == [290_000, 310_000, 150_000, 210_000, 360_000, 0]
+  expect rehearsal.pumps == :done
+}
+
+test "one order runs at a time" {
+  var rehearsal = Rehearsal(bothnia())
+  _ = rehearsal.start(heel)
+  rehearsal.advance_to(2)
+  expect rehearsal.start(Request { from: "bow", to: "stern", liters: 1 }) fails :busy
+  rehearsal.advance_to(3)
+  _ = rehearsal.start(heel)
+}
+
+test "a tank that has been pumped empty stops sloshing" {
+  var rehearsal = Rehearsal(bothnia())
+  _ = rehearsal.start(Request { from: "bow", to: "stern", liters: 150_000 })
+  rehearsal.advance_to(75)
+  expect not rehearsal.ship().tanks[2].sloshes()
+}
