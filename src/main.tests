@@ -1,6 +1,7 @@
 // These tests run the real main on a simulated network and clock, so a wait takes no time and a
 // race can be repeated.
-import server/scenarios { checkpoint, send_sigterm, write_bytes }
+import tasks
+import server/scenarios { checkpoint, close, send_sigterm, wait, write_bytes }
 import ./samples { bothnia_json }
 
 const arguments: [Str; 4] = ["--listen", "127.0.0.1:8090", "--ship", "ship.json"]
@@ -41,10 +42,73 @@ test "PUMPS lists the pumps from the ship's file" with scenarios {
 
 test "STATUS and STABILITY show how the ship floats" with scenarios {
   with_server(() => {
-    expect ask("mate", "STATUS") == "OK lean=0.00 trim=0.000 draft=6.000 gm=1.763 alarm=none"
+    expect ask("mate", "STATUS")
+      == "OK lean=0.00 trim=0.000 draft=6.000 gm=1.763 alarm=none pumps=idle"
     expect ask("mate", "STABILITY")
       == "OK cg_forward=0.000 cg_starboard=0.000 cg_up=7.853 slosh_loss=0.105 gm=1.763 "
         + "min_gm=0.500 max_lean=6.00"
+  })
+}
+
+test "one officer watches another's transfer lean the ship" with scenarios {
+  with_server(() => {
+    expect ask("mate", "TRANSFER port starboard 50000") == "OK pump=heeling seconds=13"
+    wait(5s)
+    expect ask("master", "STATUS")
+      == "OK lean=1.17 trim=0.000 draft=6.000 gm=1.763 alarm=none pumps=running seconds_left=8"
+    expect ask("master", "TRANSFER bow stern 1") == "ERR busy"
+
+    close("mate")  // The order doesn't depend on the connection that gave it.
+    wait(8s)
+    expect ask("master", "STATUS")
+      == "OK lean=2.93 trim=0.000 draft=6.000 gm=1.760 alarm=none pumps=done"
+    expect ask("master", "TANKS").contains("port liters=250000 ")
+  })
+}
+
+test "each refusal names its limit, and moves no water" with scenarios {
+  with_server(() => {
+    before = ask("mate", "TANKS")
+    for (order, reply) in [
+      ("port starboard 150000", "ERR lean second=26 lean=6.11 max_lean=6.00"),
+      ("starboard port 102260", "ERR lean second=26 lean=-6.01 max_lean=6.00"),
+      ("bottom-fore bottom-aft 360000", "ERR stability second=0 gm=0.248 min_gm=0.500"),
+      ("bow stern 150001", "ERR not-enough-water tank=bow liters=150000"),
+      ("port bottom-fore 1", "ERR not-enough-room tank=bottom-fore room=0"),
+      ("bow port 1", "ERR no-pump"),
+      ("bow bow 1", "ERR same-tank"),
+      ("bow galley 1", "ERR no-such-tank tank=galley"),
+      ("bow stern", "ERR usage TRANSFER from to liters"),
+    ] {
+      expect ask("mate", "TRANSFER {order}") == reply
+    }
+
+    wait(1m)
+    expect ask("mate", "TANKS") == before
+  })
+}
+
+// Any one of these transfers is safe, and any two would lean her too far.
+test "of officers who give an order at once, only one is obeyed" with scenarios {
+  with_server(() => {
+    replies = simulate(only: [], () => {
+      tasks.map_index(3, i => ask("officer-{i}", "TRANSFER port starboard 80000"))
+    })
+
+    expect replies.sorted() == ["ERR busy", "ERR busy", "OK pump=heeling seconds=20"]
+    wait(1m)
+    expect ask("mate", "TANKS").contains("port liters=220000 ")
+  })
+}
+
+test "--speed runs the ship's clock faster" with scenarios {
+  settings = arguments[..] + ["--speed", "60"]
+  scenarios.run(main, settings: settings, files: [("ship.json", bothnia_json)], () => {
+    expect ask("mate", "TRANSFER bottom-fore stern 150000") == "OK pump=service seconds=300"
+    wait(4s)
+    expect ask("mate", "STATUS").contains("pumps=running")
+    wait(1s)
+    expect ask("mate", "STATUS").ends_with("pumps=done")
   })
 }
 

@@ -1,17 +1,21 @@
 // Reads a line from an officer as a command.
+import ./order { Amount }
+import ./planning { Request }
+import ./tank { Name }
 
-pub type Command = status | stability | tanks | pumps | help | quit
+pub type Command = status | stability | tanks | pumps | order(Request) | help | quit
 
 // A line is `:usage` if it has a command's verb with the wrong words after it.
 pub type BadLine = unknown_verb | usage(Verb)
 
-pub table Verb | usage: Str  | purpose: Str {
-  status       | "STATUS"    | "show the lean, trim and draft"
-  stability    | "STABILITY" | "show the center of gravity, the loss to sloshing and the limits"
-  tanks        | "TANKS"     | "list each tank's level"
-  pumps        | "PUMPS"     | "list each pump's rate and tanks"
-  help         | "HELP"      | "list the commands"
-  quit         | "QUIT"      | "close the connection"
+pub table Verb | usage: Str                | purpose: Str {
+  status       | "STATUS"                  | "show the lean, trim, draft and what the pumps are doing"
+  stability    | "STABILITY"               | "show the center of gravity, the loss to sloshing and the limits"
+  tanks        | "TANKS"                   | "list each tank's level"
+  pumps        | "PUMPS"                   | "list each pump's rate and tanks"
+  transfer     | "TRANSFER from to liters" | "pump water from one tank to another"
+  help         | "HELP"                    | "list the commands"
+  quit         | "QUIT"                    | "close the connection"
 }
 
 // Upper and lower case are the same, in verbs and in names.
@@ -28,12 +32,27 @@ fn parse_arguments(verb: Verb, words: [Str]) -> Command? {
     (:stability, []) => :stability
     (:tanks, []) => :tanks
     (:pumps, []) => :pumps
+    (:transfer, [from, to, liters]) => :order(try parse_request(from, to, liters))
     (:help, []) => :help
     (:quit, []) => :quit
     else => none
   }
 }
 
+fn parse_request(from: Str, to: Str, liters: Str) -> Request? {
+  Request {
+    from: try Name.of(from),
+    to: try Name.of(to),
+    liters: try Amount.of(try liters.parse_digits(10)),
+  }
+}
+
 expect parse(" Tanks ") == :tanks
 expect parse("TANKS now") fails :usage(:tanks)
 expect parse("GET / HTTP/1.1") fails :unknown_verb
+expect parse("transfer Bow STERN 5") == :order(Request { from: "bow", to: "stern", liters: 5 })
+
+test "liters are a whole number from 1 up" {
+  liters = each("", "0", "-1", "+1", "1.5", "1e3", "5 5", "125000000001", "99999999999999999999999")
+  expect parse("TRANSFER bow stern {liters}") fails :usage(:transfer)
+}

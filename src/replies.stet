@@ -1,8 +1,12 @@
 // The wording of each reply, without its final line break.
+import ./order { Order }
+import ./planning { Refusal }
 import ./protocol { BadLine, Verb }
 import ./readings { arm }
+import ./rehearsal { Pumps, Rehearsal }
+import ./safety { Breach }
 import ./ship { Ship }
-import ./stability { Stability }
+import ./stability { Limits, Stability }
 import ./tank { Tank }
 
 // The count comes first, so that a client knows how many lines follow.
@@ -12,7 +16,8 @@ fn listing(lines: [Text]) -> Text {
   reply
 }
 
-pub fn status(ship: Ship) -> Text {
+pub fn status(rehearsal: Rehearsal) -> Text {
+  ship = rehearsal.ship()
   state = ship.stability()
   [
     "OK lean={lean(state)}",
@@ -20,7 +25,16 @@ pub fn status(ship: Ship) -> Text {
     "draft={readings.draft(ship.hull, state)}",
     "gm={readings.gm(state)}",
     "alarm={ship.limits.broken_by(state)?.name else "none"}",
+    "pumps={activity(rehearsal.pumps)}",
   ].join(" ")
+}
+
+fn activity(doing: Pumps) -> Text {
+  match doing {
+    :idle => "idle"
+    :running(job) => "running seconds_left={job.order.seconds() - job.second}"
+    :done => "done"
+  }
 }
 
 fn lean(state: Stability) -> Text { readings.lean(state)?.text() else "unstable" }
@@ -52,6 +66,30 @@ pub fn pumps(ship: Ship) -> Text {
   listing(ship.pumps.map(pump => {
     "{pump.name} liters_per_second={pump.liters_per_second} tanks={pump.tanks.join(",")}"
   }))
+}
+
+pub fn started(order: Order) -> Text { "OK pump={order.pump} seconds={order.seconds()}" }
+
+pub fn refusal(why: Refusal, limits: Limits) -> Text {
+  match why {
+    :busy => "ERR busy"
+    :no_such_tank(name) => "ERR no-such-tank tank={name}"
+    :same_tank => "ERR same-tank"
+    :no_pump => "ERR no-pump"
+    :not_enough_water(name, liters) => "ERR not-enough-water tank={name} liters={liters}"
+    :not_enough_room(name, room) => "ERR not-enough-room tank={name} room={room}"
+    :too_long(seconds) => "ERR too-long seconds={seconds} max_seconds={planning.max_seconds}"
+    :unsafe(breach) => "ERR {broken_limit(breach, limits)}"
+  }
+}
+
+fn broken_limit(breach: Breach, limits: Limits) -> Text {
+  reading_and_limit = match breach.limit {
+    :stability => "gm={readings.gm(breach.state)} min_gm={limits.min_gm}"
+    :lean => "lean={lean(breach.state)} max_lean={limits.max_lean}"
+  }
+
+  "{breach.limit.name} second={breach.second} {reading_and_limit}"
 }
 
 pub fn help() -> Text {

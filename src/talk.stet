@@ -1,10 +1,15 @@
 // Handles one connection: it reads each line, carries it out, and sends the reply.
 import net
+import shared_state { SharedState }
 import tasks
 import server/listener
-import ./protocol { Command }
+import ./commands
+import ./protocol
+import ./rehearsal { Rehearsal }
 import ./replies
-import ./ship { Ship }
+import ./ship_clock { ShipClock }
+
+pub shared port Shared = SharedState<Rehearsal>
 
 const max_line_size = 256
 
@@ -16,7 +21,7 @@ pub const options: listener.Options = listener.Options {
   limits: tasks.Limits { cpu: :per_slice(10s), memory: 1 << 20 },
 }
 
-pub fn handle_connection(edit connection: listener.Connection, ship: Ship) {
+pub fn handle_connection(edit connection: listener.Connection, clock: ShipClock) {
   loop {
     connection.mark_idle()  // A shutdown doesn't wait for a connection that is between requests.
     line = connection.read_line(max_line_size)
@@ -30,19 +35,13 @@ pub fn handle_connection(edit connection: listener.Connection, ship: Ship) {
       continue
     }
 
-    connection.send("{carry_out(ship, command)}\n")
-    if command is :quit { return }
-  }
-}
+    // No timer moves the water. Each command first brings the ship up to date, in the same change.
+    reply = shared_state.change(Shared, (rehearsal, _) => {
+      commands.carry_out(edit rehearsal, command, clock.now())
+    })
 
-fn carry_out(ship: Ship, command: Command) -> Text {
-  match command {
-    :status => replies.status(ship)
-    :stability => replies.balance(ship)
-    :tanks => replies.tanks(ship)
-    :pumps => replies.pumps(ship)
-    :help => replies.help()
-    :quit => "OK bye"
+    connection.send("{reply}\n")
+    if command is :quit { return }
   }
 }
 
