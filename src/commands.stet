@@ -18,6 +18,14 @@ pub fn carry_out(edit rehearsal: Rehearsal, command: Command, now: Size) -> Text
 
       replies.started(order)
     }
+    :stop => {
+      rehearsal.stop()
+      "OK"
+    }
+    :reset => {
+      rehearsal.reset()
+      "OK"
+    }
     :help => replies.help()
     :quit => "OK bye"
   }

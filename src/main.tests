@@ -101,6 +101,24 @@ test "of officers who give an order at once, only one is obeyed" with scenarios 
   })
 }
 
+test "STOP holds the lean, and RESET starts over even in the middle of an order" with scenarios {
+  with_server(() => {
+    before = [ask("mate", "STATUS"), ask("mate", "TANKS")]
+    expect ask("mate", "TRANSFER port starboard 50000").starts_with("OK")
+    wait(5s)
+    expect ask("master", "STOP") == "OK"
+    wait(1m)
+    expect ask("mate", "STATUS")
+      == "OK lean=1.17 trim=0.000 draft=6.000 gm=1.763 alarm=none pumps=stopped"
+
+    expect ask("mate", "TRANSFER bow stern 50000").starts_with("OK")
+    wait(5s)
+    expect ask("master", "RESET") == "OK"
+    wait(1m)
+    expect [ask("mate", "STATUS"), ask("mate", "TANKS")] == before
+  })
+}
+
 test "--speed runs the ship's clock faster" with scenarios {
   settings = arguments[..] + ["--speed", "60"]
   scenarios.run(main, settings: settings, files: [("ship.json", bothnia_json)], () => {

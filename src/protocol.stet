@@ -3,7 +3,7 @@ import ./order { Amount }
 import ./planning { Request }
 import ./tank { Name }
 
-pub type Command = status | stability | tanks | pumps | order(Request) | help | quit
+pub type Command = status | stability | tanks | pumps | order(Request) | stop | reset | help | quit
 
 // A line is `:usage` if it has a command's verb with the wrong words after it.
 pub type BadLine = unknown_verb | usage(Verb)
@@ -14,6 +14,8 @@ pub table Verb | usage: Str                | purpose: Str {
   tanks        | "TANKS"                   | "list each tank's level"
   pumps        | "PUMPS"                   | "list each pump's rate and tanks"
   transfer     | "TRANSFER from to liters" | "pump water from one tank to another"
+  stop         | "STOP"                    | "stop the pumps"
+  reset        | "RESET"                   | "start again with the ship as she was loaded"
   help         | "HELP"                    | "list the commands"
   quit         | "QUIT"                    | "close the connection"
 }
@@ -33,6 +35,8 @@ fn parse_arguments(verb: Verb, words: [Str]) -> Command? {
     (:tanks, []) => :tanks
     (:pumps, []) => :pumps
     (:transfer, [from, to, liters]) => :order(try parse_request(from, to, liters))
+    (:stop, []) => :stop
+    (:reset, []) => :reset
     (:help, []) => :help
     (:quit, []) => :quit
     else => none

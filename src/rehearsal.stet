@@ -11,7 +11,7 @@ import ./stability { is_safe }
 pub data Job { order: Order, second: Size }
 
 // Every case but `running` is a way for the pumps to be at rest.
-pub type Pumps = idle | running(Job) | done
+pub type Pumps = idle | running(Job) | done | stopped
 
 pub type Rehearsal {
   pub readonly as_loaded: Ship,
@@ -86,4 +86,24 @@ pub fn Rehearsal.advance_to(edit self, now: Size) {
     @at_rest = job.order.ship_stopped_at(@at_rest, job.order.seconds())
     @pumps = :done
   }
+}
+
+// Stops the order, if there is one, and leaves the water where it is.
+pub fn Rehearsal.stop(edit self) {
+  claim @pumps is not :running(_)
+  claim if old @pumps is :running(job) {
+    @at_rest == (old @at_rest).shifted(job.order.route, job.order.shift_at(job.second), :stopped)
+      and is_safe(@as_loaded.limits, @at_rest.stability())
+  } else {
+    self == old self
+  }
+
+  :running(job) = @pumps else return
+  @at_rest = job.order.ship_stopped_at(@at_rest, job.second)
+  @pumps = :stopped
+}
+
+pub fn Rehearsal.reset(edit self) {
+  @at_rest = @as_loaded
+  @pumps = :idle
 }

@@ -31,3 +31,18 @@ test "a tank that has been pumped empty stops sloshing" {
   rehearsal.advance_to(75)
   expect not rehearsal.ship().tanks[2].sloshes()
 }
+
+test "a stop leaves the water where it is, and the next order starts from there" {
+  var rehearsal = Rehearsal(bothnia())
+  _ = rehearsal.start(heel)
+  rehearsal.advance_to(1)
+  rehearsal.stop()
+  rehearsal.advance_to(50)
+  expect rehearsal.levels()[..2] == [296_000, 304_000]
+
+  _ = rehearsal.start(heel)
+  rehearsal.advance_to(60)
+  rehearsal.stop()
+  expect rehearsal.levels()[..2] == [286_000, 314_000]
+  expect rehearsal.pumps == :done
+}

@@ -34,6 +34,7 @@ fn activity(doing: Pumps) -> Text {
     :idle => "idle"
     :running(job) => "running seconds_left={job.order.seconds() - job.second}"
     :done => "done"
+    :stopped => "stopped"
   }
 }
 

@@ -73,10 +73,10 @@ pub fn Ship.shifted(self, route: Route, shift: Int, pumping: Pumping) -> Ship {
   // The harm: no liter is gained or lost.
   claim result.ballast_liters() == @ballast_liters()
 
-  var tanks = @tanks
+  var tanks = copy @tanks
   tanks[route.from] = @tanks[route.from].after_gaining(-shift, pumping)
   tanks[route.to] = @tanks[route.to].after_gaining(shift, pumping)
-  Ship { ..self, tanks }
+  Ship { ..copy self, tanks }
 }
 
 // The same water is in each tank, and sloshes no more in `calm` than in `rough`.
