@@ -66,6 +66,24 @@ test "one officer watches another's transfer lean the ship" with scenarios {
   })
 }
 
+test "ROCK leans her to each side in turn, and leaves the water where it began" with scenarios {
+  with_server(() => {
+    before = ask("mate", "TANKS")
+    expect ask("mate", "ROCK port starboard 110000 2")
+      == "ERR lean second=26 lean=6.11 max_lean=6.00"
+    expect ask("mate", "ROCK port starboard 100000 2") == "OK pump=heeling seconds=200"
+    wait(25s)
+    for lean in ["5.87", "-5.87", "5.87", "-5.87"] {
+      expect ask("mate", "STATUS").starts_with("OK lean={lean} ")
+      wait(50s)
+    }
+
+    expect ask("mate", "STATUS")
+      == "OK lean=0.00 trim=0.000 draft=6.000 gm=1.763 alarm=none pumps=done"
+    expect ask("mate", "TANKS") == before
+  })
+}
+
 test "each refusal names its limit, and moves no water" with scenarios {
   with_server(() => {
     before = ask("mate", "TANKS")

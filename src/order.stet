@@ -8,23 +8,59 @@ import ./stability { is_safe }
 import ./tank { Name }
 
 pub type Amount = Liters where it >= 1
+pub type Cycles = Int where 1 <= it <= 100_000
 
-pub data Order { route: Route, liters: Amount, pump: Name, liters_per_second: Rate }
+// A *stroke* moves the order's liters once, and a transfer is one stroke. A cycle of rocking is
+// four: out along the route, back to the start, as far the other way, and back again.
+pub type Motion = transfer | rock(Cycles)
 
-// In the last second, the pump moves only what's left.
-pub fn Order.seconds(self) -> Size { @liters.ceil_div(@liters_per_second) }
+pub data Order { route: Route, liters: Amount, motion: Motion, pump: Name, liters_per_second: Rate }
+
+fn Order.stroke_seconds(self) -> Amount { @liters.ceil_div(@liters_per_second) }
+
+pub fn Order.seconds(self) -> Size {
+  claim result >= 1
+
+  match @motion {
+    :transfer => @stroke_seconds()
+    :rock(cycles) => 4 * cycles * @stroke_seconds()
+  }
+}
+
+// The liters that have moved some way into a stroke. Its last second moves only what's left.
+fn Order.stroke_at(self, second: Size) -> Liters {
+  claim result == min(second * @liters_per_second, @liters)
+
+  if second >= @stroke_seconds() { @liters } else { second * @liters_per_second }
+}
 
 // The net liters that have gone along the route after this many seconds.
 pub fn Order.shift_at(self, second: Size) -> Int {
-  claim 0 <= result <= @liters
+  claim -@liters <= result <= @liters
+  claim if @motion is :transfer { result >= 0 }
   claim if second == 0 { result == 0 }
-  claim if second >= @seconds() { result == @liters }
 
-  if second >= @seconds() { @liters } else { second * @liters_per_second }
+  // A transfer ends with all its water moved, and rocking ends with it back where it began.
+  claim if second >= @seconds() {
+    result == if @motion is :transfer { @liters } else { 0 }
+  }
+
+  if @motion is :transfer { return @stroke_at(second) }
+  if second >= @seconds() { return 0 }
+
+  stroke = @stroke_seconds()
+  phase = second % (4 * stroke)
+  if phase <= stroke { return @stroke_at(phase) }
+  if phase <= 2 * stroke { return @stroke_at(2 * stroke - phase) }
+  if phase <= 3 * stroke { return -@stroke_at(phase - 2 * stroke) }
+  -@stroke_at(4 * stroke - phase)
 }
 
 // The tanks have the water and the room for the whole order.
-pub spec fn fits(order: Order, ship: Ship) -> Bool { can_shift(ship, order.route, order.liters) }
+pub spec fn fits(order: Order, ship: Ship) -> Bool {
+  can_shift(ship, order.route, order.liters)
+    and (order.motion is :transfer or can_shift(ship, order.route, -order.liters))
+}
 
 // The ship at one step of the order, with the pump running. Step 0 is the moment that it starts.
 pub fn Order.ship_at(self, start: Ship, second: Size) -> Ship {
@@ -45,11 +81,4 @@ pub fn Order.ship_stopped_at(self, start: Ship, second: Size) -> Ship {
   stopped = start.shifted(@route, @shift_at(second), :stopped)
   proof ship.calmer_is_as_safe(stopped, @ship_at(start, second))
   stopped
-}
-
-test "a transfer runs at the pump's rate until it's done" {
-  order = Order { route: Route { from: 0, to: 1 }, liters: 25, pump: "p", liters_per_second: 10 }
-  expect order.seconds() == 3
-  expect List.filled_by(5, second => order.shift_at(second)) == [0, 10, 20, 25, 25]
-  expect Order { ..order, liters: 30 }.seconds() == 3
 }

@@ -2,7 +2,7 @@
 must only panic explicitly
 
 import ./geometry { Liters }
-import ./order { Amount, Order, fits }
+import ./order { Amount, Motion, Order, fits }
 import ./pump
 import ./safety { Breach, is_safe_at }
 import ./ship { Route, Ship }
@@ -11,7 +11,7 @@ import ./tank { Name, Tank }
 // Every second of an order is simulated before it starts, so this bounds the work for one request.
 pub const max_seconds = 24 * 60 * 60
 
-pub data Request { from: Name, to: Name, liters: Amount }
+pub data Request { from: Name, to: Name, liters: Amount, motion: Motion = :transfer }
 
 pub type Refusal =
   | busy
@@ -36,6 +36,7 @@ pub spec fn is_order_for(order: Order, ship: Ship, request: Request) -> Bool {
     and ship.tanks[order.route.from].name == request.from
     and ship.tanks[order.route.to].name == request.to
     and order.liters == request.liters
+    and order.motion == request.motion
 }
 
 pub fn order_for(ship: Ship, request: Request) -> Order {
@@ -53,6 +54,7 @@ pub fn order_for(ship: Ship, request: Request) -> Order {
   Order {
     route: Route { from, to },
     liters: request.liters,
+    motion: request.motion,
     pump: chosen.name,
     liters_per_second: chosen.liters_per_second,
   }
@@ -74,6 +76,7 @@ pub fn refusal(order: Order, ship: Ship) -> Refusal? {
   from = ship.tanks[order.route.from]
   to = ship.tanks[order.route.to]
   if shortage(from, to, order.liters) is some(why) { return why }
+  if order.motion is :rock(_) and shortage(to, from, order.liters) is some(why) { return why }
   if order.seconds() > max_seconds { return :too_long(order.seconds()) }
   :unsafe(try safety.first_breach(order, ship))
 }

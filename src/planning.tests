@@ -1,7 +1,13 @@
 import ./samples { bothnia, bothnia_file }
 
-fn verdict(ship: Ship, from: Name, to: Name, liters: Amount) -> Refusal? {
-  order = order_for(ship, Request { from, to, liters }) catch why { return why }
+fn verdict(
+  ship: Ship,
+  from: Name,
+  to: Name,
+  liters: Amount,
+  motion: Motion = :transfer,
+) -> Refusal? {
+  order = order_for(ship, Request { from, to, liters, motion }) catch why { return why }
   refusal(order, ship)
 }
 
@@ -29,4 +35,20 @@ test "an order may take a day" {
 test "an unsafe order is refused with its limit" {
   expect verdict(bothnia(), "port", "starboard", 200_000)
     is some(:unsafe(Breach { limit: :lean, .. }))
+}
+
+test "rocking needs water and room for the swing back too" {
+  expect verdict(bothnia(), "stern", "bow", 150_000, :rock(1)) is none
+  expect verdict(bothnia(), "stern", "bow", 150_001, :rock(1)) == :not_enough_water("bow", 150_000)
+  expect verdict(bothnia(), "bottom-fore", "stern", 1, :rock(1))
+    == :not_enough_room("bottom-fore", 0)
+}
+
+test "rocking is refused if only the swing back leans her too far" {
+  listing = bothnia().shifted(Route { from: 1, to: 0 }, 50_000, :stopped)
+  expect verdict(listing, "port", "starboard", 60_000) is none
+
+  // The pump passes the starting point at second 30, and has taken 56,000 liters more by 44.
+  expect verdict(listing, "port", "starboard", 60_000, :rock(3))
+    is some(:unsafe(Breach { limit: :lean, second: 44, .. }))
 }

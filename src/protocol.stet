@@ -1,5 +1,5 @@
 // Reads a line from an officer as a command.
-import ./order { Amount }
+import ./order { Amount, Cycles, Motion }
 import ./planning { Request }
 import ./tank { Name }
 
@@ -8,16 +8,17 @@ pub type Command = status | stability | tanks | pumps | order(Request) | stop | 
 // A line is `:usage` if it has a command's verb with the wrong words after it.
 pub type BadLine = unknown_verb | usage(Verb)
 
-pub table Verb | usage: Str                | purpose: Str {
-  status       | "STATUS"                  | "show the lean, trim, draft and what the pumps are doing"
-  stability    | "STABILITY"               | "show the center of gravity, the loss to sloshing and the limits"
-  tanks        | "TANKS"                   | "list each tank's level"
-  pumps        | "PUMPS"                   | "list each pump's rate and tanks"
-  transfer     | "TRANSFER from to liters" | "pump water from one tank to another"
-  stop         | "STOP"                    | "stop the pumps"
-  reset        | "RESET"                   | "start again with the ship as she was loaded"
-  help         | "HELP"                    | "list the commands"
-  quit         | "QUIT"                    | "close the connection"
+pub table Verb | usage: Str                   | purpose: Str {
+  status       | "STATUS"                     | "show the lean, trim, draft and what the pumps are doing"
+  stability    | "STABILITY"                  | "show the center of gravity, the loss to sloshing and the limits"
+  tanks        | "TANKS"                      | "list each tank's level"
+  pumps        | "PUMPS"                      | "list each pump's rate and tanks"
+  transfer     | "TRANSFER from to liters"    | "pump water from one tank to another"
+  rock         | "ROCK from to liters cycles" | "swing that much water to each side and back"
+  stop         | "STOP"                       | "stop the pumps"
+  reset        | "RESET"                      | "start again with the ship as she was loaded"
+  help         | "HELP"                       | "list the commands"
+  quit         | "QUIT"                       | "close the connection"
 }
 
 // Upper and lower case are the same, in verbs and in names.
@@ -34,7 +35,11 @@ fn parse_arguments(verb: Verb, words: [Str]) -> Command? {
     (:stability, []) => :stability
     (:tanks, []) => :tanks
     (:pumps, []) => :pumps
-    (:transfer, [from, to, liters]) => :order(try parse_request(from, to, liters))
+    (:transfer, [from, to, liters]) => :order(try parse_request(from, to, liters, :transfer))
+    (:rock, [from, to, liters, cycles]) => {
+      motion = Motion.rock(try Cycles.of(try cycles.parse_digits(10)))
+      :order(try parse_request(from, to, liters, motion))
+    }
     (:stop, []) => :stop
     (:reset, []) => :reset
     (:help, []) => :help
@@ -43,11 +48,12 @@ fn parse_arguments(verb: Verb, words: [Str]) -> Command? {
   }
 }
 
-fn parse_request(from: Str, to: Str, liters: Str) -> Request? {
+fn parse_request(from: Str, to: Str, liters: Str, motion: Motion) -> Request? {
   Request {
     from: try Name.of(from),
     to: try Name.of(to),
     liters: try Amount.of(try liters.parse_digits(10)),
+    motion,
   }
 }
 
@@ -55,6 +61,8 @@ expect parse(" Tanks ") == :tanks
 expect parse("TANKS now") fails :usage(:tanks)
 expect parse("GET / HTTP/1.1") fails :unknown_verb
 expect parse("transfer Bow STERN 5") == :order(Request { from: "bow", to: "stern", liters: 5 })
+expect parse("ROCK a b 5 2") == :order(Request { from: "a", to: "b", liters: 5, motion: :rock(2) })
+expect parse("ROCK a b 5 0") fails :usage(:rock)
 
 test "liters are a whole number from 1 up" {
   liters = each("", "0", "-1", "+1", "1.5", "1e3", "5 5", "125000000001", "99999999999999999999999")

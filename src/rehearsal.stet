@@ -67,11 +67,15 @@ pub fn Rehearsal.start(edit self, request: Request) -> Order fails Refusal {
   order
 }
 
+spec fn net_liters(order: Order) -> Int {
+  if order.motion is :transfer { order.liters } else { 0 }
+}
+
 // Runs the pumps up to a time on the ship's clock.
 pub fn Rehearsal.advance_to(edit self, now: Size) {
   // An order that ends has moved all that was asked, and leaves her within her limits.
   claim if old @pumps is :running(job) and @pumps is :done {
-    @at_rest == (old @at_rest).shifted(job.order.route, job.order.liters, :stopped)
+    @at_rest == (old @at_rest).shifted(job.order.route, net_liters(job.order), :stopped)
       and is_safe(@as_loaded.limits, @at_rest.stability())
   }
 
