@@ -22,6 +22,13 @@ pub fn carry_out(edit rehearsal: Rehearsal, command: Command, now: Size) -> Text
       rehearsal.stop()
       "OK"
     }
+    :sensor(name, sensor) => {
+      halted_by = rehearsal.set_sensor(name, sensor) catch why {
+        return replies.refusal(why, rehearsal.at_rest.limits)
+      }
+
+      if halted_by is some(limit) { replies.halted(limit) } else { "OK" }
+    }
     :reset => {
       rehearsal.reset()
       "OK"

@@ -137,6 +137,34 @@ test "STOP holds the lean, and RESET starts over even in the middle of an order"
   })
 }
 
+test "a failed sensor halts the rocking, and she stays put until it's repaired" with scenarios {
+  with_server(() => {
+    expect ask("mate", "ROCK port starboard 100000 5").starts_with("OK")
+    wait(20s)
+    expect ask("instructor", "SENSOR galley FAIL") == "ERR no-such-tank tank=galley"
+    expect ask("instructor", "SENSOR bottom-aft FAIL") == "OK pumps=halted limit=lean"
+    expect ask("mate", "TANKS").ends_with("liters=0 capacity=360000 level=assumed-partly-full")
+    expect ask("mate", "STATUS")
+      == "OK lean=8.21 trim=0.000 draft=6.000 gm=0.998 alarm=lean pumps=halted limit=lean"
+    expect ask("mate", "TRANSFER starboard port 80000")
+      == "ERR lean second=0 lean=8.21 max_lean=6.00"
+
+    expect ask("instructor", "sensor bottom-aft repair") == "OK"
+    expect ask("mate", "TRANSFER starboard port 80000") == "OK pump=heeling seconds=20"
+  })
+}
+
+// The order is safe only with the sensor working, so it's either refused or halted.
+test "a failure that races with an order never leaves it running" with scenarios {
+  with_server(() => {
+    lines = ["TRANSFER port starboard 100000", "SENSOR bottom-aft FAIL"]
+    replies = simulate(only: [], () => tasks.map(lines, line => ask(line, line)))
+    expect replies == ["OK pump=heeling seconds=25", "OK pumps=halted limit=lean"]
+      or replies == ["ERR lean second=15 lean=6.16 max_lean=6.00", "OK"]
+    expect not ask("mate", "STATUS").contains("running")
+  })
+}
+
 test "--speed runs the ship's clock faster" with scenarios {
   settings = arguments[..] + ["--speed", "60"]
   scenarios.run(main, settings: settings, files: [("ship.json", bothnia_json)], () => {

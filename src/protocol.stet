@@ -1,9 +1,19 @@
 // Reads a line from an officer as a command.
 import ./order { Amount, Cycles, Motion }
 import ./planning { Request }
-import ./tank { Name }
+import ./tank { Name, Sensor }
 
-pub type Command = status | stability | tanks | pumps | order(Request) | stop | reset | help | quit
+pub type Command =
+  | status
+  | stability
+  | tanks
+  | pumps
+  | order(Request)
+  | stop
+  | sensor(Name, Sensor)
+  | reset
+  | help
+  | quit
 
 // A line is `:usage` if it has a command's verb with the wrong words after it.
 pub type BadLine = unknown_verb | usage(Verb)
@@ -16,6 +26,7 @@ pub table Verb | usage: Str                   | purpose: Str {
   transfer     | "TRANSFER from to liters"    | "pump water from one tank to another"
   rock         | "ROCK from to liters cycles" | "swing that much water to each side and back"
   stop         | "STOP"                       | "stop the pumps"
+  sensor       | "SENSOR tank FAIL|REPAIR"    | "fail or repair a tank's level sensor"
   reset        | "RESET"                      | "start again with the ship as she was loaded"
   help         | "HELP"                       | "list the commands"
   quit         | "QUIT"                       | "close the connection"
@@ -41,6 +52,8 @@ fn parse_arguments(verb: Verb, words: [Str]) -> Command? {
       :order(try parse_request(from, to, liters, motion))
     }
     (:stop, []) => :stop
+    (:sensor, [name, "fail"]) => :sensor(try Name.of(name), :failed)
+    (:sensor, [name, "repair"]) => :sensor(try Name.of(name), :working)
     (:reset, []) => :reset
     (:help, []) => :help
     (:quit, []) => :quit

@@ -5,13 +5,14 @@ import ./order { Order, fits }
 import ./planning { Refusal, Request, is_allowed }
 import ./safety { is_safe_at }
 import ./ship { Ship }
-import ./stability { is_safe }
+import ./stability { Limit, is_safe }
+import ./tank { Name, Sensor }
 
 // An order, and how many of its seconds have passed.
 pub data Job { order: Order, second: Size }
 
 // Every case but `running` is a way for the pumps to be at rest.
-pub type Pumps = idle | running(Job) | done | stopped
+pub type Pumps = idle | running(Job) | done | stopped | halted(Limit)
 
 pub type Rehearsal {
   pub readonly as_loaded: Ship,
@@ -105,6 +106,28 @@ pub fn Rehearsal.stop(edit self) {
   :running(job) = @pumps else return
   @at_rest = job.order.ship_stopped_at(@at_rest, job.second)
   @pumps = :stopped
+}
+
+// The rest of a running order is simulated again, and it halts at once if it's no longer safe.
+// Returns the limit that halted it.
+pub fn Rehearsal.set_sensor(edit self, name: Name, sensor: Sensor) -> Limit? fails Refusal {
+  claim succeeds == (old @at_rest).tanks.any(tank => tank.name == name)
+  claim if succeeds {
+    @at_rest.tanks.any(tank => tank.name == name and tank.sensor == sensor)
+  }
+
+  at = planning.find_tank(@at_rest, name)
+  changed = @at_rest.with_sensor(at, sensor)
+  if @pumps is :running(job)
+      and safety.first_breach(job.order, changed, job.second) is some(breach) {
+    @at_rest = job.order.ship_stopped_at(changed, job.second)
+    @pumps = :halted(breach.limit)
+    prove @at_rest.tanks[at].name == name and @at_rest.tanks[at].sensor == sensor
+    return breach.limit
+  }
+
+  @at_rest = changed
+  none
 }
 
 pub fn Rehearsal.reset(edit self) {

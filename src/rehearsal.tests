@@ -1,3 +1,5 @@
+import ./readings
+import ./safety { Breach }
 import ./samples { bothnia }
 
 fn Rehearsal.levels(self) -> List<Int> { @ship().tanks.map(tank => tank.liters) }
@@ -45,4 +47,42 @@ test "a stop leaves the water where it is, and the next order starts from there"
   rehearsal.stop()
   expect rehearsal.levels()[..2] == [286_000, 314_000]
   expect rehearsal.pumps == :done
+}
+
+test "a failed sensor makes a full or empty tank slosh, until it's repaired" {
+  name: Name = each("bottom-fore", "bottom-aft")
+  hard_over = Request { ..heel, liters: 100_000 }
+  var rehearsal = Rehearsal(bothnia())
+  expect rehearsal.set_sensor(name, :failed) is none
+  expect readings.gm(rehearsal.ship().stability()) == 1.006
+  expect rehearsal.start(hard_over) fails :unsafe(Breach { limit: :lean, .. })
+
+  expect rehearsal.set_sensor(name, :working) is none
+  _ = rehearsal.start(hard_over)
+}
+
+test "a tank that's already partly full loses nothing more with its sensor" {
+  var rehearsal = Rehearsal(bothnia())
+  _ = rehearsal.set_sensor("port", :failed)
+  expect rehearsal.ship().stability() == bothnia().stability()
+}
+
+test "a failure halts an order whose later steps are no longer safe" {
+  var rehearsal = Rehearsal(bothnia())
+  _ = rehearsal.start(Request { ..heel, liters: 100_000 })
+  rehearsal.advance_to(2)
+  expect rehearsal.set_sensor("bottom-aft", :failed) == :lean
+  rehearsal.advance_to(100)
+  expect rehearsal.pumps == :halted(:lean)
+  expect rehearsal.levels()[..2] == [292_000, 308_000]
+}
+
+test "a failure lets an order go on if only its past steps would now be unsafe" {
+  var rehearsal = Rehearsal(bothnia())
+  _ = rehearsal.start(Request { ..heel, liters: 100_000, motion: :rock(1) })
+  rehearsal.advance_to(95)
+  expect rehearsal.set_sensor("bottom-aft", :failed) is none
+  rehearsal.advance_to(100)
+  expect rehearsal.pumps == :done
+  expect rehearsal.ship().tanks[5].sensor == :failed
 }

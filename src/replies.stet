@@ -6,7 +6,7 @@ import ./readings { arm }
 import ./rehearsal { Pumps, Rehearsal }
 import ./safety { Breach }
 import ./ship { Ship }
-import ./stability { Limits, Stability }
+import ./stability { Limit, Limits, Stability }
 import ./tank { Tank }
 
 // The count comes first, so that a client knows how many lines follow.
@@ -35,6 +35,7 @@ fn activity(doing: Pumps) -> Text {
     :running(job) => "running seconds_left={job.order.seconds() - job.second}"
     :done => "done"
     :stopped => "stopped"
+    :halted(limit) => "halted limit={limit.name}"
   }
 }
 
@@ -60,6 +61,7 @@ pub fn tanks(ship: Ship) -> Text {
 }
 
 fn level(tank: Tank) -> Str {
+  if tank.sensor is :failed { return "assumed-partly-full" }
   if tank.liters == 0 { "empty" } else if tank.room() == 0 { "full" } else { "partly-full" }
 }
 
@@ -70,6 +72,8 @@ pub fn pumps(ship: Ship) -> Text {
 }
 
 pub fn started(order: Order) -> Text { "OK pump={order.pump} seconds={order.seconds()}" }
+
+pub fn halted(limit: Limit) -> Text { "OK pumps={activity(:halted(limit))}" }
 
 pub fn refusal(why: Refusal, limits: Limits) -> Text {
   match why {

@@ -12,26 +12,27 @@ pub spec fn is_safe_at(order: Order, start: Ship, second: Size) -> Bool {
   fits(order, start) and is_safe(start.limits, order.ship_at(start, second).stability())
 }
 
-// `start` is the ship as she was when the order began.
-pub fn first_breach(order: Order, start: Ship) -> Breach? {
+// `start` is the ship as she was when the order began. Steps before `from_second` are past, and are
+// skipped.
+pub fn first_breach(order: Order, start: Ship, from_second: Size = 0) -> Breach? {
   proved require fits(order, start)
 
   claim if result is none {
-    every second in 0..=order.seconds() { is_safe_at(order, start, second) }
+    every second in from_second..=order.seconds() { is_safe_at(order, start, second) }
   }
 
   // A breach is real, it's the first, and it names the limit that is broken.
   claim if result is some(breach) {
-    breach.second <= order.seconds()
+    from_second <= breach.second <= order.seconds()
       and breach.state == order.ship_at(start, breach.second).stability()
       and start.limits.broken_by(breach.state) == breach.limit
-      and every second in 0..breach.second { is_safe_at(order, start, second) }
+      and every second in from_second..breach.second { is_safe_at(order, start, second) }
   }
 
   displacement = start.displacement()
   ballast = start.ballast_moments()
-  for second in 0..order.seconds() + 1 {
-    invariant every earlier in 0..second { is_safe_at(order, start, earlier) }
+  for second in from_second..order.seconds() + 1 {
+    invariant every earlier in from_second..second { is_safe_at(order, start, earlier) }
 
     shifted = moments_while_pumping(start, ballast, order.route, order.shift_at(second))
     state = Stability.of(start.hull, displacement, shifted)

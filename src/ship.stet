@@ -6,7 +6,7 @@ import ./hull { Hull }
 import ./moments { Moments, are_within, is_calmer }
 import ./pump { Pump }
 import ./stability { Limits, Stability, is_safe }
-import ./tank { Pumping, Tank }
+import ./tank { Pumping, Sensor, Tank }
 
 pub const max_tanks = 64
 pub const max_pumps = 64
@@ -63,11 +63,16 @@ pub fn Ship.shifted(self, route: Route, shift: Int, pumping: Pumping) -> Ship {
   proved require can_shift(self, route, shift)
 
   // One tank gains just what the other loses, and the rest are left alone.
-  claim result.tanks.size == @tanks.size
+  claim result.hull == @hull and result.limits == @limits and result.tanks.size == @tanks.size
   claim result.tanks[route.from].liters == @tanks[route.from].liters - shift
   claim result.tanks[route.to].liters == @tanks[route.to].liters + shift
   claim every at, tank in @tanks {
     if at != route.from and at != route.to { result.tanks[at] == tank }
+  }
+
+  // Pumping never repairs a sensor.
+  claim every at, tank in @tanks {
+    result.tanks[at].name == tank.name and result.tanks[at].sensor == tank.sensor
   }
 
   // The harm: no liter is gained or lost.
@@ -77,6 +82,29 @@ pub fn Ship.shifted(self, route: Route, shift: Int, pumping: Pumping) -> Ship {
   tanks[route.from] = @tanks[route.from].after_gaining(-shift, pumping)
   tanks[route.to] = @tanks[route.to].after_gaining(shift, pumping)
   Ship { ..copy self, tanks }
+}
+
+pub fn Ship.with_sensor(self, at: Size, sensor: Sensor) -> Ship {
+  proved require at < @tanks.size
+  claim result.hull == @hull and result.limits == @limits and result.tanks.size == @tanks.size
+  claim result.tanks[at].name == @tanks[at].name and result.tanks[at].sensor == sensor
+  claim result.ballast_liters() == @ballast_liters()
+
+  // The harm: a failure never hides a broken limit.
+  claim if sensor is :failed and is_safe(@limits, result.stability()) {
+    is_safe(@limits, @stability())
+  }
+
+  var tanks = copy @tanks
+  tanks[at] = @tanks[at].with_sensor(sensor)
+  changed = Ship { ..copy self, tanks }
+  prove if sensor is :failed and is_safe(@limits, changed.stability()) {
+    is_safe(@limits, @stability())
+  } by {
+    calmer_is_as_safe(self, changed)
+  }
+
+  changed
 }
 
 // The same water is in each tank, and sloshes no more in `calm` than in `rough`.

@@ -10,6 +10,7 @@ pub type Name = Text
     "must be 1 to 32 lower-case letters, digits or hyphens"
 
 pub type Pumping = running | stopped
+pub type Sensor = working | failed
 
 pub type Tank {
   pub readonly name: Name,
@@ -17,6 +18,7 @@ pub type Tank {
   pub readonly floor_center: Point,
   pub readonly liters: Liters,
   pub readonly pumping: Pumping = :stopped,
+  pub readonly sensor: Sensor = :working,
 }
   // No tank is overfilled.
   claim @liters <= @size.capacity()
@@ -37,12 +39,21 @@ pub fn Tank.after_gaining(self, liters: Int, pumping: Pumping) -> Tank {
   Tank { ..self, liters: @liters + liters, pumping }
 }
 
+pub fn Tank.with_sensor(self, sensor: Sensor) -> Tank { Tank { ..self, sensor } }
+
 // Water in a partly full tank has a free surface, which runs to the low side. A tank that is being
 // pumped always counts, or a step from full to empty would skip the moments when it sloshes.
-pub fn Tank.sloshes(self) -> Bool { 0 < @liters < @size.capacity() or @pumping is :running }
+pub fn Tank.sloshes(self) -> Bool {
+  0 < @liters < @size.capacity() or @pumping is :running or @sensor is :failed
+}
 
 pub fn Tank.moments(self) -> Moments {
   claim are_within(result, moments.max_for_one_mass)
+
+  // A failed sensor costs all the stability that a partly full tank does, whatever the real level.
+  claim if @sensor is :failed or 0 < @liters < @size.capacity() {
+    result.slosh_across == @size.surface_across() and result.slosh_along == @size.surface_along()
+  }
 
   on_floor = @floor_center.moments(@liters)
   Moments {
