@@ -1,5 +1,8 @@
 // The expected numbers were worked out separately, from the textbook formulas for a box.
+import ./rehearsal { Rehearsal }
+import ./replies
 import ./samples { bothnia, bothnia_file }
+import ./ship { Route, Ship }
 
 // The sample ship, with other levels in her six tanks.
 fn loaded(liters: [Int; 6]) -> Stability {
@@ -37,7 +40,7 @@ test "water in the bow puts the bow down" {
 
 test "one liter out of place makes both wide tanks slosh" {
   // Each has 12 * 20 * 20 * 20 / 12, or 8,000 m4, of free surface.
-  expect gm(loaded([300_000, 300_000, 150_000, 210_000, 359_999, 1])) == 0.248
+  expect gm(bothnia().shifted(Route { from: 4, to: 5 }, 1, :stopped).stability()) == 0.248
 }
 
 test "a ship with no stability has no lean or trim" {
@@ -61,4 +64,9 @@ test "a reading is past its limit exactly when the ship is" (max_lean: stability
   expect gm(state) == 0.5 and limits.broken_by(state) is none
   state.stiffness_across -= 1
   expect gm(state) == 0.499 and limits.broken_by(state) == :stability
+}
+
+test "any ship has readings, however strange her sizes" (ship: Ship) {
+  expect replies.status(Rehearsal(ship)).starts_with("OK lean=")
+  expect replies.balance(ship).starts_with("OK cg_forward=")
 }

@@ -4,7 +4,7 @@ import ./geometry { Block, Liters, Point }
 import ./hull { Hull }
 import ./pump { Pump }
 import ./ship { Ship, Tanks }
-import ./stability { Limits, MaxLean, MinGm }
+import ./stability { Limit, Limits, MaxLean, MinGm }
 import ./tank { Name, Tank }
 
 pub data LimitsEntry { min_gm_m: MinGm, max_lean_deg: MaxLean }
@@ -23,6 +23,7 @@ pub type Flaw =
   | piped_to_nothing(pump: Text, tank: Text)
   | bad_piping(Text)
   | sinks
+  | starts_unsafe(Limit)
 
 pub Flaw is Shown {
   fn text(self) -> LogLine {
@@ -36,6 +37,7 @@ pub Flaw is Shown {
       :piped_to_nothing(pump, name) => "pump {pump} is piped to {name}, which isn't a tank"
       :bad_piping(pump) => "pump {pump} has to list two or more tanks, each once"
       :sinks => "the ship is too heavy to float"
+      :starts_unsafe(limit) => "the ship starts past her {limit.name} limit"
     }
   }
 }
@@ -45,6 +47,9 @@ pub fn ShipFile.to_ship(self) -> Ship {
   loaded = Ship { hull: @hull, limits, tanks: build_tanks(@hull, @tanks), pumps: @pumps }
   check_pumps(@pumps, @tanks)
   if loaded.displacement() >= @hull.size.capacity() { fail Flaw.sinks }
+
+  // Every order would be refused at its first step.
+  if limits.broken_by(loaded.stability()) is some(limit) { fail Flaw.starts_unsafe(limit) }
   loaded
 }
 

@@ -48,3 +48,16 @@ test "a pump has its own name, and joins two or more real tanks" {
     "sea",
   )
 }
+
+test "a ship has to start within her limits" {
+  expect load_with(file => file.hull.center_of_gravity.up_m = 11) fails :starts_unsafe(:stability)
+  expect load_with(file => file.hull.center_of_gravity.starboard_m = 1) fails :starts_unsafe(:lean)
+}
+
+test "a ship can be unstable fore and aft, though she's stiff from side to side" {
+  expect load_with(file => {
+    file.hull.size = Block { length_m: 10, width_m: 160, height_m: 12 }
+    file.tanks = []
+    file.pumps = []
+  }) fails :starts_unsafe(:stability)
+}
