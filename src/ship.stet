@@ -13,7 +13,8 @@ pub const max_pumps = 64
 
 pub type Tanks = List<Tank> where it.size <= max_tanks
 
-pub data Ship { hull: Hull, limits: Limits, tanks: Tanks, pumps: List<Pump> }
+// Each command copies the ship, so the pumps, which never change, are shared between the copies.
+pub data Ship { hull: Hull, limits: Limits, tanks: Tanks, pumps: Frozen<List<Pump>> }
 
 // Two tanks, by their positions in the ship's list. A *shift* along a route is the net liters that
 // have gone from the first to the second, so it's negative if they went the other way.

@@ -44,7 +44,7 @@ pub Flaw is Shown {
 
 pub fn ShipFile.to_ship(self) -> Ship {
   limits = Limits(@limits.min_gm_m, @limits.max_lean_deg)
-  loaded = Ship { hull: @hull, limits, tanks: build_tanks(@hull, @tanks), pumps: @pumps }
+  loaded = Ship { hull: @hull, limits, tanks: build_tanks(@hull, @tanks), pumps: Frozen.of(@pumps) }
   check_pumps(@pumps, @tanks)
   if loaded.displacement() >= @hull.size.capacity() { fail Flaw.sinks }
 

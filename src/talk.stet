@@ -18,7 +18,7 @@ pub const options: listener.Options = listener.Options {
   read_timeout: 60s,
   files_per_connection: 0,
   shutdown_timeout: 4s,
-  limits: tasks.Limits { cpu: :per_slice(10s), memory: 1 << 20 },
+  limits: tasks.Limits { cpu: :per_slice(10s), memory: 4 << 20 },  // PUMPS can be 140 KB.
 }
 
 pub fn handle_connection(edit connection: listener.Connection, clock: ShipClock) {

@@ -1,0 +1,94 @@
+#!/usr/bin/env python3
+"""Gives the built server the largest ship and the longest orders, while other officers poll."""
+import json
+import os
+import socket
+import subprocess
+import time
+from concurrent.futures import ThreadPoolExecutor
+
+PORT = int(os.environ["PORT"])
+NAMES = [f"{i:032}" for i in range(64)]
+START_LITERS = 500_000_000
+
+
+def tank(i):
+    return {
+        "name": NAMES[i],
+        "size": {"length_m": 62.5, "width_m": 62.5, "height_m": 500},
+        "floor_center": {
+            "forward_m": 62.5 * (i // 8 - 3.5),
+            "starboard_m": 62.5 * (i % 8 - 3.5),
+            "up_m": 0,
+        },
+        "liters": START_LITERS,
+    }
+
+
+SHIP = {
+    "hull": {
+        "size": {"length_m": 500, "width_m": 500, "height_m": 500},
+        "weight_kg": 10_000_000_000,
+        "center_of_gravity": {"forward_m": 0, "starboard_m": 0, "up_m": 50},
+        "water_kg_per_m3": 1000,
+    },
+    "limits": {"min_gm_m": 0.15, "max_lean_deg": 30},
+    "tanks": [tank(i) for i in range(64)],
+    "pumps": [{"name": name, "liters_per_second": 1000, "tanks": NAMES} for name in NAMES],
+}
+
+
+class Officer:
+    def __init__(self):
+        self.stream = socket.create_connection(("127.0.0.1", PORT), timeout=60).makefile("rw")
+
+    def ask(self, line):
+        print(line, file=self.stream, flush=True)
+        return self.stream.readline().strip()
+
+    def listing(self, line):
+        count = int(self.ask(line).removeprefix("OK "))
+        return [self.stream.readline().split() for _ in range(count)]
+
+    def total_liters(self):
+        return sum(int(words[1].removeprefix("liters=")) for words in self.listing("TANKS"))
+
+
+def poll(_):
+    officer = Officer()
+    for _ in range(10):
+        assert officer.total_liters() == 64 * START_LITERS
+        assert " alarm=none " in officer.ask("STATUS")
+
+
+def rehearse():
+    mate = Officer()
+    route = f"{NAMES[0]} {NAMES[63]}"
+    assert len(mate.listing("PUMPS")) == 64
+    assert mate.ask(f"TRANSFER {route} 86400001") == "ERR too-long seconds=86401 max_seconds=86400"
+
+    for order in [f"ROCK {route} 1000 21600", f"TRANSFER {route} 86400000"]:
+        assert mate.ask("RESET") == "OK"
+        started = time.monotonic()
+        assert mate.ask(order) == f"OK pump={NAMES[0]} seconds=86400"
+        print(f"a day's {order.split()[0]} was checked in {time.monotonic() - started:.3f} s")
+
+    assert mate.ask(f"SENSOR {NAMES[5]} FAIL") == "OK"
+    started = time.monotonic()
+    with ThreadPoolExecutor(100) as pool:
+        list(pool.map(poll, range(100)))
+    print(f"100 officers polled 2,000 times in {time.monotonic() - started:.3f} s")
+    assert mate.ask("STOP") == "OK"
+    assert mate.total_liters() == 64 * START_LITERS
+
+
+with open("ship.json", "w") as file:
+    json.dump(SHIP, file)
+options = ["--listen", f"127.0.0.1:{PORT}", "--ship", "ship.json", "--speed", "600"]
+server = subprocess.Popen([os.environ["PROGRAM"], *options], stdout=subprocess.PIPE)
+try:
+    assert server.stdout.readline().startswith(b"listening on ")
+    rehearse()
+finally:
+    server.terminate()
+assert server.wait(timeout=10) == 0
