@@ -20,3 +20,23 @@
    safer than she is.
 4. A refusal names a limit that the order really would break, and it moves no water.
 5. An order that is within every limit is accepted, and moves just what was asked.
+
+## Other rules
+- A step is one second of pumping. Step 0 is the moment that the pump starts, and is checked too.
+- Both tanks of an order count as sloshing for as long as its pump runs, even when full or empty.
+- A ship that is exactly at a limit is within it. If a step breaks both, the refusal names stability.
+- GM is that of the weaker axis, across or fore and aft. There's no limit on trim.
+- GM is shown rounded down and the lean rounded up, so that a reading agrees with a refusal.
+- With no positive GM, the lean and trim read `unstable`. So does a trim of more than her length.
+- A tank with a failed sensor still shows its liters, with `level=assumed-partly-full`.
+- The ship's clock ticks in whole seconds, so an order's first step comes at the next tick.
+- An order goes on after its officer disconnects. `STOP` with nothing running is `OK`.
+- Of two pumps that are equally fast, the one listed first is used.
+- Liters are a whole number from 1 to 125 billion, and cycles from 1 to 100,000. Anything else is
+  `ERR usage`.
+- Commands and tank names may be typed in either case, and blank lines are ignored.
+- The connection is closed after `ERR unknown-command`, `ERR line-too-long` (over 256 bytes) or
+  `ERR server-full`, and after 30 minutes of silence.
+- The server exits with 2 if the ship's file is flawed: a number is out of range, a name is
+  repeated, a tank is overfilled, overlaps another or sticks out of the hull, a pump doesn't join
+  two or more real tanks, or the ship sinks or starts past a limit.
