@@ -1,5 +1,6 @@
 // Plays random rehearsals against the plain model, and compares all that an officer reads.
 import ./model { Figures, Model, Place, meters }
+import ./random_ships { random_ship }
 import ./samples { bothnia_file }
 import ./ship_file { ShipFile }
 
@@ -41,6 +42,7 @@ type FewCycles = Int where 0 <= it <= 2  // 0 is a transfer.
 type Step =
   | order(from: Place, to: Place, Lots, FewCycles)
   | heel(to_port: Bool, Lots, FewCycles)
+  | drain(from: Place, to: Place)  // until one is empty or the other is full
   | sensor(Place, has_failed: Bool)
   | wait(u8)
   | finish
@@ -84,6 +86,10 @@ fn Pair.play(edit self, step: Step) {
     :order(from, to, lots, cycles) => @order(from, to, lots * @lot, cycles)
     :heel(true, lots, cycles) => @order(1, 0, lots * @lot, cycles)
     :heel(false, lots, cycles) => @order(0, 1, lots * @lot, cycles)
+    :drain(from, to) => {
+      room = @model.capacity(to) - @model.levels[to]
+      @order(from, to, max(min(@model.levels[from], room), 1), 0)
+    }
     :sensor(place, has_failed) => {
       reply = @ask("SENSOR {@model.name(place)} {if has_failed { "FAIL" } else { "REPAIR" }}")
       expect reply == @model.set_sensor(place, has_failed)
@@ -141,5 +147,10 @@ fn Pair.rehearse(edit self, steps: [Step]) {
 test "a rehearsal on the sample ship agrees with the model" (steps: List<Step>) {
   // With lots of this size, her tanks often end up exactly full or empty.
   var pair = Pair(bothnia_file(), 30_000)
+  pair.rehearse(steps)
+}
+
+test "a rehearsal on a random ship agrees with the model" (seed: u64, steps: List<Step>) {
+  var pair = Pair(random_ship(seed), 5_000)
   pair.rehearse(steps)
 }
