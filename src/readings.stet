@@ -2,7 +2,7 @@
 // rounded up, so a reading is past a limit exactly when the ship is.
 import ./geometry { Meters }
 import ./hull { Hull }
-import ./stability { Degrees, Stability, slope_scale }
+import ./stability { Degrees, Limits, Stability, is_stable, slope_scale }
 
 // A moment divided by the displacement is a distance, such as that of the center of gravity.
 pub fn arm(state: Stability, moment: i128) -> Meters {
@@ -10,6 +10,9 @@ pub fn arm(state: Stability, moment: i128) -> Meters {
 }
 
 pub fn gm(state: Stability) -> Meters {
+  // The harm: the GM that's shown never disagrees with a refusal or an alarm, whatever the limit.
+  claim every limits: Limits { (result >= limits.min_gm) == is_stable(limits, state) }
+
   Meters.units(Int(state.stiffness().floor_div(i128(state.displacement))))
 }
 

@@ -38,25 +38,63 @@ test "water in the bow puts the bow down" {
   expect trim(bothnia().hull, state) == 0.655
 }
 
+test "a barge that's weaker fore and aft still leans by her stiffness across" {
+  var file = bothnia_file()
+  file.tanks = []
+  file.pumps = []
+  file.hull = Hull {
+    size: geometry.Block { length_m: 10, width_m: 20, height_m: 4 },
+    weight_kg: 400_000,
+    center_of_gravity: geometry.Point { forward_m: 0.1, starboard_m: 0.5, up_m: 3 },
+    water_kg_per_m3: 1_000,
+  }
+
+  // She draws 2 m, so GM is 1 + 20 * 20 / 24 - 3, or 14.667 m, across, and 2.167 m fore and aft.
+  // By the weaker one, she would lean 13 degrees.
+  barge = file.to_ship()
+  expect replies.status(Rehearsal(barge))
+    == "OK lean=1.96 trim=0.462 draft=2.000 gm=2.166 alarm=none pumps=idle"
+  expect replies.balance(barge)
+    .starts_with("OK cg_forward=0.100 cg_starboard=0.500 cg_up=3.000 slosh_loss=0.000 gm=2.166 ")
+}
+
+test "a trim is shown up to her length, by the bow or by the stern" {
+  side = each(1, -1)
+  var state = bothnia().stability()
+  state.weight.forward = side * state.stiffness_along
+  expect trim(bothnia().hull, state) == Meters.units(side * 80_000)
+  state.weight.forward += side
+  expect trim(bothnia().hull, state) is none
+}
+
 test "one liter out of place makes both wide tanks slosh" {
   // Each has 12 * 20 * 20 * 20 / 12, or 8,000 m4, of free surface.
   expect gm(bothnia().shifted(Route { from: 4, to: 5 }, 1, :stopped).stability()) == 0.248
 }
 
 test "a ship with no stability has no lean or trim" {
-  state = Stability { ..bothnia().stability(), stiffness_across: each(0, -1) }
+  var state = bothnia().stability()
+  stiffness = each(0, -1)
+  if each(true, false) {
+    state.stiffness_across = stiffness
+  } else {
+    state.stiffness_along = stiffness
+  }
+
   expect lean(state) is none
   expect trim(bothnia().hull, state) is none
 }
 
-test "a reading is past its limit exactly when the ship is" (max_lean: stability.MaxLean) {
+test "a reading is past its limit exactly when the ship is" {
+  max_lean = Degrees.units(each(1..=3_000))  // every limit that a ship's file may have
+  side = each(1, -1)
   limits = stability.Limits(0.5, max_lean)
   var state = bothnia().stability()
   at_limit = state.stiffness_across * limits.max_slope / slope_scale
   for (heeling, is_past) in [(at_limit, false), (at_limit + 1, true)] {
-    state.weight.starboard = heeling
+    state.weight.starboard = side * heeling
     expect (limits.broken_by(state) == :lean) == is_past
-    expect ((lean(state) else panic("she's stable")) > max_lean) == is_past
+    expect ((lean(state) else panic("she's stable")).abs() > max_lean) == is_past
   }
 
   state.weight.starboard = 0
