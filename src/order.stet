@@ -5,7 +5,7 @@ import ./geometry { Liters }
 import ./pump { Rate }
 import ./ship { Route, Ship, can_shift }
 import ./stability { is_safe }
-import ./tank { Name }
+import ./tank { Name, has_free_surface }
 
 pub type Amount = Liters where it >= 1
 pub type Cycles = Int where 1 <= it <= 100_000
@@ -62,9 +62,19 @@ pub spec fn fits(order: Order, ship: Ship) -> Bool {
     and (order.motion is :transfer or can_shift(ship, order.route, -order.liters))
 }
 
+pub spec fn both_slosh(ship: Ship, route: Route) -> Bool {
+  route.from < ship.tanks.size
+    and route.to < ship.tanks.size
+    and has_free_surface(ship.tanks[route.from].size, ship.tanks[route.from].moments())
+    and has_free_surface(ship.tanks[route.to].size, ship.tanks[route.to].moments())
+}
+
 // The ship at one step of the order, with the pump running. Step 0 is the moment that it starts.
 pub fn Order.ship_at(self, start: Ship, second: Size) -> Ship {
   proved require fits(self, start)
+
+  // Both tanks slosh at every step, even one at which they're full or empty.
+  claim both_slosh(result, @route)
 
   start.shifted(@route, @shift_at(second), :running)
 }

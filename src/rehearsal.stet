@@ -1,7 +1,7 @@
 // The one ship that all officers share, and the order that her pumps are carrying out.
 must only panic explicitly
 
-import ./order { Order, fits }
+import ./order { Order, both_slosh, fits }
 import ./planning { Refusal, Request, is_allowed }
 import ./safety { is_safe_at }
 import ./ship { Ship }
@@ -41,6 +41,7 @@ pub fn Rehearsal.ship(self) -> Ship {
   // The harms: officers never see water appear or vanish, or a pump running past a limit.
   claim result.ballast_liters() == @as_loaded.ballast_liters()
   claim if @pumps is :running(_) { is_safe(@as_loaded.limits, result.stability()) }
+  claim if @pumps is :running(job) { both_slosh(result, job.order.route) }
 
   if @pumps is :running(job) { job.order.ship_at(@at_rest, job.second) } else { @at_rest }
 }

@@ -6,7 +6,7 @@ import ./hull { Hull }
 import ./moments { Moments, are_within, is_calmer }
 import ./pump { Pump }
 import ./stability { Limits, Stability, is_safe }
-import ./tank { Pumping, Sensor, Tank }
+import ./tank { Pumping, Sensor, Tank, is_same_tank }
 
 pub const max_tanks = 64
 pub const max_pumps = 64
@@ -49,7 +49,25 @@ pub fn Ship.ballast_moments(self) -> Moments {
 }
 
 pub fn Ship.stability(self) -> Stability {
+  // Whatever each tank loses to sloshing comes off her stiffness in full, on both axes.
+  spec solid = @hull.size.water_moment(@displacement())
+    - @hull.moments().up
+    - @tanks.sum(tank => tank.moments().up)
+  claim result.stiffness_across
+    == solid + @hull.size.surface_across() - @tanks.sum(tank => tank.moments().slosh_across)
+  claim result.stiffness_along
+    == solid + @hull.size.surface_along() - @tanks.sum(tank => tank.moments().slosh_along)
+
   Stability.of(@hull, @displacement(), @ballast_moments())
+}
+
+// She has the same hull, limits, pumps and tanks, whatever is in them.
+pub spec fn is_same_ship(first: Ship, second: Ship) -> Bool {
+  first.hull == second.hull
+    and first.limits == second.limits
+    and first.pumps == second.pumps
+    and first.tanks.size == second.tanks.size
+    and every at in 0..first.tanks.size { is_same_tank(first.tanks[at], second.tanks[at]) }
 }
 
 pub spec fn can_shift(ship: Ship, route: Route, shift: Int) -> Bool {
@@ -64,17 +82,16 @@ pub fn Ship.shifted(self, route: Route, shift: Int, pumping: Pumping) -> Ship {
   proved require can_shift(self, route, shift)
 
   // One tank gains just what the other loses, and the rest are left alone.
-  claim result.hull == @hull and result.limits == @limits and result.tanks.size == @tanks.size
+  claim is_same_ship(result, self)
   claim result.tanks[route.from].liters == @tanks[route.from].liters - shift
   claim result.tanks[route.to].liters == @tanks[route.to].liters + shift
   claim every at, tank in @tanks {
     if at != route.from and at != route.to { result.tanks[at] == tank }
   }
 
-  // Pumping never repairs a sensor.
-  claim every at, tank in @tanks {
-    result.tanks[at].name == tank.name and result.tanks[at].sensor == tank.sensor
-  }
+  // Both tanks are marked as being pumped, or as at rest. Pumping never repairs a sensor.
+  claim result.tanks[route.from].pumping == pumping and result.tanks[route.to].pumping == pumping
+  claim every at, tank in @tanks { result.tanks[at].sensor == tank.sensor }
 
   // The harm: no liter is gained or lost.
   claim result.ballast_liters() == @ballast_liters()

@@ -23,6 +23,13 @@ pub type Tank {
   // No tank is overfilled.
   claim @liters <= @size.capacity()
 
+// It's the same tank in the same place, whatever its water, pump and sensor are doing.
+pub spec fn is_same_tank(first: Tank, second: Tank) -> Bool {
+  first.name == second.name
+    and first.size == second.size
+    and first.floor_center == second.floor_center
+}
+
 // Returns none if that much water doesn't fit.
 pub fn Tank.filled(name: Name, size: Block, floor_center: Point, liters: Liters) -> Tank? {
   if liters <= size.capacity() { Tank { name, size, floor_center, liters } } else { none }
@@ -47,12 +54,19 @@ pub fn Tank.sloshes(self) -> Bool {
   0 < @liters < @size.capacity() or @pumping is :running or @sensor is :failed
 }
 
+pub spec fn has_free_surface(size: Block, moments: Moments) -> Bool {
+  moments.slosh_across == size.surface_across() and moments.slosh_along == size.surface_along()
+}
+
 pub fn Tank.moments(self) -> Moments {
   claim are_within(result, moments.max_for_one_mass)
 
-  // A failed sensor costs all the stability that a partly full tank does, whatever the real level.
-  claim if @sensor is :failed or 0 < @liters < @size.capacity() {
-    result.slosh_across == @size.surface_across() and result.slosh_along == @size.surface_along()
+  // A failed sensor or a running pump costs all the stability that a partly full tank does,
+  // whatever the real level. No other tank costs any.
+  claim if @sensor is :failed or @pumping is :running or 0 < @liters < @size.capacity() {
+    has_free_surface(@size, result)
+  } else {
+    result.slosh_across == 0 and result.slosh_along == 0
   }
 
   on_floor = @floor_center.moments(@liters)
