@@ -1,0 +1,178 @@
+// An order is checked once a second, but the water moves all the time. This proves that nothing is
+// missed between two steps. Both tanks slosh throughout, so the heeling moment changes evenly, and
+// the stiffness is least at one end or the other.
+import ./geometry { Block, Liters }
+import ./ship { Route, Ship, can_shift }
+import ./stability { Limits, Stability, is_safe, slope_scale }
+import ./tank { Tank }
+
+// Each of the two tanks' moments is rounded down to a whole liter-millimeter. On the sample ship,
+// this much stiffness is a five-millionth of a millimeter of GM.
+const rounding = 2
+
+pub spec fn is_safe_but_for_rounding(limits: Limits, state: Stability) -> Bool {
+  across = state.stiffness_across + rounding
+  along = state.stiffness_along + rounding
+  min(across, along) >= limits.min_gm.units * state.displacement
+    and state.weight.starboard.abs() * slope_scale <= limits.max_slope * across
+}
+
+pub spec fn pumped(ship: Ship, route: Route, shift: Int) -> Stability {
+  require can_shift(ship, route, shift)
+
+  ship.shifted(route, shift, :running).stability()
+}
+
+// The harm: a ship that's safe at two steps goes past a limit at some liter between them.
+pub proof fn is_safe_between(ship: Ship, route: Route, low: Int, shift: Int, high: Int) {
+  require low < shift < high, can_shift(ship, route, low), can_shift(ship, route, high)
+  require is_safe(ship.limits, pumped(ship, route, low))
+  require is_safe(ship.limits, pumped(ship, route, high))
+  claim is_safe_but_for_rounding(ship.limits, pumped(ship, route, shift))
+
+  from = ship.tanks[route.from]
+  to = ship.tanks[route.to]
+  water_moment_is_convex(from.size, from.liters - high, from.liters - shift, from.liters - low)
+  water_moment_is_convex(to.size, to.liters + low, to.liters + shift, to.liters + high)
+  effect_of_pumping(ship, route, low, shift)
+  effect_of_pumping(ship, route, high, shift)
+  limits_are_convex(
+    ship.limits,
+    pumped(ship, route, low),
+    pumped(ship, route, shift),
+    pumped(ship, route, high),
+    high - shift,
+    shift - low,
+  )
+}
+
+// The moment about their floors of the water in both tanks.
+spec fn water_moments(ship: Ship, route: Route, shift: Int) -> Int {
+  require can_shift(ship, route, shift)
+
+  from = ship.tanks[route.from]
+  to = ship.tanks[route.to]
+  from.size.water_moment(from.liters - shift) + to.size.water_moment(to.liters + shift)
+}
+
+// Her stiffness changes only by the water that's lifted, and never by more or less sloshing.
+proof fn effect_of_pumping(ship: Ship, route: Route, first: Int, second: Int) {
+  require can_shift(ship, route, first), can_shift(ship, route, second)
+
+  spec from = ship.tanks[route.from].floor_center
+  spec to = ship.tanks[route.to].floor_center
+  spec before = pumped(ship, route, first)
+  spec after = pumped(ship, route, second)
+  spec heeled = (second - first) * (to.starboard_m.units - from.starboard_m.units)
+  spec lifted = (second - first) * (to.up_m.units - from.up_m.units)
+    + (water_moments(ship, route, second) - water_moments(ship, route, first))
+  claim after.displacement == before.displacement
+  claim after.weight.starboard == before.weight.starboard + heeled
+  claim after.stiffness_across == before.stiffness_across - lifted
+  claim after.stiffness_along == before.stiffness_along - lifted
+
+  only_two_tanks_change(ship, route, first)
+  only_two_tanks_change(ship, route, second)
+  effect_on_tank(ship.tanks[route.from], -first, -second)
+  effect_on_tank(ship.tanks[route.to], first, second)
+}
+
+proof fn only_two_tanks_change(ship: Ship, route: Route, shift: Int) {
+  require can_shift(ship, route, shift)
+
+  spec from = ship.tanks[route.from]
+  spec to = ship.tanks[route.to]
+  claim ship.shifted(route, shift, :running).ballast_moments()
+    == ship.ballast_moments()
+      .minus(from.moments().plus(to.moments()))
+      .plus(from.after_gaining(-shift, :running).moments())
+      .plus(to.after_gaining(shift, :running).moments())
+}
+
+proof fn effect_on_tank(tank: Tank, first: Int, second: Int) {
+  require tank.can_gain(first), tank.can_gain(second)
+
+  spec before = tank.after_gaining(first, :running).moments()
+  spec after = tank.after_gaining(second, :running).moments()
+  claim after.slosh_across == before.slosh_across and after.slosh_along == before.slosh_along
+  claim after.starboard - before.starboard == (second - first) * tank.floor_center.starboard_m.units
+  claim after.up - before.up
+    == (second - first) * tank.floor_center.up_m.units
+      + (tank.size.water_moment(tank.liters + second) - tank.size.water_moment(tank.liters + first))
+
+  height = tank.floor_center.up_m.units
+  prove before.up == (tank.liters + first) * height + tank.size.water_moment(tank.liters + first)
+  prove after.up == (tank.liters + second) * height + tank.size.water_moment(tank.liters + second)
+  prove (tank.liters + second) * height - (tank.liters + first) * height
+    == (second - first) * height
+}
+
+proof fn water_moment_is_convex(size: Block, low: Liters, middle: Liters, high: Liters) {
+  require low < middle < high
+  claim (high - low) * (size.water_moment(middle) - 1)
+    <= (high - middle) * size.water_moment(low) + (middle - low) * size.water_moment(high)
+
+  squares_are_convex(2 * size.length_m.units * size.width_m.units, low, middle, high)
+}
+
+spec fn square_over(liters: Int, divisor: Int) -> Int {
+  require divisor > 0
+
+  liters * liters * geometry.cubic_mm_per_liter / divisor
+}
+
+proof fn squares_are_convex(divisor: Int, low: Int, middle: Int, high: Int) {
+  require divisor > 0, 0 <= low < middle < high
+
+  spec a = high - middle
+  spec b = middle - low
+  spec at_low = square_over(low, divisor)
+  spec at_middle = square_over(middle, divisor)
+  spec at_high = square_over(high, divisor)
+  claim (a + b) * (at_middle - 1) <= a * at_low + b * at_high
+
+  scale = geometry.cubic_mm_per_liter
+  prove a * low * low + b * high * high - (a + b) * middle * middle == a * b * (a + b)
+  prove a * b * (a + b) >= 0
+  prove (a + b) * (divisor * at_middle) <= (a + b) * (middle * middle * scale)
+  prove a * (low * low * scale) <= a * (divisor * (at_low + 1))
+  prove b * (high * high * scale) <= b * (divisor * (at_high + 1))
+  prove divisor * ((a + b) * (at_middle - 1)) <= divisor * (a * at_low + b * at_high)
+}
+
+// `middle` is no worse than an average of the other two, in which they have the weights a and b.
+proof fn limits_are_convex(
+  limits: Limits,
+  low: Stability,
+  middle: Stability,
+  high: Stability,
+  a: Int,
+  b: Int,
+) {
+  require a > 0, b > 0, is_safe(limits, low), is_safe(limits, high)
+  require low.displacement == middle.displacement, high.displacement == middle.displacement
+  require (a + b) * middle.weight.starboard == a * low.weight.starboard + b * high.weight.starboard
+  require (a + b) * (middle.stiffness_across + rounding)
+    >= a * low.stiffness_across + b * high.stiffness_across
+  require (a + b) * (middle.stiffness_along + rounding)
+    >= a * low.stiffness_along + b * high.stiffness_along
+  claim is_safe_but_for_rounding(limits, middle)
+
+  least = limits.min_gm.units * middle.displacement
+  prove a * least <= a * low.stiffness_across and b * least <= b * high.stiffness_across
+  prove a * least <= a * low.stiffness_along and b * least <= b * high.stiffness_along
+  prove (a + b) * least <= (a + b) * (middle.stiffness_across + rounding)
+  prove (a + b) * least <= (a + b) * (middle.stiffness_along + rounding)
+  prove least <= middle.stiffness_across + rounding and least <= middle.stiffness_along + rounding
+
+  // These are the most heeling moment that she may have, to either side.
+  most = limits.max_slope * (middle.stiffness_across + rounding)
+  most_low = limits.max_slope * low.stiffness_across
+  most_high = limits.max_slope * high.stiffness_across
+  prove limits.max_slope * (a * low.stiffness_across + b * high.stiffness_across)
+    <= limits.max_slope * ((a + b) * (middle.stiffness_across + rounding))
+  prove a * most_low + b * most_high <= (a + b) * most
+  prove -a * most_low <= a * (low.weight.starboard * slope_scale) <= a * most_low
+  prove -b * most_high <= b * (high.weight.starboard * slope_scale) <= b * most_high
+  prove -(a + b) * most <= (a + b) * (middle.weight.starboard * slope_scale) <= (a + b) * most
+}
