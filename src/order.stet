@@ -18,8 +18,15 @@ pub data Order { route: Route, liters: Amount, motion: Motion, pump: Name, liter
 
 fn Order.stroke_seconds(self) -> Amount { @liters.ceil_div(@liters_per_second) }
 
+// How long a pump of this rate takes to move the liters that many times.
+pub spec fn seconds_needed(liters: Amount, motion: Motion, rate: Rate) -> Int {
+  strokes = if motion is :rock(cycles) { 4 * cycles } else { 1 }
+  strokes * ((liters + rate - 1) / rate)
+}
+
 pub fn Order.seconds(self) -> Size {
   claim result >= 1
+  claim result == seconds_needed(@liters, @motion, @liters_per_second)
 
   match @motion {
     :transfer => @stroke_seconds()
@@ -37,7 +44,7 @@ fn Order.stroke_at(self, second: Size) -> Liters {
 // The net liters that have gone along the route after this many seconds.
 pub fn Order.shift_at(self, second: Size) -> Int {
   claim -@liters <= result <= @liters
-  claim if @motion is :transfer { result >= 0 }
+  claim if @motion is :transfer { result == min(second * @liters_per_second, @liters) }
   claim if second == 0 { result == 0 }
 
   // A transfer ends with all its water moved, and rocking ends with it back where it began.
@@ -54,6 +61,21 @@ pub fn Order.shift_at(self, second: Size) -> Int {
   if phase <= 2 * stroke { return @stroke_at(2 * stroke - phase) }
   if phase <= 3 * stroke { return -@stroke_at(phase - 2 * stroke) }
   -@stroke_at(4 * stroke - phase)
+}
+
+// The harms: water jumps from one step to the next, or the pump idles before the order is done.
+pub proof fn keeps_pace(order: Order, second: Size) {
+  require second < order.seconds()
+  claim 1 <= (order.shift_at(second + 1) - order.shift_at(second)).abs() <= order.liters_per_second
+}
+
+// Every cycle of rocking takes all the liters to one side, and then all of them to the other.
+pub proof fn swings_both_ways(order: Order, cycle: Size) {
+  require order.motion is :rock(cycles) and cycle < cycles
+
+  spec stroke = seconds_needed(order.liters, :transfer, order.liters_per_second)
+  claim order.shift_at((4 * cycle + 1) * stroke) == order.liters
+  claim order.shift_at((4 * cycle + 3) * stroke) == -order.liters
 }
 
 // The tanks have the water and the room for the whole order.
