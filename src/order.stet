@@ -84,6 +84,18 @@ pub spec fn fits(order: Order, ship: Ship) -> Bool {
     and (order.motion is :transfer or can_shift(ship, order.route, -order.liters))
 }
 
+// The harm: an order is refused for want of water or room, though no step of it would lack either.
+pub proof fn misfit_is_real(order: Order, ship: Ship) {
+  require not fits(order, ship)
+  claim any second in 0..=order.seconds() {
+    not can_shift(ship, order.route, order.shift_at(second))
+  }
+
+  stroke = seconds_needed(order.liters, :transfer, order.liters_per_second)
+  if order.motion is :rock(_) { swings_both_ways(order, 0) }
+  prove order.shift_at(stroke) == order.liters
+}
+
 pub spec fn both_slosh(ship: Ship, route: Route) -> Bool {
   route.from < ship.tanks.size
     and route.to < ship.tanks.size

@@ -25,7 +25,11 @@ pub type Refusal =
 
 pub fn find_tank(ship: Ship, name: Name) -> Size {
   claim succeeds == ship.tanks.any(tank => tank.name == name)
-  claim if succeeds { result < ship.tanks.size and ship.tanks[result].name == name }
+  claim if succeeds {
+    result < ship.tanks.size and ship.tanks[result].name == name
+  } else {
+    fails :no_such_tank(missing) and missing == name
+  }
 
   ship.tanks.find_where(tank => tank.name == name) else fail Refusal.no_such_tank(name)
 }
@@ -37,6 +41,29 @@ pub spec fn is_order_for(order: Order, ship: Ship, request: Request) -> Bool {
     and ship.tanks[order.route.to].name == request.to
     and order.liters == request.liters
     and order.motion == request.motion
+    and has_fastest_pump(order, ship, request)
+}
+
+spec fn has_fastest_pump(order: Order, ship: Ship, request: Request) -> Bool {
+  ship.pumps.any(each => {
+    each.joins(request.from, request.to)
+      and each.name == order.pump
+      and each.liters_per_second == order.liters_per_second
+  })
+    and every each in ship.pumps {
+      if each.joins(request.from, request.to) { each.liters_per_second <= order.liters_per_second }
+    }
+}
+
+// The refusal is about the tanks that were named, and what it says of them is true.
+pub spec fn is_misdirected(request: Request, ship: Ship, why: Refusal) -> Bool {
+  match why {
+    :no_such_tank(name) =>
+      (name == request.from or name == request.to) and not ship.tanks.any(tank => tank.name == name)
+    :same_tank => request.from == request.to
+    :no_pump => not ship.pumps.any(each => each.joins(request.from, request.to))
+    else => false
+  }
 }
 
 pub fn order_for(ship: Ship, request: Request) -> Order {
@@ -46,6 +73,7 @@ pub fn order_for(ship: Ship, request: Request) -> Order {
       and ship.tanks.any(tank => tank.name == request.from)
       and ship.tanks.any(tank => tank.name == request.to)
       and ship.pumps.any(each => each.joins(request.from, request.to)))
+  claim if fails Refusal(why) { is_misdirected(request, ship, why) }
 
   from = find_tank(ship, request.from)
   to = find_tank(ship, request.to)
@@ -62,16 +90,41 @@ pub fn order_for(ship: Ship, request: Request) -> Order {
 
 pub spec fn is_allowed(order: Order, ship: Ship) -> Bool {
   fits(order, ship)
-    and order.seconds() <= max_seconds
+    and not is_over_a_day(order)
     and every second in 0..=order.seconds() { is_safe_at(order, ship, second) }
+}
+
+// This doesn't use max_seconds, so that a slip in that can't change the claims too.
+spec fn is_over_a_day(order: Order) -> Bool { order.seconds() > 86_400 }
+
+// The order really would break the limit that the refusal names, and its numbers are true.
+pub spec fn would_break(order: Order, ship: Ship, why: Refusal) -> Bool {
+  from = ship.tanks.get(order.route.from) else return false
+  to = ship.tanks.get(order.route.to) else return false
+  goes_both_ways = order.motion is :rock(_)
+  match why {
+    :not_enough_water(name, liters) => liters < order.liters
+      and (holds(from, name, liters) or (goes_both_ways and holds(to, name, liters)))
+    :not_enough_room(name, room) => room < order.liters
+      and (has_room(to, name, room) or (goes_both_ways and has_room(from, name, room)))
+    :too_long(seconds) => seconds == order.seconds() and is_over_a_day(order)
+    :unsafe(breach) => fits(order, ship) and safety.first_breach(order, ship) == breach
+    else => false
+  }
+}
+
+spec fn holds(tank: Tank, name: Name, liters: Int) -> Bool {
+  tank.name == name and tank.liters == liters
+}
+
+spec fn has_room(tank: Tank, name: Name, room: Int) -> Bool {
+  tank.name == name and tank.liters + room == tank.size.capacity()
 }
 
 pub fn refusal(order: Order, ship: Ship) -> Refusal? {
   proved require order.route.from < ship.tanks.size, order.route.to < ship.tanks.size
   claim (result is none) == is_allowed(order, ship)
-  claim if result is some(:unsafe(breach)) {
-    fits(order, ship) and safety.first_breach(order, ship) == breach
-  }
+  claim if result is some(why) { would_break(order, ship, why) }
 
   from = ship.tanks[order.route.from]
   to = ship.tanks[order.route.to]

@@ -17,7 +17,7 @@ pub fn Pump.joins(self, first: Name, second: Name) -> Bool {
 pub fn fastest_between(pumps: [Pump], first: Name, second: Name) -> Pump? {
   claim (result is none) == not pumps.any(pump => pump.joins(first, second))
   claim if result is some(chosen) {
-    chosen.joins(first, second) and every pump in pumps {
+    pumps.has(chosen) and chosen.joins(first, second) and every pump in pumps {
       if pump.joins(first, second) { pump.liters_per_second <= chosen.liters_per_second }
     }
   }

@@ -46,11 +46,35 @@ pub fn Rehearsal.ship(self) -> Ship {
   if @pumps is :running(job) { job.order.ship_at(@at_rest, job.second) } else { @at_rest }
 }
 
+// The pumps are at rest, and the request names two tanks that share a pump and keeps every limit.
+pub spec fn can_start(rehearsal: Rehearsal, request: Request) -> Bool {
+  rehearsal.pumps is not :running(_)
+    and planning.order_for(rehearsal.at_rest, request) returns order
+    and is_allowed(order, rehearsal.at_rest)
+}
+
+pub spec fn is_true_refusal(rehearsal: Rehearsal, request: Request, why: Refusal) -> Bool {
+  if rehearsal.pumps is :running(_) { return why == :busy }
+  if planning.order_for(rehearsal.at_rest, request) returns order {
+    planning.would_break(order, rehearsal.at_rest, why)
+  } else {
+    planning.is_misdirected(request, rehearsal.at_rest, why)
+  }
+}
+
 pub fn Rehearsal.start(edit self, request: Request) -> Order fails Refusal {
-  claim if old @pumps is :running(_) { fails }
+  claim succeeds == can_start(old self, request)
+  claim if fails Refusal(why) { is_true_refusal(old self, request, why) }
+
+  // It passes on the very refusal that was found.
   claim if old @pumps is not :running(_) {
-    if planning.order_for(old @at_rest, request) returns order {
-      succeeds == is_allowed(order, old @at_rest)
+    if planning.order_for(old @at_rest, request) fails found { fails found }
+  }
+
+  claim if old @pumps is not :running(_) {
+    if planning.order_for(old @at_rest, request) returns order
+        and planning.refusal(order, old @at_rest) is some(found) {
+      fails found
     }
   }
 
@@ -58,6 +82,7 @@ pub fn Rehearsal.start(edit self, request: Request) -> Order fails Refusal {
     planning.is_order_for(result, @at_rest, request)
       and @pumps == :running(Job { order: result, second: 0 })
       and @at_rest == old @at_rest
+      and @clock == old @clock
   }
 
   claim if fails { self == old self }
