@@ -4,7 +4,7 @@ must only panic explicitly
 import ./order { Order, both_slosh, fits }
 import ./planning { Refusal, Request, is_allowed }
 import ./safety { is_safe_at }
-import ./ship { Ship }
+import ./ship { Ship, is_at_rest, is_same_ship }
 import ./stability { Limit, is_safe }
 import ./tank { Name, Sensor }
 
@@ -20,10 +20,16 @@ pub type Rehearsal {
   pub readonly pumps: Pumps = :idle,
   pub readonly clock: Size = 0,  // in the ship's seconds
 }
-  // She always has the water that she was loaded with, and the same limits.
+  // She's always the same ship, with the water that she was loaded with.
   claim @at_rest.ballast_liters() == @as_loaded.ballast_liters()
-  claim @at_rest.limits == @as_loaded.limits
+  claim is_same_ship(@at_rest, @as_loaded)
   claim every method { @as_loaded == old @as_loaded }
+
+  // However an order ends, its tanks no longer count as being pumped.
+  claim if is_at_rest(@as_loaded) { is_at_rest(@at_rest) }
+
+  // Only time moves the clock.
+  claim every method except [advance_to] { @clock == old @clock }
 
   // While a pump runs, this step and all those to come are within the limits.
   claim if @pumps is :running(job) { is_safe_to_the_end(job, @at_rest) }
@@ -34,14 +40,25 @@ spec fn is_safe_to_the_end(job: Job, start: Ship) -> Bool {
     and every second in job.second..=job.order.seconds() { is_safe_at(job.order, start, second) }
 }
 
-pub fn Rehearsal.new(ship: Ship) -> Rehearsal { Rehearsal { as_loaded: ship, at_rest: ship } }
+pub fn Rehearsal.new(ship: Ship) -> Rehearsal {
+  claim result.as_loaded == ship and result.at_rest == ship and result.pumps == :idle
+
+  Rehearsal { as_loaded: ship, at_rest: ship }
+}
 
 // The ship as she is now. Every reading comes from here.
 pub fn Rehearsal.ship(self) -> Ship {
   // The harms: officers never see water appear or vanish, or a pump running past a limit.
   claim result.ballast_liters() == @as_loaded.ballast_liters()
   claim if @pumps is :running(_) { is_safe(@as_loaded.limits, result.stability()) }
-  claim if @pumps is :running(job) { both_slosh(result, job.order.route) }
+
+  // She's where the order has got to.
+  claim if @pumps is :running(job) {
+    result == @at_rest.shifted(job.order.route, job.order.shift_at(job.second), :running)
+      and both_slosh(result, job.order.route)
+  } else {
+    result == @at_rest
+  }
 
   if @pumps is :running(job) { job.order.ship_at(@at_rest, job.second) } else { @at_rest }
 }
@@ -82,7 +99,6 @@ pub fn Rehearsal.start(edit self, request: Request) -> Order fails Refusal {
     planning.is_order_for(result, @at_rest, request)
       and @pumps == :running(Job { order: result, second: 0 })
       and @at_rest == old @at_rest
-      and @clock == old @clock
   }
 
   claim if fails { self == old self }
@@ -100,10 +116,22 @@ spec fn net_liters(order: Order) -> Int {
 
 // Runs the pumps up to a time on the ship's clock.
 pub fn Rehearsal.advance_to(edit self, now: Size) {
-  // An order that ends has moved all that was asked, and leaves her within her limits.
-  claim if old @pumps is :running(job) and @pumps is :done {
-    @at_rest == (old @at_rest).shifted(job.order.route, net_liters(job.order), :stopped)
-      and is_safe(@as_loaded.limits, @at_rest.stability())
+  claim @clock == max(old @clock, now)
+  spec passed = max(now - old @clock, 0)
+
+  // An order takes one step for each second, and ends when its last is taken and no sooner. It has
+  // then moved all that was asked, and leaves her within her limits.
+  claim if old @pumps is :running(job) {
+    if job.second + passed < job.order.seconds() {
+      @pumps == :running(Job { order: job.order, second: job.second + passed })
+        and @at_rest == old @at_rest
+    } else {
+      @pumps == :done
+        and @at_rest == (old @at_rest).shifted(job.order.route, net_liters(job.order), :stopped)
+        and is_safe(@as_loaded.limits, @at_rest.stability())
+    }
+  } else {
+    @pumps == old @pumps and @at_rest == old @at_rest
   }
 
   if now <= @clock { return }
@@ -121,9 +149,10 @@ pub fn Rehearsal.advance_to(edit self, now: Size) {
 
 // Stops the order, if there is one, and leaves the water where it is.
 pub fn Rehearsal.stop(edit self) {
-  claim @pumps is not :running(_)
   claim if old @pumps is :running(job) {
-    @at_rest == (old @at_rest).shifted(job.order.route, job.order.shift_at(job.second), :stopped)
+    @pumps == :stopped
+      and @at_rest
+        == (old @at_rest).shifted(job.order.route, job.order.shift_at(job.second), :stopped)
       and is_safe(@as_loaded.limits, @at_rest.stability())
   } else {
     self == old self
@@ -157,6 +186,8 @@ pub fn Rehearsal.set_sensor(edit self, name: Name, sensor: Sensor) -> Limit? fai
 }
 
 pub fn Rehearsal.reset(edit self) {
+  claim @at_rest == @as_loaded and @pumps == :idle
+
   @at_rest = @as_loaded
   @pumps = :idle
 }

@@ -86,3 +86,12 @@ test "a failure lets an order go on if only its past steps would now be unsafe" 
   expect rehearsal.pumps == :done
   expect rehearsal.ship().tanks[5].sensor == :failed
 }
+
+test "a time that has already passed changes nothing" {
+  var rehearsal = Rehearsal(bothnia())
+  _ = rehearsal.start(heel)
+  rehearsal.advance_to(2)
+  before = copy rehearsal
+  rehearsal.advance_to(each(0, 1, 2))
+  expect rehearsal == before
+}

@@ -70,6 +70,10 @@ pub spec fn is_same_ship(first: Ship, second: Ship) -> Bool {
     and every at in 0..first.tanks.size { is_same_tank(first.tanks[at], second.tanks[at]) }
 }
 
+pub spec fn is_at_rest(ship: Ship) -> Bool {
+  every tank in ship.tanks { tank.pumping is :stopped }
+}
+
 pub spec fn can_shift(ship: Ship, route: Route, shift: Int) -> Bool {
   route.from < ship.tanks.size
     and route.to < ship.tanks.size
