@@ -117,6 +117,7 @@ pub fn Order.ship_at(self, start: Ship, second: Size) -> Ship {
 pub fn Order.ship_stopped_at(self, start: Ship, second: Size) -> Ship {
   proved require fits(self, start)
   claim result == start.shifted(@route, @shift_at(second), :stopped)
+  claim result.ballast_liters() == start.ballast_liters()
 
   // Stopping can only take away sloshing, so a safe step is a safe place to stop.
   claim if is_safe(start.limits, @ship_at(start, second).stability()) {

@@ -163,26 +163,78 @@ pub fn Rehearsal.stop(edit self) {
   @pumps = :stopped
 }
 
+// The named tank has this sensor, no other sensor has changed, and no water has moved. An order
+// goes on if all the rest of it is safe, and otherwise halts at the first limit that it would
+// break.
+pub spec fn has_set_sensor(
+  after: Rehearsal,
+  before: Rehearsal,
+  at: Size,
+  sensor: Sensor,
+  halted_by: Limit?,
+) -> Bool {
+  require at < before.at_rest.tanks.size
+
+  changed = before.at_rest.with_sensor(at, sensor)
+  ship.has_one_sensor_set(after.ship(), before.ship(), at, sensor)
+    and ship.has_same_water(after.ship(), before.ship())
+    and if before.pumps is :running(job) and not is_safe_to_the_end(job, changed) {
+      halted_by is some(limit)
+        and after.pumps == :halted(limit)
+        and safety.first_breach(job.order, changed, job.second)?.limit == limit
+    } else {
+      halted_by is none and after.pumps == before.pumps and after.at_rest == changed
+    }
+}
+
 // The rest of a running order is simulated again, and it halts at once if it's no longer safe.
 // Returns the limit that halted it.
 pub fn Rehearsal.set_sensor(edit self, name: Name, sensor: Sensor) -> Limit? fails Refusal {
   claim succeeds == (old @at_rest).tanks.any(tank => tank.name == name)
   claim if succeeds {
     @at_rest.tanks.any(tank => tank.name == name and tank.sensor == sensor)
+      and has_set_sensor(self, old self, planning.find_tank(old @at_rest, name), sensor, result)
   }
+
+  claim if fails Refusal(why) { why == :no_such_tank(name) and self == old self }
+
+  // The harm: mending a sensor stops an order.
+  claim if sensor is :working { @pumps == old @pumps }
 
   at = planning.find_tank(@at_rest, name)
   changed = @at_rest.with_sensor(at, sensor)
+  prove changed.ballast_liters() == @as_loaded.ballast_liters()
+  proof if @pumps is :running(job) {
+    shift = job.order.shift_at(job.second)
+    ship.sensor_survives_shift(@at_rest, at, sensor, job.order.route, shift, :running)
+    ship.sensor_survives_shift(@at_rest, at, sensor, job.order.route, shift, :stopped)
+    if sensor is :working { repair_is_as_safe(job, @at_rest, at) }
+  }
+
   if @pumps is :running(job)
       and safety.first_breach(job.order, changed, job.second) is some(breach) {
     @at_rest = job.order.ship_stopped_at(changed, job.second)
     @pumps = :halted(breach.limit)
+    prove @at_rest.ballast_liters() == @as_loaded.ballast_liters()
     prove @at_rest.tanks[at].name == name and @at_rest.tanks[at].sensor == sensor
     return breach.limit
   }
 
   @at_rest = changed
   none
+}
+
+proof fn repair_is_as_safe(job: Job, start: Ship, at: Size) {
+  require at < start.tanks.size, is_safe_to_the_end(job, start)
+
+  spec repaired = start.with_sensor(at, :working)
+  claim is_safe_to_the_end(job, repaired)
+
+  prove every second in job.second..=job.order.seconds() {
+    is_safe_at(job.order, repaired, second)
+  } by {
+    ship.calmer_is_as_safe(job.order.ship_at(repaired, second), job.order.ship_at(start, second))
+  }
 }
 
 pub fn Rehearsal.reset(edit self) {

@@ -106,13 +106,35 @@ pub fn Ship.shifted(self, route: Route, shift: Int, pumping: Pumping) -> Ship {
   Ship { ..copy self, tanks }
 }
 
+pub spec fn has_same_water(first: Ship, second: Ship) -> Bool {
+  first.tanks.size == second.tanks.size
+    and every at in 0..first.tanks.size { first.tanks[at].liters == second.tanks[at].liters }
+}
+
+// One tank has this sensor, and each of the others has the one that it had before.
+pub spec fn has_one_sensor_set(after: Ship, before: Ship, at: Size, sensor: Sensor) -> Bool {
+  after.tanks.size == before.tanks.size and every place in 0..after.tanks.size {
+    after.tanks[place].sensor == if place == at { sensor } else { before.tanks[place].sensor }
+  }
+}
+
+// The same weight is in the same place, and `rough` resists it no better.
+pub spec fn looks_no_safer(rough: Stability, calm: Stability) -> Bool {
+  rough.displacement == calm.displacement
+    and is_calmer(calm.weight, rough.weight)
+    and rough.stiffness_across <= calm.stiffness_across
+    and rough.stiffness_along <= calm.stiffness_along
+}
+
 pub fn Ship.with_sensor(self, at: Size, sensor: Sensor) -> Ship {
   proved require at < @tanks.size
-  claim result.hull == @hull and result.limits == @limits and result.tanks.size == @tanks.size
-  claim result.tanks[at].name == @tanks[at].name and result.tanks[at].sensor == sensor
+  claim is_same_ship(result, self) and has_same_water(result, self)
+  claim has_one_sensor_set(result, self, at, sensor)
+  claim every place, tank in @tanks { result.tanks[place].pumping == tank.pumping }
   claim result.ballast_liters() == @ballast_liters()
 
-  // The harm: a failure never hides a broken limit.
+  // The harms: a failure makes her look stiffer or more upright, or hides a broken limit.
+  claim if sensor is :failed { looks_no_safer(result.stability(), @stability()) }
   claim if sensor is :failed and is_safe(@limits, result.stability()) {
     is_safe(@limits, @stability())
   }
@@ -120,13 +142,24 @@ pub fn Ship.with_sensor(self, at: Size, sensor: Sensor) -> Ship {
   var tanks = copy @tanks
   tanks[at] = @tanks[at].with_sensor(sensor)
   changed = Ship { ..copy self, tanks }
-  prove if sensor is :failed and is_safe(@limits, changed.stability()) {
-    is_safe(@limits, @stability())
-  } by {
-    calmer_is_as_safe(self, changed)
-  }
-
+  proof if sensor is :failed { calmer_is_as_safe(self, changed) }
   changed
+}
+
+// Setting a sensor has no effect on where a shift puts the water, and the shift none on the sensor.
+pub proof fn sensor_survives_shift(
+  start: Ship,
+  at: Size,
+  sensor: Sensor,
+  route: Route,
+  shift: Int,
+  pumping: Pumping,
+) {
+  require at < start.tanks.size, can_shift(start, route, shift)
+
+  spec before = start.shifted(route, shift, :running)
+  spec after = start.with_sensor(at, sensor).shifted(route, shift, pumping)
+  claim has_same_water(after, before) and has_one_sensor_set(after, before, at, sensor)
 }
 
 // The same water is in each tank, and sloshes no more in `calm` than in `rough`.
@@ -139,6 +172,7 @@ pub spec fn are_calmer(calm: [Tank], rough: [Tank]) -> Bool {
 // Less sloshing never breaks a limit.
 pub proof fn calmer_is_as_safe(calm: Ship, rough: Ship) {
   require calm.hull == rough.hull, are_calmer(calm.tanks, rough.tanks)
+  claim looks_no_safer(rough.stability(), calm.stability())
   claim if is_safe(rough.limits, rough.stability()) { is_safe(rough.limits, calm.stability()) }
 
   calmer_in_total(calm.tanks, rough.tanks)
