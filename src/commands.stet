@@ -1,10 +1,81 @@
 // Carries out one command on the rehearsal. Nothing here waits.
+import ./planning { Refusal, Request }
 import ./protocol { Command }
-import ./rehearsal { Rehearsal }
+import ./rehearsal { Rehearsal, can_start, has_set_sensor, has_stopped, is_true_refusal }
 import ./replies
+import ./tank { Name, Sensor }
+
+// What time alone does to a rehearsal. Only claims use this, since they can't call advance_to.
+fn advanced(rehearsal: Rehearsal, now: Size) -> Rehearsal {
+  var later = copy rehearsal
+  later.advance_to(now)
+  later
+}
+
+// The order has started if it may. If it may not, the reply gives a true reason.
+spec fn has_answered_order(
+  after: Rehearsal,
+  before: Rehearsal,
+  request: Request,
+  reply: Text,
+) -> Bool {
+  if can_start(before, request) {
+    after.pumps is :running(job)
+      and job.second == 0
+      and planning.is_order_for(job.order, before.at_rest, request)
+      and after.at_rest == before.at_rest
+      and reply == replies.started(job.order)
+  } else {
+    after == before and any why: Refusal {
+      is_true_refusal(before, request, why)
+        and reply == replies.refusal(why, before.as_loaded.limits)
+    }
+  }
+}
+
+spec fn has_answered_sensor(
+  after: Rehearsal,
+  before: Rehearsal,
+  name: Name,
+  sensor: Sensor,
+  reply: Text,
+) -> Bool {
+  if not before.at_rest.tanks.any(tank => tank.name == name) {
+    return after == before
+      and reply == replies.refusal(:no_such_tank(name), before.as_loaded.limits)
+  }
+
+  at = planning.find_tank(before.at_rest, name) catch _ { return false }
+  if before.pumps is :running(_) and after.pumps is :halted(limit) {
+    has_set_sensor(after, before, at, sensor, limit) and reply == replies.halted(limit)
+  } else {
+    has_set_sensor(after, before, at, sensor, none) and reply == "OK"
+  }
+}
 
 // Returns the reply. `now` is the time on the ship's clock.
 pub fn carry_out(edit rehearsal: Rehearsal, command: Command, now: Size) -> Text {
+  spec before = advanced(old rehearsal, now)
+  claim rehearsal.as_loaded == before.as_loaded and rehearsal.clock == before.clock
+
+  // Every command acts on the ship as she is at this second. A poll shows her, and leaves her
+  // alone.
+  claim match command {
+    :status => rehearsal == before and result == replies.status(before)
+    :stability => rehearsal == before and result == replies.balance(before.ship())
+    :tanks => rehearsal == before and result == replies.tanks(before.ship())
+    :pumps => rehearsal == before and result == replies.pumps(before.ship())
+    :help | :quit => rehearsal == before
+    :order(request) => has_answered_order(rehearsal, before, request, result)
+    :stop => has_stopped(rehearsal, before) and result == "OK"
+    :sensor(name, sensor) => has_answered_sensor(rehearsal, before, name, sensor, result)
+    :reset => rehearsal.ship() == before.as_loaded and rehearsal.pumps == :idle and result == "OK"
+  }
+
+  // The harms: an officer is told ERR though something changed, or OK though an order didn't start.
+  claim if result.starts_with("ERR") { rehearsal == before }
+  claim if command is :order(request) { result.starts_with("OK") == can_start(before, request) }
+
   rehearsal.advance_to(now)
   match command {
     :status => replies.status(rehearsal)

@@ -147,16 +147,18 @@ pub fn Rehearsal.advance_to(edit self, now: Size) {
   }
 }
 
+// A running order has stopped where it had got to, within the limits. Otherwise nothing changed.
+pub spec fn has_stopped(after: Rehearsal, before: Rehearsal) -> Bool {
+  :running(job) = before.pumps else return after == before
+  after.pumps == :stopped
+    and after.at_rest
+      == before.at_rest.shifted(job.order.route, job.order.shift_at(job.second), :stopped)
+    and is_safe(after.as_loaded.limits, after.at_rest.stability())
+}
+
 // Stops the order, if there is one, and leaves the water where it is.
 pub fn Rehearsal.stop(edit self) {
-  claim if old @pumps is :running(job) {
-    @pumps == :stopped
-      and @at_rest
-        == (old @at_rest).shifted(job.order.route, job.order.shift_at(job.second), :stopped)
-      and is_safe(@as_loaded.limits, @at_rest.stability())
-  } else {
-    self == old self
-  }
+  claim has_stopped(self, old self)
 
   :running(job) = @pumps else return
   @at_rest = job.order.ship_stopped_at(@at_rest, job.second)

@@ -76,6 +76,8 @@ pub fn started(order: Order) -> Text { "OK pump={order.pump} seconds={order.seco
 pub fn halted(limit: Limit) -> Text { "OK pumps={activity(:halted(limit))}" }
 
 pub fn refusal(why: Refusal, limits: Limits) -> Text {
+  claim result.starts_with("ERR ")
+
   match why {
     :busy => "ERR busy"
     :no_such_tank(name) => "ERR no-such-tank tank={name}"
