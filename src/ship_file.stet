@@ -4,7 +4,7 @@ import ./geometry { Block, Liters, Point }
 import ./hull { Hull }
 import ./pump { Pump }
 import ./ship { Ship, Tanks }
-import ./stability { Limit, Limits, MaxLean, MinGm }
+import ./stability { Limit, Limits, MaxLean, MinGm, is_safe }
 import ./tank { Name, Tank }
 
 pub data LimitsEntry { min_gm_m: MinGm, max_lean_deg: MaxLean }
@@ -42,7 +42,38 @@ pub Flaw is Shown {
   }
 }
 
+// Each tank is as its entry says, with no pump running and its sensor working.
+spec fn are_as_listed(tanks: [Tank], entries: [TankEntry]) -> Bool {
+  tanks.size == entries.size and every at, entry in entries {
+    tanks[at].name == entry.name
+      and tanks[at].size == entry.size
+      and tanks[at].floor_center == entry.floor_center
+      and tanks[at].liters == entry.liters
+      and tanks[at].pumping is :stopped
+      and tanks[at].sensor is :working
+  }
+}
+
+spec fn have_own_names(entries: [TankEntry]) -> Bool {
+  every at in 0..entries.size {
+    every earlier in 0..at { entries[earlier].name != entries[at].name }
+  }
+}
+
 pub fn ShipFile.to_ship(self) -> Ship {
+  claim if succeeds {
+    result.hull == @hull
+      and result.pumps == Frozen.of(@pumps)
+      and result.limits.min_gm == @limits.min_gm_m
+      and result.limits.max_lean == @limits.max_lean_deg
+      and are_as_listed(result.tanks, @tanks)
+  }
+
+  // The harms: a command could mean either of two tanks, or she starts past a limit.
+  claim if succeeds {
+    have_own_names(@tanks) and is_safe(result.limits, result.stability())
+  }
+
   limits = Limits(@limits.min_gm_m, @limits.max_lean_deg)
   loaded = Ship { hull: @hull, limits, tanks: build_tanks(@hull, @tanks), pumps: Frozen.of(@pumps) }
   check_pumps(@pumps, @tanks)
@@ -54,6 +85,8 @@ pub fn ShipFile.to_ship(self) -> Ship {
 }
 
 fn build_tanks(hull: Hull, entries: [TankEntry]) -> Tanks {
+  claim if succeeds { are_as_listed(result, entries) and have_own_names(entries) }
+
   if entries.size > ship.max_tanks { fail Flaw.too_many_tanks }
 
   keel = Point { forward_m: 0, starboard_m: 0, up_m: 0 }
