@@ -38,7 +38,7 @@
   `ERR usage`.
 - Commands and tank names may be typed in either case, and blank lines are ignored.
 - The connection is closed after `ERR unknown-command`, `ERR line-too-long` (over 256 bytes) or
-  `ERR server-full`, and after 30 minutes of silence.
+  `ERR server-full`, and after 30 minutes of silence, or one minute in the middle of a line.
 - The server exits with 2 if the ship's file is flawed: a number is out of range, a name is
   repeated, a tank is overfilled, overlaps another or sticks out of the hull, a pump doesn't join
   two or more real tanks, or the ship sinks or starts past a limit.

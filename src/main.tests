@@ -165,6 +165,36 @@ test "a failure that races with an order never leaves it running" with scenarios
   })
 }
 
+// The rocking is safe with this sensor failed, so it has to run on through all that they do.
+test "polls, refusals and sensors from many officers don't disturb an order" with scenarios {
+  with_server(() => {
+    before = ask("mate", "TANKS")
+    expect ask("mate", "ROCK port starboard 40000 1") == "OK pump=heeling seconds=40"
+    scripts = [
+      ["STATUS", "STABILITY", "TANKS", "PUMPS"],
+      ["TRANSFER bow stern 1", "ROCK bow stern 1 1", "SENSOR galley FAIL", "TANKS please"],
+      [
+        "SENSOR bottom-aft FAIL",
+        "SENSOR port FAIL",
+        "SENSOR bottom-aft REPAIR",
+        "SENSOR port REPAIR",
+      ],
+    ]
+    verdicts = simulate(only: [], () => tasks.map_index(3, i => {
+      scripts[i].map(line => {
+        wait(2s)
+        ask("officer-{i}", line).starts_with("OK")
+      })
+    }))
+
+    expect verdicts == [[true; 4], [false; 4], [true; 4]]
+    expect ask("mate", "STATUS").contains(" alarm=none pumps=running ")
+    wait(40s)
+    expect ask("mate", "STATUS").ends_with(" pumps=done")
+    expect ask("mate", "TANKS") == before
+  })
+}
+
 test "--speed runs the ship's clock faster" with scenarios {
   settings = arguments[..] + ["--speed", "60"]
   scenarios.run(main, settings: settings, files: [("ship.json", bothnia_json)], () => {
@@ -193,8 +223,36 @@ test "a misused command keeps the connection, and a line that's no command ends 
   })
 }
 
+test "a line may have 256 bytes, and one that isn't text is no command" with scenarios {
+  with_server(() => {
+    expect ask("mate", "STOP".pad_end(256)) == "OK"
+    reply = write_bytes("mate", [0xff, '\n'], 1s)
+    expect reply.bytes() == "ERR unknown-command try HELP\n"
+    expect reply.is_closed()
+  })
+}
+
+test "an officer is cut off after 30 minutes of silence, or a minute in mid-line" with scenarios {
+  (sent, patience) = each(("STOP\n", 30m), ("STOP\nSTA", 1m))
+  with_server(() => {
+    expect write_bytes("mate", sent, 1s).bytes() == "OK\n"
+    wait(patience - 5s)
+    expect not write_bytes("mate", "", 1s).is_closed()
+    wait(10s)
+    expect write_bytes("mate", "", 1s).is_closed()
+  })
+}
+
 test "a flawed ship file stops the server from starting" with scenarios {
-  text = bothnia_json.utf8_lossy().replace(`"liters": 0`, each(`"liters": 360001`, `"liter": 0`))
+  (sound, flawed) = each(
+    (`"liters": 0`, `"liters": 360001`),
+    (`"liters": 0`, `"liter": 0`),
+    (`"liters": 0`, `"liters": -1`),
+    (`"min_gm_m": 0.5`, `"min_gm_m": 0`),
+    (`"max_lean_deg": 6`, `"max_lean_deg": 30.01`),
+    (`"liters_per_second": 500`, `"liters_per_second": 0`),
+  )
+  text = bothnia_json.utf8_lossy().replace(sound, flawed)
   scenarios.run(
     main,
     autostart: false,
