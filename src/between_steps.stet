@@ -103,8 +103,6 @@ proof fn effect_on_tank(tank: Tank, first: Int, second: Int) {
   height = tank.floor_center.up_m.units
   prove before.up == (tank.liters + first) * height + tank.size.water_moment(tank.liters + first)
   prove after.up == (tank.liters + second) * height + tank.size.water_moment(tank.liters + second)
-  prove (tank.liters + second) * height - (tank.liters + first) * height
-    == (second - first) * height
 }
 
 proof fn water_moment_is_convex(size: Block, low: Liters, middle: Liters, high: Liters) {
@@ -132,12 +130,13 @@ proof fn squares_are_convex(divisor: Int, low: Int, middle: Int, high: Int) {
   claim (a + b) * (at_middle - 1) <= a * at_low + b * at_high
 
   scale = geometry.cubic_mm_per_liter
+
+  // Before rounding, a chord lies above the parabola by this much.
   prove a * low * low + b * high * high - (a + b) * middle * middle == a * b * (a + b)
   prove a * b * (a + b) >= 0
   prove (a + b) * (divisor * at_middle) <= (a + b) * (middle * middle * scale)
   prove a * (low * low * scale) <= a * (divisor * (at_low + 1))
   prove b * (high * high * scale) <= b * (divisor * (at_high + 1))
-  prove divisor * ((a + b) * (at_middle - 1)) <= divisor * (a * at_low + b * at_high)
 }
 
 // `middle` is no worse than an average of the other two, in which they have the weights a and b.
@@ -161,9 +160,6 @@ proof fn limits_are_convex(
   least = limits.min_gm.units * middle.displacement
   prove a * least <= a * low.stiffness_across and b * least <= b * high.stiffness_across
   prove a * least <= a * low.stiffness_along and b * least <= b * high.stiffness_along
-  prove (a + b) * least <= (a + b) * (middle.stiffness_across + rounding)
-  prove (a + b) * least <= (a + b) * (middle.stiffness_along + rounding)
-  prove least <= middle.stiffness_across + rounding and least <= middle.stiffness_along + rounding
 
   // These are the most heeling moment that she may have, to either side.
   most = limits.max_slope * (middle.stiffness_across + rounding)
@@ -171,7 +167,8 @@ proof fn limits_are_convex(
   most_high = limits.max_slope * high.stiffness_across
   prove limits.max_slope * (a * low.stiffness_across + b * high.stiffness_across)
     <= limits.max_slope * ((a + b) * (middle.stiffness_across + rounding))
-  prove a * most_low + b * most_high <= (a + b) * most
+
+  // Each end is within its own bound, so their average is within the bound for the middle.
   prove -a * most_low <= a * (low.weight.starboard * slope_scale) <= a * most_low
   prove -b * most_high <= b * (high.weight.starboard * slope_scale) <= b * most_high
   prove -(a + b) * most <= (a + b) * (middle.weight.starboard * slope_scale) <= (a + b) * most

@@ -91,9 +91,7 @@ pub proof fn misfit_is_real(order: Order, ship: Ship) {
     not can_shift(ship, order.route, order.shift_at(second))
   }
 
-  stroke = seconds_needed(order.liters, :transfer, order.liters_per_second)
   if order.motion is :rock(_) { swings_both_ways(order, 0) }
-  prove order.shift_at(stroke) == order.liters
 }
 
 pub spec fn both_slosh(ship: Ship, route: Route) -> Bool {

@@ -205,7 +205,6 @@ pub fn Rehearsal.set_sensor(edit self, name: Name, sensor: Sensor) -> Limit? fai
 
   at = planning.find_tank(@at_rest, name)
   changed = @at_rest.with_sensor(at, sensor)
-  prove changed.ballast_liters() == @as_loaded.ballast_liters()
   proof if @pumps is :running(job) {
     shift = job.order.shift_at(job.second)
     ship.sensor_survives_shift(@at_rest, at, sensor, job.order.route, shift, :running)
