@@ -58,27 +58,60 @@ usual ones for small angles: GM is KB + BM - KG, less the free-surface loss of e
 sloshes, and the tangent of the lean is the center of gravity's sideways offset over GM.
 
 ## What's proved
-These hold for every ship and every sequence of orders. "Within her limits" means by the program's
+These hold for every ship and every sequence of commands. "Within her limits" means by the program's
 own figures for the ship.
-- Whenever a pump is running, the ship is within her limits. She still is when the order finishes
-  or an officer stops it.
+
+**Limits**
+- She's loaded as her file says, within her limits, and no two of her tanks have the same name.
+- Whenever a pump is running, she's within her limits. She still is when the order finishes or an
+  officer stops it. A failed sensor can put her past one, but then no pump is left running.
+- Both tanks of an order count as sloshing while it runs. So if she's safe at two steps, she's safe
+  at every liter between them, give or take two liter-millimeters of rounding in her stiffness.
+- The GM that's worked out for a reply is under the minimum exactly when she's past that limit.
+
+**Water**
 - She always has exactly the liters that she was loaded with, and no tank is overfilled or overdrawn.
-- An order between two tanks that share a pump is accepted exactly when the pumps are at rest, the
-  tanks have the water and the room, it takes at most a day, and every step is within her limits.
-  A refused order changes nothing.
-- The check finds the first unsafe step of an order, and a limit that's broken there.
-- A finished transfer has moved just the liters that were asked for, and finished rocking has put
-  them all back.
-- A tank with a failed sensor loses as much stability as a partly full one, and a failure never
-  turns a broken limit into a kept one.
+- An order takes one step for each of the ship's seconds. Each step moves some water, and no more
+  than the pump's rate. Only `STOP`, `RESET` or a failed sensor ends it early.
+- A finished transfer has moved just the liters that were asked for. Each cycle of rocking takes
+  them all to one side and then the other, and finished rocking has put them all back.
+
+**Commands**
+- An order is answered `OK` exactly when the pumps are at rest, it names two tanks that share a
+  pump, they have the water and the room, it takes at most a day, and every step is within her
+  limits. It then starts, with the fastest such pump.
+- Every refusal of an order is true, and so are the tank, liters or seconds that go with it.
+  `stability` and `lean` give the first unsafe step, and a limit that's broken there.
+- A poll, or a command that's answered `ERR`, changes nothing: she's just as time alone would have
+  left her. A poll's reply is made from the ship as she is at that second.
+- `STOP` leaves the water where it is, and `RESET` puts her back as she was loaded.
+
+**Sensors**
+- A tank with a failed sensor loses as much stability as a partly full one. A failure never makes
+  her stiffer, and never turns a broken limit into a kept one.
+- `SENSOR` moves no water, and changes no other tank's sensor. It halts an order exactly when the
+  rest of it is no longer safe, which a repair never causes.
+
+The proofs begin with a command or a ship's file that has been parsed, and a time on the ship's
+clock. They end with the values that a reply is worded from, and whether it begins `OK` or `ERR`.
 
 ## What's only tested
-- The formulas themselves, and turning the lean limit into a tangent. They're compared with worked
-  examples, and with a separate model over random rehearsals.
-- The pump's pace, the shape of a rocking cycle, and that a failed sensor halts only an order that
-  has become unsafe.
-- Reading the ship's file and the commands, the wording and rounding of replies, and officers acting
-  at the same time.
+- The formulas themselves, turning the lean limit into a tangent, and the lean, trim, draft, center
+  of gravity and sloshing loss that are shown. They're compared with worked examples, and with a
+  separate model over random rehearsals. Those run on the sample ship and on random lopsided ones,
+  about half of which are weaker fore and aft, and compare every field of `STATUS`, `STABILITY` and
+  `TANKS` after each step.
+- That the lean which is shown agrees with a refusal. It's tried on both sides of all 3,000 limits.
+- Looking up whether a pump is piped to a tank.
+- Parsing the ship's file and the commands, the file's other flaws, and the wording of replies.
+- The ship's clock, a connection's limits on silence and line length, and officers acting at the
+  same time. `ERR server-full` isn't tested.
 - The largest ship, on the built server with 100 officers. A day-long order is checked in about 30 ms.
+
+## What's checked at run time
+- The ranges of the numbers in the ship's file, as it's read.
+- Overflow in working out her stiffness and readings. A claim says nothing about a command that
+  panics, which would end that officer's connection and leave the ship as she was. Tests on ships of
+  extreme sizes find none.
 
 NOTES.md has the open questions and the smaller rules.
