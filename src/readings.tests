@@ -3,6 +3,7 @@ import ./rehearsal { Rehearsal }
 import ./replies
 import ./samples { bothnia, bothnia_file }
 import ./ship { Route, Ship }
+import ./ship_file
 
 // The sample ship, with other levels in her six tanks.
 fn loaded(liters: [Int; 6]) -> Stability {
@@ -56,6 +57,32 @@ test "a barge that's weaker fore and aft still leans by her stiffness across" {
     == "OK lean=1.96 trim=0.462 draft=2.000 gm=2.166 alarm=none pumps=idle"
   expect replies.balance(barge)
     .starts_with("OK cg_forward=0.100 cg_starboard=0.500 cg_up=3.000 slosh_loss=0.000 gm=2.166 ")
+}
+
+test "the loss to sloshing is what comes off her GM, though she's weaker fore and aft" {
+  var file = bothnia_file()
+  file.hull = Hull {
+    size: geometry.Block { length_m: 20, width_m: 20, height_m: 4 },
+    weight_kg: 773_000,
+    center_of_gravity: geometry.Point { forward_m: 0, starboard_m: 0, up_m: 8 },
+    water_kg_per_m3: 1_000,
+  }
+
+  file.pumps = []
+  file.tanks = [
+    ship_file.TankEntry {
+      name: "keel",
+      size: geometry.Block { length_m: 18, width_m: 3, height_m: 0.5 },
+      floor_center: geometry.Point { forward_m: 0, starboard_m: 0, up_m: 0 },
+      liters: 27_000,
+    },
+  ]
+
+  // She displaces 800 m3. The full tank's free surface would be 3 * 18 * 18 * 18 / 12, or 1,458 m4,
+  // fore and aft, and only 40.5 m4 across.
+  barge = file.to_ship()
+  expect replies.balance(barge).contains(" slosh_loss=0.000 gm=9.928 ")
+  expect replies.balance(barge.with_sensor(0, :failed)).contains(" slosh_loss=1.823 gm=8.105 ")
 }
 
 test "a trim is shown up to her length, by the bow or by the stern" {
