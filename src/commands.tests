@@ -129,7 +129,7 @@ fn Pair.compare_stability(edit self) {
   expect_nearest_millimeter(reply, "cg_forward", figures.cg_forward)
   expect_nearest_millimeter(reply, "cg_starboard", figures.cg_starboard)
   expect_nearest_millimeter(reply, "cg_up", figures.cg_up)
-  expect_nearest_millimeter(reply, "slosh_loss", figures.slosh_loss)
+  expect_nearest_millimeter(reply, "slosh_loss", figures.gm_if_frozen - figures.gm())
   expect_gm(reply, figures)
   limits = @model.file.limits
   expect reply.ends_with(" min_gm={limits.min_gm_m} max_lean={limits.max_lean_deg}")
@@ -153,4 +153,22 @@ test "a rehearsal on the sample ship agrees with the model" (steps: List<Step>) 
 test "a rehearsal on a random ship agrees with the model" (seed: u64, steps: List<Step>) {
   var pair = Pair(random_ship(seed), 5_000)
   pair.rehearse(steps)
+}
+
+// This needs no model. A sensor moves no water, so whatever it does to her GM is down to sloshing.
+test "the GM that failed sensors cost is all shown as lost to sloshing" (
+  seed: u64,
+  places: List<Place>,
+) {
+  var pair = Pair(random_ship(seed), 5_000)
+  before = pair.ask("STABILITY")
+  for place in places {
+    pair.play(:sensor(place, true))
+    after = pair.ask("STABILITY")
+    fall = number(before, "gm") - number(after, "gm")
+    rise = number(after, "slosh_loss") - number(before, "slosh_loss")
+
+    // Both are whole millimeters, and each is less than one away from the true figure.
+    expect (fall - rise).abs() <= 0.001 + noise
+  }
 }

@@ -26,7 +26,7 @@ pub data Figures {
   cg_forward: F64,
   cg_starboard: F64,
   cg_up: F64,
-  slosh_loss: F64,
+  gm_if_frozen: F64,  // her GM if none of the water could slosh
   gm_across: F64,
   gm_along: F64,
   draft: F64,
@@ -68,13 +68,15 @@ fn Model.figures_at(self, levels: Levels, pumped: [Place]) -> Figures {
 
   (length, beam) = (meters(hull.size.length_m), meters(hull.size.width_m))
   draft = volume / (length * beam)
-  gm_along = draft / 2.0 + length * length / (12.0 * draft) - (up + surface_along) / volume
+  frozen_across = draft / 2.0 + beam * beam / (12.0 * draft) - up / volume
+  frozen_along = draft / 2.0 + length * length / (12.0 * draft) - up / volume
+  gm_along = frozen_along - surface_along / volume
   Figures {
     cg_forward: forward / volume,
     cg_starboard: starboard / volume,
     cg_up: up / volume,
-    slosh_loss: surface_across / volume,
-    gm_across: draft / 2.0 + beam * beam / (12.0 * draft) - (up + surface_across) / volume,
+    gm_if_frozen: min(frozen_across, frozen_along),
+    gm_across: frozen_across - surface_across / volume,
     gm_along,
     draft,
     trim: length * forward / volume / gm_along,
