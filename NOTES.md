@@ -26,8 +26,9 @@
 - Both tanks of an order count as sloshing for as long as its pump runs, even when full or empty.
 - A ship that is exactly at a limit is within it. If a step breaks both, the refusal names stability.
 - The lean is judged by its tangent, with the limit's tangent rounded down to a millionth.
-- GM is that of the weaker axis, across or fore and aft. The lean and `slosh_loss` are always worked
-  out across her, and the trim fore and aft. There's no limit on trim.
+- GM is that of the weaker axis, across or fore and aft, and `slosh_loss` is how much more it would
+  be if no water sloshed. The lean is always worked out across her, and the trim fore and aft.
+  There's no limit on trim.
 - GM is shown rounded down and the lean rounded up, so that a reading agrees with a refusal.
 - With no positive GM, the lean and trim read `unstable`. So does a trim of more than her length.
 - A tank with a failed sensor still shows its liters, with `level=assumed-partly-full`.

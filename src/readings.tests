@@ -23,7 +23,7 @@ test "the sample ship floats level" {
   // KG is 82,929 m4 / 10,560 m3. KM is 6 / 2 + 22 * 22 / (12 * 6), or 9.722 m. The four partly
   // full tanks have 1,112.5 m4 of free surface.
   expect arm(state, state.weight.up) == 7.853
-  expect arm(state, state.weight.slosh_across) == 0.105
+  expect arm(state, state.slosh_loss()) == 0.105
   expect gm(state) == 1.763
 }
 

@@ -47,7 +47,7 @@ pub fn balance(ship: Ship) -> Text {
     "OK cg_forward={arm(state, state.weight.forward)}",
     "cg_starboard={arm(state, state.weight.starboard)}",
     "cg_up={arm(state, state.weight.up)}",
-    "slosh_loss={arm(state, state.weight.slosh_across)}",
+    "slosh_loss={arm(state, state.slosh_loss())}",
     "gm={readings.gm(state)}",
     "min_gm={ship.limits.min_gm}",
     "max_lean={ship.limits.max_lean}",

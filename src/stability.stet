@@ -33,6 +33,12 @@ pub fn Stability.of(hull: Hull, displacement: Displacement, ballast: Moments) ->
 // The stiffness about her weaker axis. On any ordinary hull, that's the one across.
 pub fn Stability.stiffness(self) -> i128 { min(@stiffness_across, @stiffness_along) }
 
+// How much stiffer she would be if no water sloshed. Her weaker axis might then be the other one.
+pub fn Stability.slosh_loss(self) -> i128 {
+  frozen = min(@stiffness_across + @weight.slosh_across, @stiffness_along + @weight.slosh_along)
+  frozen - @stiffness()
+}
+
 pub type MinGm = Meters where 0.001 <= it <= 500
 pub type Degrees = Decimal(2)
 pub type MaxLean = Degrees where 0.01 <= it <= 30
