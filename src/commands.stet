@@ -61,7 +61,7 @@ pub fn carry_out(edit rehearsal: Rehearsal, command: Command, now: Size) -> Text
   // Every command acts on the ship as she is at this second. A poll shows her, and leaves her
   // alone.
   claim match command {
-    :status => rehearsal == before and result == replies.status(before)
+    :status => rehearsal == before and result == replies.status(before.ship(), before.pumps)
     :stability => rehearsal == before and result == replies.balance(before.ship())
     :tanks => rehearsal == before and result == replies.tanks(before.ship())
     :pumps => rehearsal == before and result == replies.pumps(before.ship())
@@ -78,7 +78,7 @@ pub fn carry_out(edit rehearsal: Rehearsal, command: Command, now: Size) -> Text
 
   rehearsal.advance_to(now)
   match command {
-    :status => replies.status(rehearsal)
+    :status => replies.status(rehearsal.ship(), rehearsal.pumps)
     :stability => replies.balance(rehearsal.ship())
     :tanks => replies.tanks(rehearsal.ship())
     :pumps => replies.pumps(rehearsal.ship())

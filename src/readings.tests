@@ -1,5 +1,4 @@
 // The expected numbers were worked out separately, from the textbook formulas for a box.
-import ./rehearsal { Rehearsal }
 import ./replies
 import ./samples { bothnia, bothnia_file }
 import ./ship { Route, Ship }
@@ -53,7 +52,7 @@ test "a barge that's weaker fore and aft still leans by her stiffness across" {
   // She draws 2 m, so GM is 1 + 20 * 20 / 24 - 3, or 14.667 m, across, and 2.167 m fore and aft.
   // By the weaker one, she would lean 13 degrees.
   barge = file.to_ship()
-  expect replies.status(Rehearsal(barge))
+  expect replies.status(barge, :idle)
     == "OK lean=1.96 trim=0.462 draft=2.000 gm=2.166 alarm=none pumps=idle"
   expect replies.balance(barge)
     .starts_with("OK cg_forward=0.100 cg_starboard=0.500 cg_up=3.000 slosh_loss=0.000 gm=2.166 ")
@@ -132,6 +131,6 @@ test "a reading is past its limit exactly when the ship is" {
 }
 
 test "any ship has readings, however strange her sizes" (ship: Ship) {
-  expect replies.status(Rehearsal(ship)).starts_with("OK lean=")
+  expect replies.status(ship, :idle).starts_with("OK lean=")
   expect replies.balance(ship).starts_with("OK cg_forward=")
 }

@@ -3,7 +3,7 @@ import ./order { Order }
 import ./planning { Refusal }
 import ./protocol { BadLine, Verb }
 import ./readings { arm }
-import ./rehearsal { Pumps, Rehearsal }
+import ./rehearsal { Pumps }
 import ./safety { Breach }
 import ./ship { Ship }
 import ./stability { Limit, Limits, Stability }
@@ -16,8 +16,7 @@ fn listing(lines: [Text]) -> Text {
   reply
 }
 
-pub fn status(rehearsal: Rehearsal) -> Text {
-  ship = rehearsal.ship()
+pub fn status(ship: Ship, doing: Pumps) -> Text {
   state = ship.stability()
   [
     "OK lean={lean(state)}",
@@ -25,7 +24,7 @@ pub fn status(rehearsal: Rehearsal) -> Text {
     "draft={readings.draft(ship.hull, state)}",
     "gm={readings.gm(state)}",
     "alarm={ship.limits.broken_by(state)?.name else "none"}",
-    "pumps={activity(rehearsal.pumps)}",
+    "pumps={activity(doing)}",
   ].join(" ")
 }
 
