@@ -104,8 +104,8 @@ clock. They end with the values that a reply is worded from, and whether it begi
 - That the lean which is shown agrees with a refusal. It's tried on both sides of all 3,000 limits.
 - Looking up whether a pump is piped to a tank.
 - Parsing the ship's file and the commands, the file's other flaws, and the wording of replies.
-- The ship's clock, a connection's limits on silence and line length, and officers acting at the
-  same time. `ERR server-full` isn't tested.
+- The ship's clock, a connection's limits on silence and line length, a full server, and officers
+  acting at the same time.
 - The largest ship, on the built server with 100 officers. A day-long order is checked in about 30 ms.
 
 ## What's checked at run time
