@@ -55,7 +55,9 @@ numbers behind it.
 Copy ships/bothnia.json to describe another, with up to 64 tanks and 64 pumps. The hull and the
 tanks are rectangular blocks, and places are measured from the keel amidships. The formulas are the
 usual ones for small angles: GM is KB + BM - KG, less the free-surface loss of each tank that
-sloshes, and the tangent of the lean is the center of gravity's sideways offset over GM.
+sloshes, and the tangent of the lean is the center of gravity's sideways offset over GM. They hold
+only while her deck is above water and her bottom is under it, which isn't checked as she leans or
+trims.
 
 ## What's proved
 These hold for every ship and every sequence of commands. "Within her limits" means by the program's
@@ -87,10 +89,11 @@ own figures for the ship.
 - `STOP` leaves the water where it is, and `RESET` puts her back as she was loaded.
 
 **Sensors**
-- A tank with a failed sensor loses as much stability as a partly full one. A failure never makes
-  her stiffer, and never turns a broken limit into a kept one.
+- A tank with a failed sensor loses as much stability as a partly full one. The failure itself never
+  makes her stiffer, and never turns a broken limit into a kept one.
 - `SENSOR` moves no water, and changes no other tank's sensor. It halts an order exactly when the
-  rest of it is no longer safe, which a repair never causes.
+  rest of it is no longer safe, which a repair never causes. A halt can raise her GM, since a full
+  or empty tank stops sloshing when its pump does.
 
 The proofs begin with a command or a ship's file that has been parsed, and a time on the ship's
 clock. They end with the values that a reply is worded from, and whether it begins `OK` or `ERR`.
