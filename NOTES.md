@@ -4,10 +4,18 @@
 - **What is assumed about a tank whose sensor has failed?** The spec says "partly full". Here its
   water counts as sloshing even if the tank is really empty or full, and its weight still comes from
   the liters that were pumped in and out. Taking it to be half full would invent or lose water, and
-  could pass a transfer that leans the real ship too far.
+  could pass a transfer that leans the real ship too far. So `TANKS` and a refusal still give its
+  true liters, which an officer on a real ship couldn't read.
 - **May a ship that is already past a limit be pumped back?** A failed sensor can put her there. The
   spec refuses a transfer if *any* step breaks a limit, so even one that would right her is refused.
   The way out is to repair the sensor or to reset the rehearsal.
+- **Should an order be refused if it puts her deck under water?** The spec names only the stability
+  and lean limits, so it isn't, and there's no limit on trim. A deeply loaded ship can dip her bow
+  or her deck's edge with `alarm=none`, and then has less stability than is shown. The sample ship
+  can't. The alternative is a third limit, on freeboard, which would apply at loading too.
+- **Should the hull's center of gravity have to be somewhere plausible?** Any place within 500 m is
+  taken on trust, if she starts within her limits. So a stray minus sign puts it below the keel, and
+  unsafe orders then pass. The alternative is to reject one that's below or beyond the hull.
 - **Do officers share one ship?** Here they do, she carries out one order at a time, and anyone who
   can reach the port may give any command.
 - **Should the ice be simulated?** The spec lists only the hull, tanks and pumps, so it isn't.
@@ -28,7 +36,6 @@
 - The lean is judged by its tangent, with the limit's tangent rounded down to a millionth.
 - GM is that of the weaker axis, across or fore and aft, and `slosh_loss` is how much more it would
   be if no water sloshed. The lean is always worked out across her, and the trim fore and aft.
-  There's no limit on trim.
 - GM is shown rounded down and the lean rounded up, so that a reading agrees with a refusal.
 - With no positive GM, the lean and trim read `unstable`. So does a trim of more than her length.
 - A tank with a failed sensor still shows its liters, with `level=assumed-partly-full`.
