@@ -1,13 +1,37 @@
 // These tests run the real main on a simulated network and clock, so a wait takes no time and a
 // race can be repeated.
+import json
 import tasks
 import server/scenarios { checkpoint, close, send_sigterm, wait, write_bytes }
-import ./samples { bothnia_json }
+import ./geometry { Point }
+import ./samples { bothnia_file, bothnia_json, light_file }
 
 const arguments: [Str; 4] = ["--listen", "127.0.0.1:8090", "--ship", "ship.json"]
 
 fn with_server(scenario: fn()) {
   scenarios.run(main, settings: arguments, files: [("ship.json", bothnia_json)], scenario)
+}
+
+fn with_ship(file: ShipFile, scenario: fn()) {
+  text = json.encode(file)
+  scenarios.run(main, settings: arguments, files: [("ship.json", text.bytes)], scenario)
+}
+
+// The server exits with 2 as it starts, and its message has these words.
+fn expect_rejected(file: ShipFile, words: Str) {
+  text = json.encode(file)
+  scenarios.run(
+    main,
+    autostart: false,
+    settings: arguments,
+    files: [("ship.json", text.bytes)],
+    () => {
+      since = checkpoint()
+      scenarios.start([])
+      expect since.exit_codes() == [2]
+      expect since.was_logged(words)
+    },
+  )
 }
 
 // Sends one line on the named connection, and returns the reply without its last line break.
@@ -264,6 +288,35 @@ test "a flawed ship file stops the server from starting" with scenarios {
       expect since.exit_codes() == [2]
     },
   )
+}
+
+// With the last two she would also start past a limit.
+test "an impossible center of gravity stops the server from starting" with scenarios {
+  var file = bothnia_file()
+  file.hull.center_of_gravity = each(
+    Point { forward_m: 0, starboard_m: 0, up_m: -8.6 },
+    Point { forward_m: 0, starboard_m: 0, up_m: -0.001 },
+    Point { forward_m: 60, starboard_m: 0, up_m: 8.6 },
+    Point { forward_m: 0, starboard_m: -11.001, up_m: 8.6 },
+  )
+  expect_rejected(file, "center of gravity")
+}
+
+test "her center of gravity may be on the keel" with scenarios {
+  var file = bothnia_file()
+  file.hull.center_of_gravity.up_m = 0
+  with_ship(file, () => {
+    expect ask("mate", "STATUS").ends_with(" alarm=none pumps=idle")
+  })
+}
+
+test "her center of gravity may be above the deck" with scenarios {
+  var file = light_file()
+  file.hull.center_of_gravity.up_m = 13
+  with_ship(file, () => {
+    expect ask("mate", "STATUS")
+      == "OK lean=0.00 trim=0.000 draft=1.315 gm=23.756 alarm=none pumps=idle"
+  })
 }
 
 test "a shutdown doesn't wait for an idle officer" with scenarios {

@@ -12,3 +12,10 @@ pub fn bothnia_file() -> ShipFile {
 pub fn bothnia() -> Ship {
   bothnia_file().to_ship() catch e { panic("the sample is flawed: {e}") }
 }
+
+// The sample ship with a much lighter hull, so that she draws only 1.315 m.
+pub fn light_file() -> ShipFile {
+  var file = bothnia_file()
+  file.hull.weight_kg = 1_000_000
+  file
+}

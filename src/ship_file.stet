@@ -23,6 +23,7 @@ pub type Flaw =
   | piped_to_nothing(pump: Text, tank: Text)
   | bad_piping(Text)
   | sinks
+  | impossible_center_of_gravity
   | starts_unsafe(Limit)
 
 pub Flaw is Shown {
@@ -37,6 +38,8 @@ pub Flaw is Shown {
       :piped_to_nothing(pump, name) => "pump {pump} is piped to {name}, which isn't a tank"
       :bad_piping(pump) => "pump {pump} has to list two or more tanks, each once"
       :sinks => "the ship is too heavy to float"
+      :impossible_center_of_gravity =>
+        "the hull's center of gravity is below the keel, or beyond the hull's ends or sides"
       :starts_unsafe(limit) => "the ship starts past her {limit.name} limit"
     }
   }
@@ -60,6 +63,13 @@ spec fn have_own_names(entries: [TankEntry]) -> Bool {
   }
 }
 
+// The point is on the hull's bottom, edges included, or any way straight above it.
+spec fn is_over_the_bottom(point: Point, hull: Block) -> Bool {
+  point.up_m >= 0
+    and -hull.length_m.units <= 2 * point.forward_m.units <= hull.length_m.units
+    and -hull.width_m.units <= 2 * point.starboard_m.units <= hull.width_m.units
+}
+
 pub fn ShipFile.to_ship(self) -> Ship {
   claim if succeeds {
     result.hull == @hull
@@ -74,10 +84,18 @@ pub fn ShipFile.to_ship(self) -> Ship {
     have_own_names(@tanks) and is_safe(result.limits, result.stability())
   }
 
+  // An impossible center of gravity never loads, and is reported ahead of a limit.
+  claim if succeeds { is_over_the_bottom(@hull.center_of_gravity, @hull.size) }
+  claim if fails Flaw(:starts_unsafe(_)) { is_over_the_bottom(@hull.center_of_gravity, @hull.size) }
+  claim if fails Flaw(:impossible_center_of_gravity) {
+    not is_over_the_bottom(@hull.center_of_gravity, @hull.size)
+  }
+
   limits = Limits(@limits.min_gm_m, @limits.max_lean_deg)
   loaded = Ship { hull: @hull, limits, tanks: build_tanks(@hull, @tanks), pumps: Frozen.of(@pumps) }
   check_pumps(@pumps, @tanks)
   if loaded.displacement() >= @hull.size.capacity() { fail Flaw.sinks }
+  check_center_of_gravity(@hull)
 
   // Every order would be refused at its first step.
   if limits.broken_by(loaded.stability()) is some(limit) { fail Flaw.starts_unsafe(limit) }
@@ -119,6 +137,16 @@ fn check_pumps(pumps: [Pump], tanks: [TankEntry]) {
     for name in pump.tanks {
       if not tanks.any(entry => entry.name == name) { fail Flaw.piped_to_nothing(pump.name, name) }
     }
+  }
+}
+
+// It may be above the deck, since a tall superstructure can put it there.
+fn check_center_of_gravity(hull: Hull) {
+  center = hull.center_of_gravity
+  if center.up_m < 0
+      or 2 * center.forward_m.units.abs() > hull.size.length_m.units
+      or 2 * center.starboard_m.units.abs() > hull.size.width_m.units {
+    fail Flaw.impossible_center_of_gravity
   }
 }
 

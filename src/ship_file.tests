@@ -1,3 +1,4 @@
+import ./geometry { Meters }
 import ./samples { bothnia, bothnia_file }
 
 // Loads the sample ship after one change to her file.
@@ -60,4 +61,40 @@ test "a ship can be unstable fore and aft, though she's stiff from side to side"
     file.tanks = []
     file.pumps = []
   }) fails :starts_unsafe(:stability)
+}
+
+test "the center of gravity may be on the keel, an end or a side, and not a millimeter beyond" {
+  side = each(1, -1)
+  (forward, starboard, up) = each((1, 0, 0), (0, 1, 0), (0, 0, -1))
+
+  // The water in the opposite corner keeps her nearly level.
+  var file = bothnia_file()
+  file.hull.weight_kg = 1_005
+  file.hull.size = Block { length_m: 4, width_m: 3, height_m: 2 }
+  file.hull.center_of_gravity = Point {
+    forward_m: Meters.units(side * 2_000),
+    starboard_m: Meters.units(side * 1_500),
+    up_m: 0,
+  }
+
+  file.pumps = []
+  file.tanks = [
+    TankEntry {
+      name: "corner",
+      size: Block { length_m: 1, width_m: 1, height_m: 2 },
+      floor_center: Point {
+        forward_m: Meters.units(-side * 1_500),
+        starboard_m: Meters.units(-side * 1_000),
+        up_m: 0,
+      },
+      liters: 1_400,
+    },
+  ]
+  _ = file.to_ship()
+
+  edit center = file.hull.center_of_gravity
+  center.forward_m += Meters.units(side * forward)
+  center.starboard_m += Meters.units(side * starboard)
+  center.up_m += Meters.units(up)
+  expect file.to_ship() fails :impossible_center_of_gravity
 }
