@@ -36,6 +36,17 @@ fn expect_lean(reply: Str, figures: Figures) {
   }
 }
 
+// The program's GM is within 7 liter-millimeters of the model's, which on the lightest ship here is
+// 20 nanometers. Her dip is divided by her GM, so the less she has, the more that counts.
+fn expect_clearance(reply: Str, key: Str, exact: F64, figures: Figures) {
+  if figures.is_steady {
+    slack = noise + figures.dip * 0.000_000_02 / figures.gm()
+    expect -slack <= exact - number(reply, key) <= 0.001 + slack
+  } else {
+    expect field(reply, key) == "unstable"
+  }
+}
+
 type Lots = Int where 1 <= it <= 12
 type FewCycles = Int where 0 <= it <= 2  // 0 is a transfer.
 
@@ -132,7 +143,12 @@ fn Pair.compare_stability(edit self) {
   expect_nearest_millimeter(reply, "slosh_loss", figures.gm_if_frozen - figures.gm())
   expect_gm(reply, figures)
   limits = @model.file.limits
-  expect reply.ends_with(" min_gm={limits.min_gm_m} max_lean={limits.max_lean_deg}")
+  expect_clearance(reply, "freeboard", figures.freeboard, figures)
+  expect_clearance(reply, "least_draft", figures.least_draft(), figures)
+  expect reply.ends_with(
+    " min_gm={limits.min_gm_m} max_lean={limits.max_lean_deg}"
+      + " freeboard={field(reply, "freeboard")} least_draft={field(reply, "least_draft")}"
+  )
 }
 
 fn Pair.rehearse(edit self, steps: [Step]) {

@@ -25,6 +25,9 @@ pub Point is Json
 pub data Block { length_m: Extent, width_m: Extent, height_m: Extent }
 pub Block is Json
 
+// The area of the block's floor, in square millimeters.
+pub fn Block.area(self) -> Int { @length_m.units * @width_m.units }
+
 // The whole liters that fit in the block.
 pub fn Block.capacity(self) -> Liters {
   @length_m.units * @width_m.units * @height_m.units / cubic_mm_per_liter

@@ -70,7 +70,11 @@ test "STATUS and STABILITY show how the ship floats" with scenarios {
       == "OK lean=0.00 trim=0.000 draft=6.000 gm=1.763 alarm=none pumps=idle"
     expect ask("mate", "STABILITY")
       == "OK cg_forward=0.000 cg_starboard=0.000 cg_up=7.853 slosh_loss=0.105 gm=1.763 "
-        + "min_gm=0.500 max_lean=6.00"
+        + "min_gm=0.500 max_lean=6.00 freeboard=6.000 least_draft=6.000"
+
+    expect ask("mate", "TRANSFER port starboard 100000") == "OK pump=heeling seconds=25"
+    wait(25s)
+    expect ask("mate", "STABILITY").ends_with(" freeboard=4.869 least_draft=4.869")
   })
 }
 

@@ -31,11 +31,16 @@ pub data Figures {
   gm_along: F64,
   draft: F64,
   trim: F64,
+  dip: F64,
+  freeboard: F64,
+  is_steady: Bool,  // Without this, the trim, dip and freeboard mean nothing.
 }
 
 pub fn Figures.gm(self) -> F64 { min(@gm_across, @gm_along) }
 
 pub fn Figures.lean(self) -> F64 { (@cg_starboard / @gm_across).atan().to_degrees() }
+
+pub fn Figures.least_draft(self) -> F64 { @draft - @dip }
 
 pub fn meters(length: Meters) -> F64 { F64(length.units) / 1_000.0 }
 
@@ -71,15 +76,21 @@ fn Model.figures_at(self, levels: Levels, pumped: [Place]) -> Figures {
   frozen_across = draft / 2.0 + beam * beam / (12.0 * draft) - up / volume
   frozen_along = draft / 2.0 + length * length / (12.0 * draft) - up / volume
   gm_along = frozen_along - surface_along / volume
+  gm_across = frozen_across - surface_across / volume
+  trim = length * forward / volume / gm_along
+  dip = trim.abs() / 2.0 + beam / 2.0 * (starboard / volume / gm_across).abs()
   Figures {
     cg_forward: forward / volume,
     cg_starboard: starboard / volume,
     cg_up: up / volume,
     gm_if_frozen: min(frozen_across, frozen_along),
-    gm_across: frozen_across - surface_across / volume,
+    gm_across,
     gm_along,
     draft,
-    trim: length * forward / volume / gm_along,
+    trim,
+    dip,
+    freeboard: meters(hull.size.height_m) - draft - dip,
+    is_steady: gm_across > 0.0 and gm_along > 0.0 and trim.abs() <= length,
   }
 }
 

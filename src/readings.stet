@@ -1,7 +1,7 @@
-// What the console shows of a Stability, in meters and degrees. GM is rounded down and the lean is
-// rounded up, so a reading is past a limit exactly when the ship is.
+// What the console shows of a Stability, in meters and degrees. The lean is rounded up, and GM,
+// freeboard and least draft are rounded down, so a reading is past a limit exactly when the ship
+// is.
 import ./geometry { Meters }
-import ./hull { Hull }
 import ./stability { Degrees, Limits, Stability, is_stable, slope_scale }
 
 // A moment divided by the displacement is a distance, such as that of the center of gravity.
@@ -29,17 +29,26 @@ pub fn lean(state: Stability) -> Degrees? {
 
 // How much deeper the bow is than the stern. There's none if she has no stability, or has so little
 // that the trim would be more than her length.
-pub fn trim(hull: Hull, state: Stability) -> Meters? {
-  if state.stiffness() <= 0 or state.weight.forward.abs() > state.stiffness_along { return none }
+pub fn trim(state: Stability) -> Meters? {
+  if not state.is_steady() { return none }
 
   slope = F64(state.weight.forward) / F64(state.stiffness_along)
-  nearest_millimeter(slope * F64(hull.size.length_m.units))
+  nearest_millimeter(slope * F64(state.hull.length_m.units))
 }
 
 // The draft amidships.
-pub fn draft(hull: Hull, state: Stability) -> Meters {
-  area = hull.size.length_m.units * hull.size.width_m.units
+pub fn draft(state: Stability) -> Meters {
+  area = state.hull.area()
   nearest_millimeter(F64(state.displacement) * F64(geometry.cubic_mm_per_liter) / F64(area))
+}
+
+// These two are in millimeters. With next to no stability, she can dip by more than Meters holds.
+pub fn freeboard(state: Stability) -> i128? {
+  (try state.clearances()).freeboard.floor_div(i128(state.hull.area()))
+}
+
+pub fn least_draft(state: Stability) -> i128? {
+  (try state.clearances()).least_draft.floor_div(i128(state.hull.area()))
 }
 
 fn nearest_millimeter(millimeters: F64) -> Meters {

@@ -1,4 +1,5 @@
 // The expected numbers were worked out separately, from the textbook formulas for a box.
+import ./hull { Hull }
 import ./replies
 import ./samples { bothnia, bothnia_file }
 import ./ship { Route, Ship }
@@ -15,9 +16,9 @@ test "the sample ship floats level" {
   state = bothnia().stability()
 
   // 10,560 m3 over 80 m by 22 m.
-  expect draft(bothnia().hull, state) == 6.000
+  expect draft(state) == 6.000
   expect lean(state) == 0.00
-  expect trim(bothnia().hull, state) == 0.000
+  expect trim(state) == 0.000
 
   // KG is 82,929 m4 / 10,560 m3. KM is 6 / 2 + 22 * 22 / (12 * 6), or 9.722 m. The four partly
   // full tanks have 1,112.5 m4 of free surface.
@@ -35,7 +36,7 @@ test "she leans toward the heavier side" {
 test "water in the bow puts the bow down" {
   // 7,200 m4 of trimming moment, against 879,178 m4 of stiffness, over 80 m.
   state = loaded([300_000, 300_000, 250_000, 110_000, 360_000, 0])
-  expect trim(bothnia().hull, state) == 0.655
+  expect trim(state) == 0.655
 }
 
 test "a barge that's weaker fore and aft still leans by her stiffness across" {
@@ -88,9 +89,11 @@ test "a trim is shown up to her length, by the bow or by the stern" {
   side = each(1, -1)
   var state = bothnia().stability()
   state.weight.forward = side * state.stiffness_along
-  expect trim(bothnia().hull, state) == Meters.units(side * 80_000)
+  expect trim(state) == Meters.units(side * 80_000)
+  expect freeboard(state) == -34_000 and least_draft(state) == -34_000
   state.weight.forward += side
-  expect trim(bothnia().hull, state) is none
+  expect trim(state) is none
+  expect freeboard(state) is none and least_draft(state) is none
 }
 
 test "one liter out of place makes both wide tanks slosh" {
@@ -108,7 +111,44 @@ test "a ship with no stability has no lean or trim" {
   }
 
   expect lean(state) is none
-  expect trim(bothnia().hull, state) is none
+  expect trim(state) is none
+  expect freeboard(state) is none and least_draft(state) is none
+}
+
+test "her trim and her lean are added up before anything is rounded" {
+  (bow, side) = (each(1, -1), each(1, -1))
+  var state = bothnia().stability()
+  state.stiffness_along = 120_000 * 7_000_000_000_001
+  state.stiffness_across = 33_000 * 9_000_000_000_001
+
+  // She dips by 1,000 and a third millimeters at one end, and 4,999 and two thirds at one side.
+  state.weight.forward = bow * 3_001 * 7_000_000_000_001
+  state.weight.starboard = side * 14_999 * 9_000_000_000_001
+  expect freeboard(state) == 0 and least_draft(state) == 0
+
+  if each(true, false) { state.weight.forward += bow } else { state.weight.starboard += side }
+  expect freeboard(state) == -1 and least_draft(state) == -1
+}
+
+test "the largest ship has a freeboard, even with next to no stability" {
+  var ship = bothnia()
+  ship.tanks = []
+  ship.hull = Hull {
+    size: geometry.Block { length_m: 500, width_m: 500, height_m: 500 },
+    weight_kg: 100_000_000_000,
+    center_of_gravity: geometry.Point { forward_m: 0, starboard_m: 250, up_m: 252.083 },
+    water_kg_per_m3: 1_000,
+  }
+
+  // She draws 400 m, and has a third of a millimeter of GM.
+  expect replies.balance(ship).ends_with(" freeboard=-187499900.002 least_draft=-187499600.002")
+  ship.hull.center_of_gravity.up_m = 252.084
+  expect replies.balance(ship).ends_with(" freeboard=unstable least_draft=unstable")
+
+  var state = ship.stability()
+  state.stiffness_across = 1
+  state.stiffness_along = 1
+  expect freeboard(state) == 100_000 - 250_000 * state.weight.starboard
 }
 
 test "a reading is past its limit exactly when the ship is" {

@@ -20,8 +20,8 @@ pub fn status(ship: Ship, doing: Pumps) -> Text {
   state = ship.stability()
   [
     "OK lean={lean(state)}",
-    "trim={readings.trim(ship.hull, state)?.text() else "unstable"}",
-    "draft={readings.draft(ship.hull, state)}",
+    "trim={readings.trim(state)?.text() else "unstable"}",
+    "draft={readings.draft(state)}",
     "gm={readings.gm(state)}",
     "alarm={ship.limits.broken_by(state)?.name else "none"}",
     "pumps={activity(doing)}",
@@ -40,6 +40,12 @@ fn activity(doing: Pumps) -> Text {
 
 fn lean(state: Stability) -> Text { readings.lean(state)?.text() else "unstable" }
 
+fn clearance(millimeters: i128?) -> Text {
+  signed = millimeters else return "unstable"
+  sign = if signed < 0 { "-" } else { "" }
+  "{sign}{signed.abs() / 1_000}.{Int(signed.abs() % 1_000).zero_pad(3)}"
+}
+
 pub fn balance(ship: Ship) -> Text {
   state = ship.stability()
   [
@@ -50,6 +56,8 @@ pub fn balance(ship: Ship) -> Text {
     "gm={readings.gm(state)}",
     "min_gm={ship.limits.min_gm}",
     "max_lean={ship.limits.max_lean}",
+    "freeboard={clearance(readings.freeboard(state))}",
+    "least_draft={clearance(readings.least_draft(state))}",
   ].join(" ")
 }
 

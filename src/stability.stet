@@ -1,5 +1,5 @@
 // How the ship floats with one distribution of water, and the limits that she has to keep to.
-import ./geometry { Displacement, Meters }
+import ./geometry { Block, Displacement, Meters, cubic_mm_per_liter }
 import ./hull { Hull }
 import ./moments { Moments, are_within }
 
@@ -11,6 +11,7 @@ pub const slope_scale = 1_000_000
 pub type Stiffness = i128 where -100 * moments.max_total <= it <= 100 * moments.max_total
 
 pub data Stability {
+  hull: Block,
   displacement: Displacement,
   weight: Moments,  // of the hull and the ballast together
   stiffness_across: Stiffness,
@@ -23,6 +24,7 @@ pub fn Stability.of(hull: Hull, displacement: Displacement, ballast: Moments) ->
   weight = hull.moments().plus(ballast)
   buoyancy_over_weight = hull.size.water_moment(displacement) - weight.up
   Stability {
+    hull: hull.size,
     displacement,
     weight,
     stiffness_across: buoyancy_over_weight + hull.size.surface_across() - weight.slosh_across,
@@ -37,6 +39,40 @@ pub fn Stability.stiffness(self) -> i128 { min(@stiffness_across, @stiffness_alo
 pub fn Stability.slosh_loss(self) -> i128 {
   frozen = min(@stiffness_across + @weight.slosh_across, @stiffness_along + @weight.slosh_along)
   frozen - @stiffness()
+}
+
+// She has a steady lean and trim: she has some stability, and trims by no more than her length.
+pub fn Stability.is_steady(self) -> Bool {
+  @stiffness() > 0 and @weight.forward.abs() <= @stiffness_along
+}
+
+// How far the lowest corner of her deck is above the water, and the highest corner of her bottom is
+// under it. Each is in millimeters times the hull's area, rounded down, which makes her draft a
+// whole number.
+pub data Clearances { freeboard: i128, least_draft: i128 }
+
+// There are none if she has no steady lean and trim.
+pub fn Stability.clearances(self) -> Clearances? {
+  if not @is_steady() { return none }
+
+  height = i128(@hull.height_m.units) * @hull.area()
+  draft = i128(@displacement) * cubic_mm_per_liter
+  dip = @dip()
+  Clearances { freeboard: height - draft - dip, least_draft: draft - dip }
+}
+
+// Half her trim, plus half her width times the tangent of her lean. It's in millimeters times the
+// hull's area, rounded up.
+fn Stability.dip(self) -> i128 {
+  proved require @is_steady()
+
+  // The trim's part is put over the lean's denominator, and rounded up. That can't change what the
+  // sum rounds up to, as rounding each part by itself would.
+  by_trim = (@weight.forward.abs() * @hull.length_m.units * @hull.area()).mul_div(
+    @stiffness_across, @stiffness_along, :ceiling,
+  ) else panic("her trim is at most her length")
+  by_lean = @weight.starboard.abs() * @hull.width_m.units * @hull.area()
+  (by_trim + by_lean).div_round(2 * @stiffness_across, :ceiling) else never
 }
 
 pub type MinGm = Meters where 0.001 <= it <= 500
