@@ -76,12 +76,17 @@ fn Pair.order(edit self, from: Place, to: Place, liters: Int, cycles: FewCycles)
     :exactly(expected) => expect reply == expected
     :unsafe(limit, second, figures) => {
       expect reply.starts_with("ERR {limit} second={second} ")
-      if limit == "stability" {
-        expect_gm(reply, figures)
-        expect reply.ends_with(" min_gm={@model.file.limits.min_gm_m}")
-      } else {
-        expect_lean(reply, figures)
-        expect reply.ends_with(" max_lean={@model.file.limits.max_lean_deg}")
+      match limit {
+        "stability" => {
+          expect_gm(reply, figures)
+          expect reply.ends_with(" min_gm={@model.file.limits.min_gm_m}")
+        }
+        "lean" => {
+          expect_lean(reply, figures)
+          expect reply.ends_with(" max_lean={@model.file.limits.max_lean_deg}")
+        }
+        "freeboard" => expect_clearance(reply, "freeboard", figures.freeboard, figures)
+        else => expect_clearance(reply, "least_draft", figures.least_draft(), figures)
       }
     }
   }

@@ -4,7 +4,7 @@ import json
 import tasks
 import server/scenarios { checkpoint, close, send_sigterm, wait, write_bytes }
 import ./geometry { Point }
-import ./samples { bothnia_file, bothnia_json, light_file }
+import ./samples { bothnia_file, bothnia_json, deep_file, light_file }
 
 const arguments: [Str; 4] = ["--listen", "127.0.0.1:8090", "--ship", "ship.json"]
 
@@ -182,6 +182,53 @@ test "a failed sensor halts the rocking, and she stays put until it's repaired" 
   })
 }
 
+test "an order that would put her bow or her side under water is refused" with scenarios {
+  with_ship(deep_file(), () => {
+    expect ask("mate", "TRANSFER stern bow 210000") == "ERR freeboard second=86 freeboard=-0.005"
+
+    // This one would break the lean limit too, but later.
+    expect ask("mate", "TRANSFER port starboard 300000")
+      == "ERR freeboard second=19 freeboard=-0.004"
+    expect ask("mate", "STABILITY").ends_with(" freeboard=0.552 least_draft=8.947")
+  })
+}
+
+test "her lean and trim add up, and a failed sensor can put her deck under water" with scenarios {
+  with_ship(deep_file(), () => {
+    expect ask("mate", "TRANSFER port starboard 72000") == "OK pump=heeling seconds=18"
+    wait(18s)
+    expect ask("mate", "TRANSFER stern bow 20000") == "ERR freeboard second=5 freeboard=-0.007"
+    expect ask("mate", "SENSOR bottom-aft FAIL") == "OK"
+    expect ask("mate", "STATUS")
+      == "OK lean=3.81 trim=0.000 draft=8.948 gm=1.307 alarm=freeboard pumps=done"
+    expect ask("mate", "STABILITY").ends_with(" freeboard=-0.179 least_draft=8.216")
+    expect ask("mate", "TRANSFER starboard port 72000") == "ERR freeboard second=0 freeboard=-0.179"
+  })
+}
+
+test "a failed sensor halts rocking that would put her deck under water" with scenarios {
+  with_ship(deep_file(), () => {
+    expect ask("mate", "ROCK port starboard 72000 2") == "OK pump=heeling seconds=144"
+    wait(5s)
+    expect ask("instructor", "SENSOR bottom-aft FAIL") == "OK pumps=halted limit=freeboard"
+    expect ask("mate", "STATUS").ends_with(" alarm=none pumps=halted limit=freeboard")
+  })
+}
+
+test "an order that would lift her bottom out of the water is refused or halted" with scenarios {
+  with_ship(light_file(), () => {
+    expect ask("mate", "TRANSFER stern bow 210000") == "OK pump=trimming seconds=105"
+    wait(105s)
+    expect ask("mate", "TRANSFER port starboard 300000")
+      == "ERR least-draft second=47 least_draft=-0.010"
+
+    expect ask("mate", "TRANSFER port starboard 184000") == "OK pump=heeling seconds=46"
+    wait(45s)
+    expect ask("instructor", "SENSOR bottom-aft FAIL") == "OK pumps=halted limit=least-draft"
+    expect ask("mate", "STATUS").ends_with(" alarm=least-draft pumps=halted limit=least-draft")
+  })
+}
+
 // The order is safe only with the sensor working, so it's either refused or halted.
 test "a failure that races with an order never leaves it running" with scenarios {
   with_server(() => {
@@ -292,6 +339,14 @@ test "a flawed ship file stops the server from starting" with scenarios {
       expect since.exit_codes() == [2]
     },
   )
+}
+
+test "a ship that starts with her deck wet or her bottom dry stops the server" with scenarios {
+  (sound, forward, limit) =
+    each((deep_file(), 1_000, "freeboard"), (light_file(), 35_000, "least-draft"))
+  var file = sound
+  file.hull.center_of_gravity.forward_m = geometry.Meters.units(forward)
+  expect_rejected(file, "starts past her {limit} limit")
 }
 
 // With the last two she would also start past a limit.

@@ -104,7 +104,9 @@ pub fn Model.broken_limit(self, figures: Figures) -> Text? {
   // NOTES.md has the limit's tangent rounded down to a millionth.
   tangent = (F64(@file.limits.max_lean_deg.units) / 100.0).to_radians().tan()
   max_slope = (tangent * 1_000_000.0).floor() / 1_000_000.0
-  if (figures.cg_starboard / figures.gm_across).abs() > max_slope { "lean" } else { none }
+  if (figures.cg_starboard / figures.gm_across).abs() > max_slope { return "lean" }
+  if not figures.is_steady or figures.freeboard < 0.0 { return "freeboard" }
+  if figures.least_draft() < 0.0 { "least-draft" } else { none }
 }
 
 // A refusal for a limit goes on to show a reading, which is rounded from these figures.

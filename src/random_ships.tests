@@ -2,13 +2,35 @@
 import random { Rng }
 import ./geometry { Block, Meters, Point }
 import ./hull { Hull }
-import ./model { Model, Place }
+import ./model { Model, Place, meters }
 import ./pump { Pump }
 import ./ship_file { LimitsEntry, ShipFile, TankEntry }
 import ./stability
 
 pub fn random_ship(seed: u64) -> ShipFile {
   var rng = random.new(seed)
+  loop {
+    file = any_ship(edit rng)
+    if expected_flaw(file) is none { return file }
+  }
+}
+
+// Some words from the message with which the server should reject her, by the model's figures.
+fn expected_flaw(file: ShipFile) -> Text? {
+  (size, center) = (file.hull.size, file.hull.center_of_gravity)
+  figures = Model(file).figures()
+  if figures.draft >= meters(size.height_m) { return "too heavy to float" }
+  if center.up_m < 0
+      or meters(center.forward_m).abs() > meters(size.length_m) / 2.0
+      or meters(center.starboard_m).abs() > meters(size.width_m) / 2.0 {
+    return "center of gravity"
+  }
+
+  "past her {try Model(file).broken_limit(figures)} limit"
+}
+
+// She's within her stability and lean limits, but her deck may be wet or her bottom dry.
+fn any_ship(edit rng: Rng) -> ShipFile {
   hull = random_hull(edit rng)
   var tanks = List<TankEntry>()
   for place in 0..6 { tanks.push(random_tank(edit rng, hull.size, place)) }
@@ -33,12 +55,14 @@ fn millimeters(edit rng: Rng, low: Int, high: Int) -> Meters {
   Meters.units(rng.between(low, high))
 }
 
-// Half of these are wider than they're long, so that her weaker axis is often fore and aft.
+// Half of these are wider than they're long, so that her weaker axis is often fore and aft. A third
+// are deeply loaded.
 fn random_hull(edit rng: Rng) -> Hull {
   width = rng.between(15_000, 30_000)
   percent = if rng.chance(0.5) { rng.between(80, 99) } else { rng.between(100, 300) }
   length = width * percent / 100
-  cubic_meters = length * width * rng.between(2, 5) / 1_000_000
+  draft = if rng.below(3) == 0 { rng.between(8, 10) } else { rng.between(2, 5) }
+  cubic_meters = length * width * draft / 1_000_000
   density = rng.between(900, 1_300)
   Hull {
     size: Block { length_m: Meters.units(length), width_m: Meters.units(width), height_m: 12 },
@@ -100,4 +124,28 @@ fn nearest(meters: F64) -> Meters {
 test "some random ships are weaker across, and some fore and aft" {
   ships = List.filled_by(100, seed => Model(random_ship(u64(seed))).figures())
   expect 25 <= ships.count(figures => figures.gm_along < figures.gm_across) <= 75
+}
+
+test "each of the four limits is the first to stop a transfer on some random ships" {
+  var limits = List<Text>()
+  for seed in 0..200 {
+    var model = Model(random_ship(u64(seed)))
+    liters = max(min(model.levels[0], model.capacity(1) - model.levels[1]), 1)
+    if model.order(0, 1, liters, 0) is :unsafe(limit, _, _) { limits.push(limit) }
+  }
+
+  for limit in ["stability", "lean", "freeboard", "least-draft"] {
+    expect limits.count(found => found == limit) >= 3
+  }
+}
+
+test "a random ship is rejected just when the model finds a flaw, and for that flaw" {
+  var rng = random.new(u64(each(0..500)))
+  file = any_ship(edit rng)
+  _ = file.to_ship() catch flaw {
+    expect expected_flaw(file) is some(words) and "{flaw}".contains(words)
+    return
+  }
+
+  expect expected_flaw(file) is none
 }

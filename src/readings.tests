@@ -1,9 +1,11 @@
 // The expected numbers were worked out separately, from the textbook formulas for a box.
 import ./hull { Hull }
 import ./replies
+import ./safety { Breach }
 import ./samples { bothnia, bothnia_file }
 import ./ship { Route, Ship }
 import ./ship_file
+import ./stability { Limit }
 
 // The sample ship, with other levels in her six tanks.
 fn loaded(liters: [Int; 6]) -> Stability {
@@ -168,6 +170,43 @@ test "a reading is past its limit exactly when the ship is" {
   expect gm(state) == 0.5 and limits.broken_by(state) is none
   state.stiffness_across -= 1
   expect gm(state) == 0.499 and limits.broken_by(state) == :stability
+}
+
+test "she may touch the water with her deck, or leave it with her bottom, and go no further" {
+  // She draws 6 m. With a hull 12 m high, both limits are broken at once.
+  (height, dip, limit) = each(
+    (11_000, 5_000, Limit.freeboard),
+    (12_000, 6_000, Limit.freeboard),
+    (13_000, 6_000, Limit.least_draft),
+  )
+  limits = bothnia().limits
+  var state = bothnia().stability()
+  state.hull.height_m = Meters.units(height)
+  state.stiffness_along = 40_000 * 1_000_000_000
+  state.weight.forward = dip * 1_000_000_000
+  expect limits.broken_by(state) is none
+  state.weight.starboard = each(1, -1)
+  expect limits.broken_by(state) == limit
+
+  state.weight.starboard = state.stiffness_across
+  expect limits.broken_by(state) == :lean
+  state.stiffness_across = 1
+  expect limits.broken_by(state) == :stability
+}
+
+test "a trim of more than her length is past her freeboard limit, however high her hull" {
+  limits = bothnia().limits
+  var state = bothnia().stability()
+  state.hull.height_m = 500
+  state.displacement = 440_000_000  // She draws 250 m.
+  state.stiffness_across = state.stiffness_along
+  state.weight.forward = state.stiffness_along
+  expect limits.broken_by(state) is none
+
+  state.weight.forward += 1
+  expect limits.broken_by(state) == :freeboard
+  expect replies.refusal(:unsafe(Breach { limit: :freeboard, second: 3, state }), limits)
+    == "ERR freeboard second=3 freeboard=unstable"
 }
 
 test "any ship has readings, however strange her sizes" (ship: Ship) {

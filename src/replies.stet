@@ -23,7 +23,7 @@ pub fn status(ship: Ship, doing: Pumps) -> Text {
     "trim={readings.trim(state)?.text() else "unstable"}",
     "draft={readings.draft(state)}",
     "gm={readings.gm(state)}",
-    "alarm={ship.limits.broken_by(state)?.name else "none"}",
+    "alarm={ship.limits.broken_by(state)?.word else "none"}",
     "pumps={activity(doing)}",
   ].join(" ")
 }
@@ -34,7 +34,7 @@ fn activity(doing: Pumps) -> Text {
     :running(job) => "running seconds_left={job.order.seconds() - job.second}"
     :done => "done"
     :stopped => "stopped"
-    :halted(limit) => "halted limit={limit.name}"
+    :halted(limit) => "halted limit={limit.word}"
   }
 }
 
@@ -101,9 +101,11 @@ fn broken_limit(breach: Breach, limits: Limits) -> Text {
   reading_and_limit = match breach.limit {
     :stability => "gm={readings.gm(breach.state)} min_gm={limits.min_gm}"
     :lean => "lean={lean(breach.state)} max_lean={limits.max_lean}"
+    :freeboard => "freeboard={clearance(readings.freeboard(breach.state))}"
+    :least_draft => "least_draft={clearance(readings.least_draft(breach.state))}"
   }
 
-  "{breach.limit.name} second={breach.second} {reading_and_limit}"
+  "{breach.limit.word} second={breach.second} {reading_and_limit}"
 }
 
 pub fn help() -> Text {

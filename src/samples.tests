@@ -19,3 +19,12 @@ pub fn light_file() -> ShipFile {
   file.hull.weight_kg = 1_000_000
   file
 }
+
+// The sample ship with a lower and heavier hull, so that she has only 0.552 m of freeboard.
+pub fn deep_file() -> ShipFile {
+  var file = bothnia_file()
+  file.hull.size.height_m = 9.5
+  file.hull.weight_kg = 14_500_000
+  file.hull.center_of_gravity.up_m = 7.5
+  file
+}

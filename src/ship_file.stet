@@ -40,7 +40,7 @@ pub Flaw is Shown {
       :sinks => "the ship is too heavy to float"
       :impossible_center_of_gravity =>
         "the hull's center of gravity is below the keel, or beyond the hull's ends or sides"
-      :starts_unsafe(limit) => "the ship starts past her {limit.name} limit"
+      :starts_unsafe(limit) => "the ship starts past her {limit.word} limit"
     }
   }
 }

@@ -80,7 +80,13 @@ pub type Degrees = Decimal(2)
 pub type MaxLean = Degrees where 0.01 <= it <= 30
 pub type Slope = Int where 0 <= it <= slope_scale
 
-pub type Limit = stability | lean
+// In the order in which they're named, if several are broken.
+pub table Limit | word: Str {
+  stability     | "stability"
+  lean          | "lean"
+  freeboard     | "freeboard"
+  least_draft   | "least-draft"
+}
 
 pub type Limits {
   pub readonly min_gm: MinGm,
@@ -112,7 +118,8 @@ pub spec fn is_safe(limits: Limits, state: Stability) -> Bool {
   is_stable(limits, state) and is_upright(limits, state)
 }
 
-// If both limits are broken this names stability, since the lean means little without it.
+// Names the first limit that is broken. The lean means little without stability, and her dip means
+// little without either.
 pub fn Limits.broken_by(self, state: Stability) -> Limit? {
   claim (result is none) == is_safe(self, state)
   claim (result == :stability) == not is_stable(self, state)
@@ -125,5 +132,8 @@ pub fn Limits.broken_by(self, state: Stability) -> Limit? {
     return :lean
   }
 
+  clearances = state.clearances() else return :freeboard
+  if clearances.freeboard < 0 { return :freeboard }
+  if clearances.least_draft < 0 { return :least_draft }
   none
 }
