@@ -66,13 +66,15 @@ pub fn Stability.clearances(self) -> Clearances? {
 fn Stability.dip(self) -> i128 {
   proved require @is_steady()
 
-  // The trim's part is put over the lean's denominator, and rounded up. That can't change what the
-  // sum rounds up to, as rounding each part by itself would.
-  by_trim = (@weight.forward.abs() * @hull.length_m.units * @hull.area()).mul_div(
-    @stiffness_across, @stiffness_along, :ceiling,
-  ) else panic("her trim is at most her length")
-  by_lean = @weight.starboard.abs() * @hull.width_m.units * @hull.area()
-  (by_trim + by_lean).div_round(2 * @stiffness_across, :ceiling) else never
+  (across, along) = (@stiffness_across, @stiffness_along)
+  trimming = @weight.forward.abs() * @hull.length_m.units * @hull.area()
+  heeling = @weight.starboard.abs() * @hull.width_m.units * @hull.area()
+
+  // Twice the dip is trimming / along + heeling / across. Rounding each up could overstate it, so
+  // what's left of the first is put over the second's denominator, where rounding does no harm.
+  // Dividing first keeps that product within 128 bits, past which mul_div is slow.
+  left = (trimming % along).mul_div(across, along, :ceiling) else panic("it's at most `across`")
+  (trimming / along * across + left + heeling).div_round(2 * across, :ceiling) else never
 }
 
 pub type MinGm = Meters where 0.001 <= it <= 500
