@@ -1,14 +1,19 @@
-// An order is checked once a second, but the water moves all the time. This proves that nothing is
-// missed between two steps. Both tanks slosh throughout, so the heeling moment changes evenly, and
-// the stiffness is least at one end or the other.
+// An order is checked once a second, but the water moves all the time. This proves that her
+// stability and lean limits aren't broken between two steps. Both tanks slosh throughout, so the
+// heeling moment changes evenly, and the stiffness is least at one end or the other. Her freeboard
+// and least draft are judged only at the steps.
 import ./geometry { Block, Liters }
 import ./ship { Route, Ship, can_shift }
-import ./stability { Limits, Stability, is_safe, slope_scale }
+import ./stability { Limits, Stability, is_stable, is_upright, slope_scale }
 import ./tank { Tank }
 
 // Each of the two tanks' moments is rounded down to a whole liter-millimeter. On the sample ship,
 // this much stiffness is a five-millionth of a millimeter of GM.
 const rounding = 2
+
+pub spec fn is_stable_and_upright(limits: Limits, state: Stability) -> Bool {
+  is_stable(limits, state) and is_upright(limits, state)
+}
 
 pub spec fn is_safe_but_for_rounding(limits: Limits, state: Stability) -> Bool {
   across = state.stiffness_across + rounding
@@ -23,11 +28,11 @@ pub spec fn pumped(ship: Ship, route: Route, shift: Int) -> Stability {
   ship.shifted(route, shift, :running).stability()
 }
 
-// The harm: a ship that's safe at two steps goes past a limit at some liter between them.
+// The harm: a ship within those two limits at two steps goes past one at some liter between them.
 pub proof fn is_safe_between(ship: Ship, route: Route, low: Int, shift: Int, high: Int) {
   require low < shift < high, can_shift(ship, route, low), can_shift(ship, route, high)
-  require is_safe(ship.limits, pumped(ship, route, low))
-  require is_safe(ship.limits, pumped(ship, route, high))
+  require is_stable_and_upright(ship.limits, pumped(ship, route, low))
+  require is_stable_and_upright(ship.limits, pumped(ship, route, high))
   claim is_safe_but_for_rounding(ship.limits, pumped(ship, route, shift))
 
   from = ship.tanks[route.from]
@@ -148,7 +153,7 @@ proof fn limits_are_convex(
   a: Int,
   b: Int,
 ) {
-  require a > 0, b > 0, is_safe(limits, low), is_safe(limits, high)
+  require a > 0, b > 0, is_stable_and_upright(limits, low), is_stable_and_upright(limits, high)
   require low.displacement == middle.displacement, high.displacement == middle.displacement
   require (a + b) * middle.weight.starboard == a * low.weight.starboard + b * high.weight.starboard
   require (a + b) * (middle.stiffness_across + rounding)

@@ -2,7 +2,9 @@
 // freeboard and least draft are rounded down, so a reading is past a limit exactly when the ship
 // is.
 import ./geometry { Meters }
-import ./stability { Degrees, Limits, Stability, is_stable, slope_scale }
+import ./stability {
+  Degrees, Limits, Stability, has_freeboard, has_least_draft, is_stable, slope_scale,
+}
 
 // A moment divided by the displacement is a distance, such as that of the center of gravity.
 pub fn arm(state: Stability, moment: i128) -> Meters {
@@ -44,10 +46,18 @@ pub fn draft(state: Stability) -> Meters {
 
 // These two are in millimeters. With next to no stability, she can dip by more than Meters holds.
 pub fn freeboard(state: Stability) -> i128? {
+  claim every millimeters: Int {
+    (result is some(shown) and shown >= millimeters) == has_freeboard(state, millimeters)
+  }
+
   (try state.clearances()).freeboard.floor_div(i128(state.hull.area()))
 }
 
 pub fn least_draft(state: Stability) -> i128? {
+  claim every millimeters: Int {
+    (result is some(shown) and shown >= millimeters) == has_least_draft(state, millimeters)
+  }
+
   (try state.clearances()).least_draft.floor_div(i128(state.hull.area()))
 }
 

@@ -214,6 +214,8 @@ pub fn Rehearsal.set_sensor(edit self, name: Name, sensor: Sensor) -> Limit? fai
 
   if @pumps is :running(job)
       and safety.first_breach(job.order, changed, job.second) is some(breach) {
+    prove not is_safe_at(job.order, changed, breach.second)
+    prove not is_safe_to_the_end(job, changed)
     @at_rest = job.order.ship_stopped_at(changed, job.second)
     @pumps = :halted(breach.limit)
     prove @at_rest.ballast_liters() == @as_loaded.ballast_liters()

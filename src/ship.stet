@@ -5,7 +5,7 @@ import ./geometry { Displacement }
 import ./hull { Hull }
 import ./moments { Moments, are_within, is_calmer }
 import ./pump { Pump }
-import ./stability { Limits, Stability, is_safe }
+import ./stability { Limits, Stability, is_safe, keeps_no_more, looks_no_safer }
 import ./tank { Pumping, Sensor, Tank, is_same_tank }
 
 pub const max_tanks = 64
@@ -49,6 +49,8 @@ pub fn Ship.ballast_moments(self) -> Moments {
 }
 
 pub fn Ship.stability(self) -> Stability {
+  claim result.hull == @hull.size and result.displacement == @displacement()
+
   // Whatever each tank loses to sloshing comes off her stiffness in full, on both axes.
   spec solid = @hull.size.water_moment(@displacement())
     - @hull.moments().up
@@ -118,14 +120,6 @@ pub spec fn has_one_sensor_set(after: Ship, before: Ship, at: Size, sensor: Sens
   }
 }
 
-// The same weight is in the same place, and `rough` resists it no better.
-pub spec fn looks_no_safer(rough: Stability, calm: Stability) -> Bool {
-  rough.displacement == calm.displacement
-    and is_calmer(calm.weight, rough.weight)
-    and rough.stiffness_across <= calm.stiffness_across
-    and rough.stiffness_along <= calm.stiffness_along
-}
-
 pub fn Ship.with_sensor(self, at: Size, sensor: Sensor) -> Ship {
   proved require at < @tanks.size
   claim is_same_ship(result, self) and has_same_water(result, self)
@@ -135,6 +129,7 @@ pub fn Ship.with_sensor(self, at: Size, sensor: Sensor) -> Ship {
 
   // The harms: a failure makes her look stiffer or more upright, or hides a broken limit.
   claim if sensor is :failed { looks_no_safer(result.stability(), @stability()) }
+  claim if sensor is :failed { keeps_no_more(@limits, result.stability(), @stability()) }
   claim if sensor is :failed and is_safe(@limits, result.stability()) {
     is_safe(@limits, @stability())
   }
@@ -173,9 +168,11 @@ pub spec fn are_calmer(calm: [Tank], rough: [Tank]) -> Bool {
 pub proof fn calmer_is_as_safe(calm: Ship, rough: Ship) {
   require calm.hull == rough.hull, are_calmer(calm.tanks, rough.tanks)
   claim looks_no_safer(rough.stability(), calm.stability())
+  claim keeps_no_more(rough.limits, rough.stability(), calm.stability())
   claim if is_safe(rough.limits, rough.stability()) { is_safe(rough.limits, calm.stability()) }
 
   calmer_in_total(calm.tanks, rough.tanks)
+  stability.calmer_keeps_each_limit(rough.limits, calm.stability(), rough.stability())
 }
 
 proof fn calmer_in_total(calm: [Tank], rough: [Tank]) {

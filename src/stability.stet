@@ -1,7 +1,8 @@
 // How the ship floats with one distribution of water, and the limits that she has to keep to.
+import ./fractions { sum_is_at_most }
 import ./geometry { Block, Displacement, Meters, cubic_mm_per_liter }
 import ./hull { Hull }
-import ./moments { Moments, are_within }
+import ./moments { Moments, are_within, is_calmer }
 
 // An angle is held as its tangent in millionths, so that limits are judged in whole numbers.
 pub const slope_scale = 1_000_000
@@ -53,11 +54,29 @@ pub data Clearances { freeboard: i128, least_draft: i128 }
 
 // There are none if she has no steady lean and trim.
 pub fn Stability.clearances(self) -> Clearances? {
+  claim every millimeters: Int {
+    has_freeboard(self, millimeters)
+      == (result is some(found) and found.freeboard >= millimeters * @hull.area())
+  }
+
+  claim every millimeters: Int {
+    has_least_draft(self, millimeters)
+      == (result is some(found) and found.least_draft >= millimeters * @hull.area())
+  }
+
   if not @is_steady() { return none }
 
   height = i128(@hull.height_m.units) * @hull.area()
   draft = i128(@displacement) * cubic_mm_per_liter
   dip = @dip()
+  prove every millimeters: Int {
+    has_freeboard(self, millimeters) == (height - draft - dip >= millimeters * @hull.area())
+      and has_least_draft(self, millimeters) == (draft - dip >= millimeters * @hull.area())
+  } by {
+    least_room_decides(self, dip, height - draft - millimeters * @hull.area())
+    least_room_decides(self, dip, draft - millimeters * @hull.area())
+  }
+
   Clearances { freeboard: height - draft - dip, least_draft: draft - dip }
 }
 
@@ -65,6 +84,7 @@ pub fn Stability.clearances(self) -> Clearances? {
 // hull's area, rounded up.
 fn Stability.dip(self) -> i128 {
   proved require @is_steady()
+  claim dips_at_most(self, result) and not dips_at_most(self, result - 1)
 
   (across, along) = (@stiffness_across, @stiffness_along)
   trimming = @weight.forward.abs() * @hull.length_m.units * @hull.area()
@@ -74,7 +94,10 @@ fn Stability.dip(self) -> i128 {
   // what's left of the first is put over the second's denominator, where rounding does no harm.
   // Dividing first keeps that product within 128 bits, past which mul_div is slow.
   left = (trimming % along).mul_div(across, along, :ceiling) else panic("it's at most `across`")
-  (trimming / along * across + left + heeling).div_round(2 * across, :ceiling) else never
+  dip = (trimming / along * across + left + heeling).div_round(2 * across, :ceiling) else never
+  proof fractions.one_denominator_is_exact(trimming, along, heeling, across, left, 2 * dip)
+  proof fractions.one_denominator_is_exact(trimming, along, heeling, across, left, 2 * (dip - 1))
+  dip
 }
 
 pub type MinGm = Meters where 0.001 <= it <= 500
@@ -116,8 +139,116 @@ pub spec fn is_upright(limits: Limits, state: Stability) -> Bool {
     and -state.weight.starboard * slope_scale <= limits.max_slope * state.stiffness_across
 }
 
+// Over her stiffness fore and aft, this is her trim, in millimeters times the hull's area.
+spec fn trimming_term(state: Stability) -> Int {
+  (length, width) = (state.hull.length_m.units, state.hull.width_m.units)
+  state.weight.forward.abs() * length * (length * width)
+}
+
+// Over her stiffness across, this is her width times the tangent of her lean, in the same unit.
+spec fn heeling_term(state: Stability) -> Int {
+  (length, width) = (state.hull.length_m.units, state.hull.width_m.units)
+  state.weight.starboard.abs() * width * (length * width)
+}
+
+// Her lean and trim are steady, and her exact dip is at most `room`, which is in that unit too.
+spec fn dips_at_most(state: Stability, room: Int) -> Bool {
+  (across, along) = (state.stiffness_across, state.stiffness_along)
+  state.weight.forward.abs() <= along
+    and sum_is_at_most(trimming_term(state), along, heeling_term(state), across, 2 * room)
+}
+
+proof fn least_room_decides(state: Stability, least: Int, room: Int) {
+  require dips_at_most(state, least), not dips_at_most(state, least - 1)
+  claim dips_at_most(state, room) == (least <= room)
+
+  (across, along) = (state.stiffness_across, state.stiffness_along)
+  (trimming, heeling) = (trimming_term(state), heeling_term(state))
+  fractions.higher_bound_holds(trimming, along, heeling, across, 2 * least, 2 * room)
+  fractions.higher_bound_holds(trimming, along, heeling, across, 2 * room, 2 * (least - 1))
+}
+
+proof fn calmer_dips_no_more(calm: Stability, rough: Stability, room: Int) {
+  require looks_no_safer(rough, calm)
+  claim if dips_at_most(rough, room) { dips_at_most(calm, room) }
+
+  if dips_at_most(rough, room) {
+    fractions.larger_denominators_give_less(
+      trimming_term(rough),
+      rough.stiffness_along,
+      heeling_term(rough),
+      rough.stiffness_across,
+      calm.stiffness_along,
+      calm.stiffness_across,
+      2 * room,
+    )
+  }
+}
+
+// The hull's height, less her draft and her dip, is at least this many millimeters.
+pub spec fn has_freeboard(state: Stability, millimeters: Int) -> Bool {
+  area = state.hull.length_m.units * state.hull.width_m.units
+  dips_at_most(
+    state,
+    (state.hull.height_m.units - millimeters) * area - state.displacement * 1_000_000,
+  )
+}
+
+// Her draft less her dip is at least this many millimeters.
+pub spec fn has_least_draft(state: Stability, millimeters: Int) -> Bool {
+  area = state.hull.length_m.units * state.hull.width_m.units
+  dips_at_most(state, state.displacement * 1_000_000 - millimeters * area)
+}
+
 pub spec fn is_safe(limits: Limits, state: Stability) -> Bool {
-  is_stable(limits, state) and is_upright(limits, state)
+  is_stable(limits, state)
+    and is_upright(limits, state)
+    and has_freeboard(state, 0)
+    and has_least_draft(state, 0)
+}
+
+// The same weight is in the same place, and `rough` resists it no better.
+pub spec fn looks_no_safer(rough: Stability, calm: Stability) -> Bool {
+  rough.hull == calm.hull
+    and rough.displacement == calm.displacement
+    and is_calmer(calm.weight, rough.weight)
+    and rough.stiffness_across <= calm.stiffness_across
+    and rough.stiffness_along <= calm.stiffness_along
+}
+
+// Each limit that `rough` keeps is kept by `calm` too, whether or not the others are.
+pub spec fn keeps_no_more(limits: Limits, rough: Stability, calm: Stability) -> Bool {
+  (not is_stable(limits, rough) or is_stable(limits, calm))
+    and (not is_upright(limits, rough) or is_upright(limits, calm))
+    and (not has_freeboard(rough, 0) or has_freeboard(calm, 0))
+    and (not has_least_draft(rough, 0) or has_least_draft(calm, 0))
+}
+
+pub proof fn calmer_keeps_each_limit(limits: Limits, calm: Stability, rough: Stability) {
+  require looks_no_safer(rough, calm)
+  claim keeps_no_more(limits, rough, calm)
+
+  draft = rough.displacement * 1_000_000
+  calmer_dips_no_more(calm, rough, rough.hull.height_m.units * rough.hull.area() - draft)
+  calmer_dips_no_more(calm, rough, draft)
+}
+
+// The water meets one corner of the hull between her bottom and her deck. `bow` and `side` are each
+// 1 or -1. Every depth here is multiplied by `scale`, to clear the fractions.
+spec fn is_waterline_on_corner(state: Stability, bow: Int, side: Int) -> Bool {
+  (across, along) = (state.stiffness_across, state.stiffness_along)
+  (length, width) = (state.hull.length_m.units, state.hull.width_m.units)
+  scale = 2 * length * width * across * along
+  depth = 2 * state.displacement * 1_000_000 * across * along
+    + bow * state.weight.forward * length * (length * width) * across
+    + side * state.weight.starboard * width * (length * width) * along
+  scale > 0 and 0 <= depth <= state.hull.height_m.units * scale
+}
+
+// The harm: a ship that passes has a corner of her deck under water, or of her bottom out of it.
+pub proof fn deck_is_dry_and_bottom_is_wet(limits: Limits, state: Stability, bow: Int, side: Int) {
+  require is_safe(limits, state), bow.abs() == 1, side.abs() == 1
+  claim is_waterline_on_corner(state, bow, side)
 }
 
 // Names the first limit that is broken. The lean means little without stability, and her dip means
@@ -125,6 +256,10 @@ pub spec fn is_safe(limits: Limits, state: Stability) -> Bool {
 pub fn Limits.broken_by(self, state: Stability) -> Limit? {
   claim (result is none) == is_safe(self, state)
   claim (result == :stability) == not is_stable(self, state)
+  claim (result == :lean) == (is_stable(self, state) and not is_upright(self, state))
+  claim (result == :freeboard)
+    == (is_stable(self, state) and is_upright(self, state) and not has_freeboard(state, 0))
+  claim if result == :least_draft { not has_least_draft(state, 0) }
 
   // The harm: a ship that passes always rights herself.
   claim if result is none { state.stiffness_across > 0 and state.stiffness_along > 0 }
