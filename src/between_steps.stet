@@ -175,6 +175,8 @@ proof fn limits_are_convex(
 
   // Each end is within its own bound, so their average is within the bound for the middle.
   prove -a * most_low <= a * (low.weight.starboard * slope_scale) <= a * most_low
+
+  // The same holds at the other end.
   prove -b * most_high <= b * (high.weight.starboard * slope_scale) <= b * most_high
   prove -(a + b) * most <= (a + b) * (middle.weight.starboard * slope_scale) <= (a + b) * most
 }

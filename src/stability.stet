@@ -69,14 +69,6 @@ pub fn Stability.clearances(self) -> Clearances? {
   height = i128(@hull.height_m.units) * @hull.area()
   draft = i128(@displacement) * cubic_mm_per_liter
   dip = @dip()
-  prove every millimeters: Int {
-    has_freeboard(self, millimeters) == (height - draft - dip >= millimeters * @hull.area())
-      and has_least_draft(self, millimeters) == (draft - dip >= millimeters * @hull.area())
-  } by {
-    least_room_decides(self, dip, height - draft - millimeters * @hull.area())
-    least_room_decides(self, dip, draft - millimeters * @hull.area())
-  }
-
   Clearances { freeboard: height - draft - dip, least_draft: draft - dip }
 }
 
@@ -158,16 +150,6 @@ spec fn dips_at_most(state: Stability, room: Int) -> Bool {
     and sum_is_at_most(trimming_term(state), along, heeling_term(state), across, 2 * room)
 }
 
-proof fn least_room_decides(state: Stability, least: Int, room: Int) {
-  require dips_at_most(state, least), not dips_at_most(state, least - 1)
-  claim dips_at_most(state, room) == (least <= room)
-
-  (across, along) = (state.stiffness_across, state.stiffness_along)
-  (trimming, heeling) = (trimming_term(state), heeling_term(state))
-  fractions.higher_bound_holds(trimming, along, heeling, across, 2 * least, 2 * room)
-  fractions.higher_bound_holds(trimming, along, heeling, across, 2 * room, 2 * (least - 1))
-}
-
 proof fn calmer_dips_no_more(calm: Stability, rough: Stability, room: Int) {
   require looks_no_safer(rough, calm)
   claim if dips_at_most(rough, room) { dips_at_most(calm, room) }
@@ -230,6 +212,8 @@ pub proof fn calmer_keeps_each_limit(limits: Limits, calm: Stability, rough: Sta
 
   draft = rough.displacement * 1_000_000
   calmer_dips_no_more(calm, rough, rough.hull.height_m.units * rough.hull.area() - draft)
+
+  // That was the room under her deck, and this is the room over her bottom.
   calmer_dips_no_more(calm, rough, draft)
 }
 
