@@ -65,6 +65,7 @@ def rehearse():
     mate = Officer()
     route = f"{NAMES[0]} {NAMES[63]}"
     assert len(mate.listing("PUMPS")) == 64
+    assert mate.ask("STABILITY").endswith(" freeboard=332.000 least_draft=168.000")
     assert mate.ask(f"TRANSFER {route} 86400001") == "ERR too-long seconds=86401 max_seconds=86400"
 
     for order in [f"ROCK {route} 1000 21600", f"TRANSFER {route} 86400000"]:
