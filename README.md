@@ -1,7 +1,8 @@
 # Icebreaker Ballast Console
 A TCP server on which officers rehearse rocking an icebreaker by pumping ballast water between her
 tanks. It simulates each order a second at a time before the pump starts, and refuses it if any
-step would break her stability limit or her lean limit.
+step would break her stability limit or her lean limit, put her deck under water, or lift her bottom
+out of it.
 
     stet build
     tmp/main --listen 127.0.0.1:7000 --ship ships/bothnia.json
@@ -35,7 +36,7 @@ failed sensor means that one of them may be sloshing, so the full swing is no lo
 | Command | What it does |
 |-|-|
 | `STATUS` | Shows the lean, trim, draft, GM, any limit that she's past (`alarm`), and whether the pumps are `idle`, `running`, `done`, `stopped` or `halted` |
-| `STABILITY` | Shows the center of gravity, the GM lost to sloshing, and the two limits |
+| `STABILITY` | Shows the center of gravity, the GM lost to sloshing, the limits on GM and lean, and her freeboard and least draft |
 | `TANKS`, `PUMPS`, `HELP` | Reply `OK n`, and then n lines |
 | `TRANSFER from to liters` | Starts a transfer, with the fastest pump that's piped to both tanks |
 | `ROCK from to liters cycles` | In each cycle, pumps the liters over and back, and then as many the other way and back |
@@ -47,29 +48,41 @@ failed sensor means that one of them may be sloshing, so the full swing is no lo
 Lengths are in meters, and the lean is in degrees. The lean is positive to starboard, and the trim
 is how much deeper the bow is than the stern. GM, the metacentric height, measures stability.
 
-A refusal is `ERR` and one of `stability`, `lean`, `not-enough-water`, `not-enough-room`,
-`too-long` (over 24 hours), `busy`, `no-pump`, `same-tank`, `no-such-tank` or `usage`, with the
-numbers behind it.
+Her *dip* is half her trim, plus half her width times the tangent of her lean, both without their
+signs. Her `freeboard` is the hull's height less her draft and her dip, and her `least_draft` is her
+draft less her dip. Neither may be below zero.
+
+A refusal is `ERR` and one of `stability`, `lean`, `freeboard`, `least-draft`, `not-enough-water`,
+`not-enough-room`, `too-long` (over 24 hours), `busy`, `no-pump`, `same-tank`, `no-such-tank` or
+`usage`, with the numbers behind it.
 
 ## The ship
 Copy ships/bothnia.json to describe another, with up to 64 tanks and 64 pumps. The hull and the
 tanks are rectangular blocks, and places are measured from the keel amidships. The formulas are the
 usual ones for small angles: GM is KB + BM - KG, less the free-surface loss of each tank that
 sloshes, and the tangent of the lean is the center of gravity's sideways offset over GM. They hold
-only while her deck is above water and her bottom is under it, which isn't checked as she leans or
-trims.
+only while her deck is above water and her bottom is under it, which is why those are limits too.
+The hull's own center of gravity may be above the deck, but not below the keel or beyond her ends or
+sides.
 
 ## What's proved
-These hold for every ship and every sequence of commands. "Within her limits" means by the program's
-own figures for the ship.
+These hold for every ship and every sequence of commands. "Within her limits" means all four, by the
+program's own figures for the ship's weight, moments and stiffness.
 
 **Limits**
 - She's loaded as her file says, within her limits, and no two of her tanks have the same name.
+- A hull whose center of gravity is below the keel, or beyond her ends or sides, never loads, and is
+  never said to start past a limit. No other hull is said to have an impossible center of gravity.
+- When she's within her limits, no corner of her deck is under water, and no corner of her bottom is
+  out of it.
 - Whenever a pump is running, she's within her limits. She still is when the order finishes or an
   officer stops it. A failed sensor can put her past one, but then no pump is left running.
-- Both tanks of an order count as sloshing while it runs. So if she's safe at two steps, she's safe
-  at every liter between them, give or take two liter-millimeters of rounding in her stiffness.
+- Both tanks of an order count as sloshing while it runs. So if she's within her stability and lean
+  limits at two steps, she's within them at every liter between, give or take two liter-millimeters
+  of rounding in her stiffness. Her freeboard and least draft are judged only at the steps.
 - The GM that's worked out for a reply is under the minimum exactly when she's past that limit.
+- The freeboard and least draft that are worked out for a reply are the exact figures, rounded down
+  to a millimeter. So each is negative, or `unstable`, exactly when she's past that limit.
 
 **Water**
 - She always has exactly the liters that she was loaded with, and no tank is overfilled or overdrawn.
@@ -83,14 +96,15 @@ own figures for the ship.
   pump, they have the water and the room, it takes at most a day, and every step is within her
   limits. It then starts, with the fastest such pump.
 - Every refusal of an order is true, and so are the tank, liters or seconds that go with it.
-  `stability` and `lean` give the first unsafe step, and a limit that's broken there.
+  `stability`, `lean`, `freeboard` and `least-draft` give the first unsafe step, and the first of
+  those limits that's broken there.
 - A poll, or a command that's answered `ERR`, changes nothing: she's just as time alone would have
   left her. A poll's reply is made from the ship as she is at that second.
 - `STOP` leaves the water where it is, and `RESET` puts her back as she was loaded.
 
 **Sensors**
 - A tank with a failed sensor loses as much stability as a partly full one. The failure itself never
-  makes her stiffer, and never turns a broken limit into a kept one.
+  makes her stiffer, and never turns any of the four limits from broken to kept.
 - `SENSOR` moves no water, and changes no other tank's sensor. It halts an order exactly when the
   rest of it is no longer safe, which a repair never causes. A halt can raise her GM, since a full
   or empty tank stops sloshing when its pump does.
@@ -102,8 +116,8 @@ clock. They end with the values that a reply is worded from, and whether it begi
 - The formulas themselves, turning the lean limit into a tangent, and the lean, trim, draft, center
   of gravity and sloshing loss that are shown. They're compared with worked examples, and with a
   separate model over random rehearsals. Those run on the sample ship and on random lopsided ones,
-  about half of which are weaker fore and aft, and compare every field of `STATUS`, `STABILITY` and
-  `TANKS` after each step.
+  about half of which are weaker fore and aft and some of which are deeply loaded, and compare every
+  field of `STATUS`, `STABILITY` and `TANKS` after each step.
 - That the lean which is shown agrees with a refusal. It's tried on both sides of all 3,000 limits.
 - Looking up whether a pump is piped to a tank.
 - Parsing the ship's file and the commands, the file's other flaws, and the wording of replies.
@@ -113,7 +127,7 @@ clock. They end with the values that a reply is worded from, and whether it begi
 
 ## What's checked at run time
 - The ranges of the numbers in the ship's file, as it's read.
-- Overflow in working out her stiffness and readings. A claim says nothing about a command that
+- Overflow in working out her stiffness, dip and readings. A claim says nothing about a command that
   panics, which would end that officer's connection and leave the ship as she was. Tests on ships of
   extreme sizes find none.
 
