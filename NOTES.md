@@ -1,9 +1,7 @@
 # Notes
 
 ## Open questions about the spec
-- **May she be loaded level with her deck exactly at the water?** A freeboard of exactly zero is
-  within that limit, and an order may take her there. But a ship that displaces all that her hull
-  holds has always been rejected as too heavy to float, and she still is.
+None.
 
 ## Rules that must always hold
 1. The pumps never take the ship past her stability limit or her lean limit, not even for one step
@@ -14,6 +12,10 @@
    safer than she is, and never turns a broken limit into a kept one.
 4. A refusal names a limit that the order really would break, and it moves no water.
 5. An order that is within all four limits is accepted, and moves just what was asked.
+6. A plan of orders is accepted exactly when they would be, typed one after another, and they take
+   at most a day. Run to its end, it leaves the water just where they would.
+7. The pumps never take her past a limit at any step of a plan, whatever is typed while it runs.
+8. `CHECK`, writing a plan and a refused `RUN` never change the ship.
 
 ## Other rules
 - A step is one second of pumping. Step 0 is the moment that the pump starts, and is checked too.
@@ -38,19 +40,38 @@
 - A tank with a failed sensor sloshes even if it's really empty or full, and weighs what was pumped
   into it. `TANKS` and refusals still give its true liters, and `TANKS` says
   `level=assumed-partly-full`.
-- Officers share one ship, with no sign-in, and she carries out one order at a time.
+- Officers share one ship, with no sign-in, and she carries out one order or plan at a time.
 - The ice isn't simulated.
 - The ship's clock ticks in whole seconds, so an order's first step comes at the next tick.
 - An order goes on after its officer disconnects. `STOP` with nothing running is `OK`.
 - Of two pumps that are equally fast, the one listed first is used.
 - Liters are a whole number from 1 to 125 billion, and cycles from 1 to 100,000. Anything else is
   `ERR usage`.
-- Commands and tank names may be typed in either case, and blank lines are ignored.
-- The connection is closed after `ERR unknown-command`, `ERR line-too-long` (over 256 bytes) or
-  `ERR server-full`, and after 30 minutes of silence, or one minute in the middle of a line.
+- A plan's name follows a tank's rules. It may be `transfer` or `rock`, since `CHECK` with one word
+  after it always means a plan.
+- `PLAN name n leg` is refused, in this order, for `no-such-leg`, `too-many-plans`, `no-such-tank`,
+  `same-tank` and `no-pump`. Any leg but the first of a new name is `no-such-leg`, and a refused
+  first leg begins no plan. Otherwise an unknown name is `no-such-plan`, ahead of `busy`.
+- Officers share the plans, and `RESET` keeps them. Changing a plan keeps its place in `PLANS`, and
+  neither changing nor forgetting it alters a run that has begun.
+- Each leg is judged as if typed when the one before ended. So at that second she's checked with the
+  old leg's tanks sloshing, and then with the new leg's. After that, she's in the new leg.
+- A `WAIT` is judged on the ship at rest, so it's refused at second 0 if she's past a limit. It's
+  only a leg, and isn't a command.
+- In a plan's refusal, `second` counts from the leg's start, and `too-long` from the plan's start to
+  that leg's end. Within a leg, `too-long` comes after the water and the room, and before the limits.
+- `CHECK TRANSFER` and `CHECK ROCK` end every refusal but `busy` with `leg=1`.
+- A failed sensor halts a plan, even in a wait, if any step that's left of any leg would break a
+  limit. Only the reply to `SENSOR` names the leg.
+- Commands and names may be typed in either case, and blank lines are ignored.
+- `ERR unknown-command` closes a connection that hasn't yet sent a known verb. A verb with the wrong
+  words after it counts as known, unless the line is an HTTP request, as `STOP / HTTP/1.1` is.
+- The connection is closed after `ERR line-too-long` (over 256 bytes) or `ERR server-full`, and
+  after 30 minutes of silence, or one minute in the middle of a line.
 - The server exits with 2 if the ship's file is flawed: a number is out of range, a name is
   repeated, a tank is overfilled, overlaps another or sticks out of the hull, a pump doesn't join
-  two or more real tanks, or the ship sinks or starts past a limit.
+  two or more real tanks, or the ship sinks or starts past a limit. A ship that's loaded with her
+  deck exactly at the water is too heavy to float, though an order may take a corner of it there.
 - It also exits with 2 if the hull's own center of gravity is below the keel, or beyond the hull's
   ends or sides. Exactly on one of those is allowed, and so is above the deck. This is reported
   ahead of starting past a limit, and after the file's other flaws.
