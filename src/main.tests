@@ -281,13 +281,15 @@ test "--speed runs the ship's clock faster" with scenarios {
   })
 }
 
-test "a misused command keeps the connection, and a line that's no command ends it" with scenarios {
+test "a misused command keeps the connection, and an unknown first line ends it" with scenarios {
   with_server(() => {
     expect ask("mate", "\r\ntanks please\r") == "ERR usage TANKS"
     expect ask("mate", "help").contains("\nQUIT - close the connection")
 
     for (line, last_reply) in [
       ("ahoy", "ERR unknown-command try HELP\n"),
+      ("GET / HTTP/1.1", "ERR unknown-command try HELP\n"),
+      ("STOP / HTTP/1.1", "ERR unknown-command try HELP\n"),
       ("QUIT", "OK bye\n"),
       ("x".repeat(257), "ERR line-too-long\n"),
     ] {
@@ -298,10 +300,34 @@ test "a misused command keeps the connection, and a line that's no command ends 
   })
 }
 
+test "a typo keeps the connection of an officer who has sent a known verb" with scenarios {
+  first = each("STATUS", "TANKS please")
+  with_server(() => {
+    _ = ask("mate", first)
+    for _ in 0..2 {
+      expect ask("mate", "PLNA day") == "ERR unknown-command try HELP"
+    }
+
+    expect ask("mate", "STATUS").ends_with(" pumps=idle")
+  })
+}
+
+test "a web page can't send commands in the body of a request" with scenarios {
+  method = each("POST", "STOP")
+  with_server(() => {
+    request = "{method} / HTTP/1.1\r\nHost: ship\r\n\r\nTRANSFER bow stern 1\n"
+    expect write_bytes("browser", request, 1s).is_closed()
+    expect ask("mate", "STATUS").ends_with(" pumps=idle")
+  })
+}
+
 test "a line may have 256 bytes, and one that isn't text is no command" with scenarios {
   with_server(() => {
     expect ask("mate", "STOP".pad_end(256)) == "OK"
-    reply = write_bytes("mate", [0xff, '\n'], 1s)
+    expect write_bytes("mate", [0xff, '\n'], 1s).bytes() == "ERR unknown-command try HELP\n"
+    expect ask("mate", "STOP") == "OK"
+
+    reply = write_bytes("stranger", [0xff, '\n'], 1s)
     expect reply.bytes() == "ERR unknown-command try HELP\n"
     expect reply.is_closed()
   })

@@ -36,6 +36,9 @@ pub table Verb | usage: Str                   | purpose: Str {
 pub fn parse(line: [u8]) -> Command {
   text = (line.utf8() else fail BadLine.unknown_verb).lower_ascii()
   words = text.words().list()
+
+  // A web page can choose its request's method, and mustn't get in by choosing one of our verbs.
+  if words is [_, _, "http/1.1"] { fail BadLine.unknown_verb }
   verb = Verb.from_name(words.first() else "") else fail BadLine.unknown_verb
   parse_arguments(verb, words[1..]) else fail BadLine.usage(verb)
 }

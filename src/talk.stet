@@ -18,10 +18,12 @@ pub const options: listener.Options = listener.Options {
   read_timeout: 60s,
   files_per_connection: 0,
   shutdown_timeout: 4s,
+  http: true,  // An HTTP request is answered too, and then closed like any other unknown command.
   limits: tasks.Limits { cpu: :per_slice(10s), memory: 4 << 20 },  // PUMPS can be 140 KB.
 }
 
 pub fn handle_connection(edit connection: listener.Connection, clock: ShipClock) {
+  var has_sent_verb = false
   loop {
     connection.mark_idle()  // A shutdown doesn't wait for a connection that is between requests.
     line = connection.read_line(max_line_size)
@@ -31,9 +33,12 @@ pub fn handle_connection(edit connection: listener.Connection, clock: ShipClock)
       connection.send("{replies.bad_line(why)}\n")
 
       // A client that doesn't know the verbs may be speaking some other protocol.
-      if why is :unknown_verb { return }
+      if why is :unknown_verb and not has_sent_verb { return }
+      has_sent_verb = true
       continue
     }
+
+    has_sent_verb = true
 
     // No timer moves the water. Each command first brings the ship up to date, in the same change.
     reply = shared_state.change(Shared, (rehearsal, _) => {
