@@ -1,7 +1,10 @@
 // Carries out one command on the rehearsal. Nothing here waits.
+import ./plan_book { has_written }
 import ./planning { Refusal, Request }
 import ./protocol { Command }
-import ./rehearsal { Rehearsal, can_start, has_set_sensor, has_stopped, is_true_refusal }
+import ./rehearsal {
+  Rehearsal, can_start, has_left_ship_alone, has_set_sensor, has_stopped, is_true_refusal,
+}
 import ./replies
 import ./tank { Name, Sensor }
 
@@ -65,40 +68,48 @@ pub fn carry_out(edit rehearsal: Rehearsal, command: Command, now: Size) -> Text
     :stability => rehearsal == before and result == replies.balance(before.ship())
     :tanks => rehearsal == before and result == replies.tanks(before.ship())
     :pumps => rehearsal == before and result == replies.pumps(before.ship())
-    :help | :quit => rehearsal == before
+    :plans => rehearsal == before and result == replies.plans(before.book.plans)
+    :legs(_) | :help | :quit => rehearsal == before
+    :write_leg(name, number, request) => has_left_ship_alone(rehearsal, before)
+      and (result.starts_with("ERR")
+        or has_written(rehearsal.book, before.book, name, number, request, before.as_loaded))
+    :forget(_) => has_left_ship_alone(rehearsal, before)
     :order(request) => has_answered_order(rehearsal, before, request, result)
     :stop => has_stopped(rehearsal, before) and result == "OK"
     :sensor(name, sensor) => has_answered_sensor(rehearsal, before, name, sensor, result)
     :reset => rehearsal.ship() == before.as_loaded and rehearsal.pumps == :idle and result == "OK"
   }
 
+  claim command is :write_leg(_, _, _) | :forget(_) or rehearsal.book == before.book
+
   // The harms: an officer is told ERR though something changed, or OK though an order didn't start.
   claim if result.starts_with("ERR") { rehearsal == before }
   claim if command is :order(request) { result.starts_with("OK") == can_start(before, request) }
 
   rehearsal.advance_to(now)
+  obey(edit rehearsal, command) catch why { replies.refusal(why, rehearsal.at_rest.limits) }
+}
+
+fn obey(edit rehearsal: Rehearsal, command: Command) -> Text fails Refusal {
   match command {
     :status => replies.status(rehearsal.ship(), rehearsal.pumps)
     :stability => replies.balance(rehearsal.ship())
     :tanks => replies.tanks(rehearsal.ship())
     :pumps => replies.pumps(rehearsal.ship())
-    :order(request) => {
-      order = rehearsal.start(request) catch why {
-        return replies.refusal(why, rehearsal.at_rest.limits)
-      }
-
-      replies.started(order)
+    :order(request) => replies.started(rehearsal.start(request))
+    :write_leg(name, number, request) => replies.written(rehearsal.write_leg(name, number, request))
+    :legs(name) => replies.legs(rehearsal.book.find(name), rehearsal.as_loaded)
+    :plans => replies.plans(rehearsal.book.plans)
+    :forget(name) => {
+      rehearsal.forget(name)
+      "OK"
     }
     :stop => {
       rehearsal.stop()
       "OK"
     }
     :sensor(name, sensor) => {
-      halted_by = rehearsal.set_sensor(name, sensor) catch why {
-        return replies.refusal(why, rehearsal.at_rest.limits)
-      }
-
-      if halted_by is some(limit) { replies.halted(limit) } else { "OK" }
+      if rehearsal.set_sensor(name, sensor) is some(limit) { replies.halted(limit) } else { "OK" }
     }
     :reset => {
       rehearsal.reset()

@@ -270,6 +270,80 @@ test "polls, refusals and sensors from many officers don't disturb an order" wit
   })
 }
 
+fn write_plan(name: Str, legs: [Str]) {
+  for at, leg in legs {
+    expect ask("mate", "PLAN {name} {at + 1} {leg}") == "OK legs={at + 1}"
+  }
+}
+
+// Trims her, rocks her by this many liters, waits, and puts her back.
+fn write_free(liters: Int) {
+  write_plan("free", [
+    "TRANSFER bow stern 100000",
+    "ROCK port starboard {liters} 2",
+    "WAIT 30",
+    "TRANSFER stern bow 100000",
+  ])
+}
+
+test "one officer replaces a leg of another's plan, and RESET keeps it" with scenarios {
+  with_server(() => {
+    write_free(110_000)
+    expect ask("master", "plan FREE 2 rock PORT starboard 90000 2") == "OK legs=4"
+    expect ask("master", "RESET") == "OK"
+    expect ask("mate", "PLANS") == "OK 1\nfree legs=4"
+    expect ask("mate", "PLAN free") == """
+      OK 4
+      1 TRANSFER bow stern 100000
+      2 ROCK port starboard 90000 2
+      3 WAIT 30
+      4 TRANSFER stern bow 100000
+      """
+  })
+}
+
+test "a leg is refused for a gap or for its tanks, and nothing else is checked" with scenarios {
+  with_server(() => {
+    write_plan("day", ["TRANSFER bow stern 125000000000", "WAIT 86400"])
+    before = ask("mate", "PLAN day")
+    for (words, reply) in [
+      ("day 4 WAIT 1", "ERR no-such-leg"),
+      ("day 4 TRANSFER bow galley 1", "ERR no-such-leg"),
+      ("day 3 TRANSFER galley galley 1", "ERR no-such-tank tank=galley"),
+      ("day 1 ROCK bow bow 1 1", "ERR same-tank"),
+      ("day 3 TRANSFER bow port 1", "ERR no-pump"),
+      ("day 3 WAIT 0", "ERR usage PLAN name [n leg]"),
+      ("day 33 WAIT 1", "ERR usage PLAN name [n leg]"),
+      ("day 3 STOP", "ERR usage PLAN name [n leg]"),
+      ("night 2 WAIT 1", "ERR no-such-leg"),
+      ("night 1 TRANSFER bow port 1", "ERR no-pump"),
+      ("night", "ERR no-such-plan plan=night"),
+    ] {
+      expect ask("mate", "PLAN {words}") == reply
+    }
+
+    expect ask("mate", "PLAN day") == before
+    expect ask("mate", "PLANS") == "OK 1\nday legs=2"
+  })
+}
+
+test "there may be 16 plans of 32 legs, and they're listed oldest first" with scenarios {
+  with_server(() => {
+    expect ask("mate", "PLANS") == "OK 0"
+    write_plan("p0", ["WAIT 1"; 32])
+    for at in 1..16 { write_plan("p{at}", ["WAIT 1"]) }
+    expect ask("mate", "PLAN extra 1 TRANSFER bow galley 1") == "ERR too-many-plans"
+    expect ask("mate", "PLAN extra 2 WAIT 1") == "ERR no-such-leg"
+    expect ask("mate", "PLAN p0 1 WAIT 2") == "OK legs=32"
+
+    expect ask("mate", "FORGET p1") == "OK"
+    expect ask("mate", "FORGET p1") == "ERR no-such-plan plan=p1"
+    write_plan("p1", ["WAIT 1"])
+    middle = List.filled_by(14, at => "p{at + 2} legs=1").join("\n")
+    expect ask("mate", "PLANS") == "OK 16\np0 legs=32\n{middle}\np1 legs=1"
+  })
+}
+
 test "--speed runs the ship's clock faster" with scenarios {
   settings = arguments[..] + ["--speed", "60"]
   scenarios.run(main, settings: settings, files: [("ship.json", bothnia_json)], () => {

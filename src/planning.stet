@@ -2,6 +2,7 @@
 must only panic explicitly
 
 import ./geometry { Liters }
+import ./leg { Leg, WaitSeconds }
 import ./order { Amount, Motion, Order, fits }
 import ./pump
 import ./safety { Breach, is_safe_at }
@@ -13,6 +14,9 @@ pub const max_seconds = 24 * 60 * 60
 
 pub data Request { from: Name, to: Name, liters: Amount, motion: Motion = :transfer }
 
+// A leg as an officer types it.
+pub type LegRequest = order(Request) | wait(WaitSeconds)
+
 pub type Refusal =
   | busy
   | no_such_tank(Name)
@@ -22,6 +26,9 @@ pub type Refusal =
   | not_enough_room(tank: Name, room: Liters)
   | too_long(seconds: Size)
   | unsafe(Breach)
+  | no_such_plan(Name)
+  | no_such_leg
+  | too_many_plans
 
 pub fn find_tank(ship: Ship, name: Name) -> Size {
   claim succeeds == ship.tanks.any(tank => tank.name == name)
@@ -85,6 +92,22 @@ pub fn order_for(ship: Ship, request: Request) -> Order {
     motion: request.motion,
     pump: chosen.name,
     liters_per_second: chosen.liters_per_second,
+  }
+}
+
+pub spec fn is_leg_for(leg: Leg, ship: Ship, request: LegRequest) -> Bool {
+  match request {
+    :order(asked) => leg is :order(order) and is_order_for(order, ship, asked)
+    :wait(seconds) => leg == :wait(seconds)
+  }
+}
+
+pub fn leg_for(ship: Ship, request: LegRequest) -> Leg {
+  claim if succeeds { is_leg_for(result, ship, request) }
+
+  match request {
+    :order(asked) => :order(order_for(ship, asked))
+    :wait(seconds) => :wait(seconds)
   }
 }
 

@@ -1,6 +1,7 @@
 // Reads a line from an officer as a command.
+import ./leg { LegNumber, WaitSeconds }
 import ./order { Amount, Cycles, Motion }
-import ./planning { Request }
+import ./planning { LegRequest, Request }
 import ./tank { Name, Sensor }
 
 pub type Command =
@@ -9,6 +10,10 @@ pub type Command =
   | tanks
   | pumps
   | order(Request)
+  | write_leg(plan: Name, LegNumber, LegRequest)
+  | legs(plan: Name)
+  | plans
+  | forget(plan: Name)
   | stop
   | sensor(Name, Sensor)
   | reset
@@ -25,6 +30,9 @@ pub table Verb | usage: Str                   | purpose: Str {
   pumps        | "PUMPS"                      | "list each pump's rate and tanks"
   transfer     | "TRANSFER from to liters"    | "pump water from one tank to another"
   rock         | "ROCK from to liters cycles" | "swing that much water to each side and back"
+  plan         | "PLAN name [n leg]"          | "list a plan, or set its leg n to a TRANSFER, a ROCK or WAIT seconds"
+  plans        | "PLANS"                      | "list the plans"
+  forget       | "FORGET name"                | "remove a plan"
   stop         | "STOP"                       | "stop the pumps"
   sensor       | "SENSOR tank FAIL|REPAIR"    | "fail or repair a tank's level sensor"
   reset        | "RESET"                      | "start again with the ship as she was loaded"
@@ -49,17 +57,37 @@ fn parse_arguments(verb: Verb, words: [Str]) -> Command? {
     (:stability, []) => :stability
     (:tanks, []) => :tanks
     (:pumps, []) => :pumps
-    (:transfer, [from, to, liters]) => :order(try parse_request(from, to, liters, :transfer))
-    (:rock, [from, to, liters, cycles]) => {
-      motion = Motion.rock(try Cycles.of(try cycles.parse_digits(10)))
-      :order(try parse_request(from, to, liters, motion))
+    (:transfer | :rock, _) => :order(try parse_order(verb.name, words))
+    (:plan, [name]) => :legs(try Name.of(name))
+    (:plan, [name, digits, leg_verb, ..]) => {
+      number = try LegNumber.of(try digits.parse_digits(10))
+      :write_leg(try Name.of(name), number, try parse_leg(leg_verb, words[3..]))
     }
+    (:plans, []) => :plans
+    (:forget, [name]) => :forget(try Name.of(name))
     (:stop, []) => :stop
     (:sensor, [name, "fail"]) => :sensor(try Name.of(name), :failed)
     (:sensor, [name, "repair"]) => :sensor(try Name.of(name), :working)
     (:reset, []) => :reset
     (:help, []) => :help
     (:quit, []) => :quit
+    else => none
+  }
+}
+
+fn parse_leg(verb: Str, words: [Str]) -> LegRequest? {
+  match (verb, words) {
+    ("wait", [seconds]) => :wait(try WaitSeconds.of(try seconds.parse_digits(10)))
+    else => :order(try parse_order(verb, words))
+  }
+}
+
+fn parse_order(verb: Str, words: [Str]) -> Request? {
+  match (verb, words) {
+    ("transfer", [from, to, liters]) => parse_request(from, to, liters, :transfer)
+    ("rock", [from, to, liters, cycles]) => {
+      parse_request(from, to, liters, :rock(try Cycles.of(try cycles.parse_digits(10))))
+    }
     else => none
   }
 }
@@ -83,4 +111,26 @@ expect parse("ROCK a b 5 0") fails :usage(:rock)
 test "liters are a whole number from 1 up" {
   liters = each("", "0", "-1", "+1", "1.5", "1e3", "5 5", "125000000001", "99999999999999999999999")
   expect parse("TRANSFER bow stern {liters}") fails :usage(:transfer)
+}
+
+expect parse("PLAN Free 32 Wait 86400") == :write_leg("free", 32, :wait(86_400))
+expect parse("WAIT 5") fails :unknown_verb
+
+test "a leg has a plan's name, a number from 1 to 32, and an order or a wait" {
+  words = each(
+    "",
+    "day 1",
+    "day_1 1 WAIT 1",
+    "{"x".repeat(33)} 1 WAIT 1",
+    "day 0 WAIT 1",
+    "day 33 WAIT 1",
+    "day 3 WAIT",
+    "day 3 WAIT 0",
+    "day 3 WAIT 86401",
+    "day 3 WAIT 1 1",
+    "day 3 STOP",
+    "day 3 TRANSFER bow stern 0",
+    "day 3 ROCK bow stern 1",
+  )
+  expect parse("PLAN {words}") fails :usage(:plan)
 }

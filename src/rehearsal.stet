@@ -1,8 +1,10 @@
-// The one ship that all officers share, and the order that her pumps are carrying out.
+// The one ship that all officers share, their plans, and the order that her pumps are carrying out.
 must only panic explicitly
 
+import ./leg { LegNumber }
 import ./order { Order, both_slosh, fits }
-import ./planning { Refusal, Request, is_allowed }
+import ./plan_book { PlanBook, has_written, is_written_for }
+import ./planning { LegRequest, Refusal, Request, is_allowed }
 import ./safety { is_safe_at }
 import ./ship { Ship, is_at_rest, is_same_ship }
 import ./stability { Limit, is_safe }
@@ -19,6 +21,7 @@ pub type Rehearsal {
   pub readonly at_rest: Ship,  // The ship as she was when the pumps were last at rest.
   pub readonly pumps: Pumps = :idle,
   pub readonly clock: Size = 0,  // in the ship's seconds
+  pub readonly book: PlanBook,
 }
   // She's always the same ship, with the water that she was loaded with.
   claim @at_rest.ballast_liters() == @as_loaded.ballast_liters()
@@ -30,6 +33,10 @@ pub type Rehearsal {
 
   // Only time moves the clock.
   claim every method except [advance_to] { @clock == old @clock }
+
+  // Only writing or forgetting a plan changes the plans.
+  claim every method except [write_leg, forget] { @book == old @book }
+  claim is_written_for(@book, @as_loaded)
 
   // While a pump runs, this step and all those to come are within the limits.
   claim if @pumps is :running(job) { is_safe_to_the_end(job, @at_rest) }
@@ -43,7 +50,7 @@ spec fn is_safe_to_the_end(job: Job, start: Ship) -> Bool {
 pub fn Rehearsal.new(ship: Ship) -> Rehearsal {
   claim result.as_loaded == ship and result.at_rest == ship and result.pumps == :idle
 
-  Rehearsal { as_loaded: ship, at_rest: ship }
+  Rehearsal { as_loaded: ship, at_rest: ship, book: PlanBook() }
 }
 
 // The ship as she is now. Every reading comes from here.
@@ -245,4 +252,33 @@ pub fn Rehearsal.reset(edit self) {
 
   @at_rest = @as_loaded
   @pumps = :idle
+}
+
+// The ship, and whatever her pumps are doing, are as they were.
+pub spec fn has_left_ship_alone(after: Rehearsal, before: Rehearsal) -> Bool {
+  after.at_rest == before.at_rest and after.pumps == before.pumps
+}
+
+// Returns how many legs the plan then has.
+pub fn Rehearsal.write_leg(edit self, name: Name, number: LegNumber, request: LegRequest) -> Size
+    fails Refusal {
+  claim has_left_ship_alone(self, old self)
+  claim if succeeds {
+    has_written(@book, old @book, name, number, request, @as_loaded)
+  }
+
+  claim if fails { self == old self }
+
+  @book.write(name, number, request, @as_loaded)
+}
+
+pub fn Rehearsal.forget(edit self, name: Name) fails Refusal {
+  claim has_left_ship_alone(self, old self)
+  claim if (old @book).position(name) is some(at) {
+    succeeds and @book.plans == (old @book.plans).without(at)
+  } else {
+    fails :no_such_plan(missing) and missing == name and self == old self
+  }
+
+  @book.forget(name)
 }

@@ -1,5 +1,7 @@
 // The wording of each reply, without its final line break.
+import ./leg { Leg }
 import ./order { Order }
+import ./plan_book { Plan }
 import ./planning { Refusal }
 import ./protocol { BadLine, Verb }
 import ./readings { arm }
@@ -78,6 +80,26 @@ pub fn pumps(ship: Ship) -> Text {
   }))
 }
 
+pub fn plans(all: [Plan]) -> Text {
+  listing(all.map(plan => "{plan.name} legs={plan.legs.size}"))
+}
+
+pub fn legs(plan: Plan, ship: Ship) -> Text {
+  listing(List.filled_by(plan.legs.size, at => "{at + 1} {as_typed(plan.legs.value[at], ship)}"))
+}
+
+fn as_typed(leg: Leg, ship: Ship) -> Text {
+  match leg {
+    :order(order) => {
+      words = "{ship.tanks[order.route.from].name} {ship.tanks[order.route.to].name} {order.liters}"
+      if order.motion is :rock(cycles) { "ROCK {words} {cycles}" } else { "TRANSFER {words}" }
+    }
+    :wait(seconds) => "WAIT {seconds}"
+  }
+}
+
+pub fn written(leg_count: Size) -> Text { "OK legs={leg_count}" }
+
 pub fn started(order: Order) -> Text { "OK pump={order.pump} seconds={order.seconds()}" }
 
 pub fn halted(limit: Limit) -> Text { "OK pumps={activity(:halted(limit))}" }
@@ -94,6 +116,9 @@ pub fn refusal(why: Refusal, limits: Limits) -> Text {
     :not_enough_room(name, room) => "ERR not-enough-room tank={name} room={room}"
     :too_long(seconds) => "ERR too-long seconds={seconds} max_seconds={planning.max_seconds}"
     :unsafe(breach) => "ERR {broken_limit(breach, limits)}"
+    :no_such_plan(name) => "ERR no-such-plan plan={name}"
+    :no_such_leg => "ERR no-such-leg"
+    :too_many_plans => "ERR too-many-plans"
   }
 }
 
