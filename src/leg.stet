@@ -1,8 +1,9 @@
 // One leg of a plan: an order to the pumps, or a wait in which nothing is pumped.
 must only panic explicitly
 
-import ./order { Order }
-import ./ship { Ship }
+import ./order { Order, fits, net_liters }
+import ./safety { Breach }
+import ./ship { Ship, is_same_ship }
 
 pub const max_legs = 32
 
@@ -17,4 +18,54 @@ pub type LegNumber = Int where 1 <= it <= max_legs
 pub spec fn is_aboard(leg: Leg, ship: Ship) -> Bool {
   :order(order) = leg else return true
   order.route.from < ship.tanks.size and order.route.to < ship.tanks.size
+}
+
+pub fn Leg.seconds(self) -> Size {
+  claim result >= 1
+
+  match self {
+    :order(order) => order.seconds()
+    :wait(seconds) => seconds
+  }
+}
+
+pub fn seconds_of(legs: [Leg]) -> Int { legs.sum(leg => leg.seconds()) }
+
+// The tanks have the water and the room for the whole leg.
+pub spec fn has_water_for(leg: Leg, ship: Ship) -> Bool {
+  :order(order) = leg else return true
+  fits(order, ship)
+}
+
+// The ship at rest once the leg is over. A transfer has moved its liters, and nothing else has.
+pub spec fn ship_after(leg: Leg, start: Ship) -> Ship {
+  if leg is :order(order) and fits(order, start) {
+    start.shifted(order.route, net_liters(order), :stopped)
+  } else {
+    start
+  }
+}
+
+// The ship at rest as the leg at `at` begins, if the one at `first` began from `start`.
+pub spec fn ship_before(legs: [Leg], first: Int, start: Ship, at: Int) -> Ship {
+  claim is_same_ship(result, start)
+
+  if not (0 <= first < at <= legs.size) { return start }
+  ship_after(legs[at - 1], ship_before(legs, first, start, at - 1))
+}
+
+pub fn Leg.ship_at_end(self, start: Ship) -> Ship {
+  proved require has_water_for(self, start)
+  claim result == ship_after(self, start)
+
+  if self is :order(order) { order.ship_stopped_at(start, order.seconds()) } else { start }
+}
+
+// Steps before `from_second` are past, and are skipped. She's the same at every step of a wait.
+pub fn Leg.first_breach(self, start: Ship, from_second: Size = 0) -> Breach? {
+  proved require has_water_for(self, start)
+
+  if self is :order(order) { return safety.first_breach(order, start, from_second) }
+  state = start.stability()
+  Breach { limit: try start.limits.broken_by(state), second: from_second, state }
 }

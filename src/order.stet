@@ -63,6 +63,11 @@ pub fn Order.shift_at(self, second: Size) -> Int {
   -@stroke_at(4 * stroke - phase)
 }
 
+// The liters that have gone along the route once the order is done.
+pub spec fn net_liters(order: Order) -> Int {
+  if order.motion is :transfer { order.liters } else { 0 }
+}
+
 // The harms: water jumps from one step to the next, or the pump idles before the order is done.
 pub proof fn keeps_pace(order: Order, second: Size) {
   require second < order.seconds()

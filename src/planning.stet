@@ -2,15 +2,19 @@
 must only panic explicitly
 
 import ./geometry { Liters }
-import ./leg { Leg, WaitSeconds }
+import ./leg { Leg, WaitSeconds, is_aboard }
 import ./order { Amount, Motion, Order, fits }
 import ./pump
 import ./safety { Breach, is_safe_at }
 import ./ship { Route, Ship }
+import ./stability { is_safe }
 import ./tank { Name, Tank }
 
 // Every second of an order is simulated before it starts, so this bounds the work for one request.
 pub const max_seconds = 24 * 60 * 60
+
+// The seconds that a plan's earlier legs take. For a single order, there are none.
+type Elapsed = Int where 0 <= it <= max_seconds
 
 pub data Request { from: Name, to: Name, liters: Amount, motion: Motion = :transfer }
 
@@ -113,15 +117,15 @@ pub fn leg_for(ship: Ship, request: LegRequest) -> Leg {
 
 pub spec fn is_allowed(order: Order, ship: Ship) -> Bool {
   fits(order, ship)
-    and not is_over_a_day(order)
+    and not is_over_a_day(order.seconds())
     and every second in 0..=order.seconds() { is_safe_at(order, ship, second) }
 }
 
 // This doesn't use max_seconds, so that a slip in that can't change the claims too.
-spec fn is_over_a_day(order: Order) -> Bool { order.seconds() > 86_400 }
+spec fn is_over_a_day(seconds: Int) -> Bool { seconds > 86_400 }
 
 // The order really would break the limit that the refusal names, and its numbers are true.
-pub spec fn would_break(order: Order, ship: Ship, why: Refusal) -> Bool {
+pub spec fn would_break(order: Order, ship: Ship, elapsed: Int, why: Refusal) -> Bool {
   from = ship.tanks.get(order.route.from) else return false
   to = ship.tanks.get(order.route.to) else return false
   goes_both_ways = order.motion is :rock(_)
@@ -130,7 +134,7 @@ pub spec fn would_break(order: Order, ship: Ship, why: Refusal) -> Bool {
       and (holds(from, name, liters) or (goes_both_ways and holds(to, name, liters)))
     :not_enough_room(name, room) => room < order.liters
       and (has_room(to, name, room) or (goes_both_ways and has_room(from, name, room)))
-    :too_long(seconds) => seconds == order.seconds() and is_over_a_day(order)
+    :too_long(seconds) => seconds == elapsed + order.seconds() and is_over_a_day(seconds)
     :unsafe(breach) => fits(order, ship) and safety.first_breach(order, ship) == breach
     else => false
   }
@@ -144,16 +148,17 @@ spec fn has_room(tank: Tank, name: Name, room: Int) -> Bool {
   tank.name == name and tank.liters + room == tank.size.capacity()
 }
 
-pub fn refusal(order: Order, ship: Ship) -> Refusal? {
+pub fn refusal(order: Order, ship: Ship, elapsed: Elapsed = 0) -> Refusal? {
   proved require order.route.from < ship.tanks.size, order.route.to < ship.tanks.size
-  claim (result is none) == is_allowed(order, ship)
-  claim if result is some(why) { would_break(order, ship, why) }
+  claim (result is none)
+    == (is_allowed(order, ship) and not is_over_a_day(elapsed + order.seconds()))
+  claim if result is some(why) { would_break(order, ship, elapsed, why) }
 
   from = ship.tanks[order.route.from]
   to = ship.tanks[order.route.to]
   if shortage(from, to, order.liters) is some(why) { return why }
   if order.motion is :rock(_) and shortage(to, from, order.liters) is some(why) { return why }
-  if order.seconds() > max_seconds { return :too_long(order.seconds()) }
+  if overrun(elapsed + order.seconds()) is some(why) { return why }
   :unsafe(try safety.first_breach(order, ship))
 }
 
@@ -161,4 +166,38 @@ fn shortage(giver: Tank, taker: Tank, liters: Amount) -> Refusal? {
   if liters > giver.liters { return :not_enough_water(giver.name, giver.liters) }
   if liters > taker.room() { return :not_enough_room(taker.name, taker.room()) }
   none
+}
+
+fn overrun(seconds: Size) -> Refusal? {
+  if seconds > max_seconds { :too_long(seconds) } else { none }
+}
+
+// An order is judged as it would be by itself, and a wait on the ship at rest.
+pub spec fn is_leg_allowed(leg: Leg, ship: Ship) -> Bool {
+  if leg is :order(order) {
+    is_allowed(order, ship)
+  } else {
+    is_safe(ship.limits, ship.stability())
+  }
+}
+
+pub spec fn would_break_leg(leg: Leg, ship: Ship, elapsed: Int, why: Refusal) -> Bool {
+  if leg is :order(order) { return would_break(order, ship, elapsed, why) }
+  match why {
+    :too_long(seconds) => seconds == elapsed + leg.seconds() and is_over_a_day(seconds)
+    :unsafe(breach) => breach.second == 0
+      and breach.state == ship.stability()
+      and ship.limits.broken_by(breach.state) == breach.limit
+    else => false
+  }
+}
+
+pub fn leg_refusal(leg: Leg, ship: Ship, elapsed: Elapsed) -> Refusal? {
+  proved require is_aboard(leg, ship)
+  claim (result is none)
+    == (is_leg_allowed(leg, ship) and not is_over_a_day(elapsed + leg.seconds()))
+  claim if result is some(why) { would_break_leg(leg, ship, elapsed, why) }
+
+  if leg is :order(order) { return refusal(order, ship, elapsed) }
+  overrun(elapsed + leg.seconds()) else :unsafe(try leg.first_breach(ship))
 }

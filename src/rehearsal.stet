@@ -2,7 +2,7 @@
 must only panic explicitly
 
 import ./leg { LegNumber }
-import ./order { Order, both_slosh, fits }
+import ./order { Order, both_slosh, fits, net_liters }
 import ./plan_book { PlanBook, has_written, is_written_for }
 import ./planning { LegRequest, Refusal, Request, is_allowed }
 import ./safety { is_safe_at }
@@ -80,7 +80,7 @@ pub spec fn can_start(rehearsal: Rehearsal, request: Request) -> Bool {
 pub spec fn is_true_refusal(rehearsal: Rehearsal, request: Request, why: Refusal) -> Bool {
   if rehearsal.pumps is :running(_) { return why == :busy }
   if planning.order_for(rehearsal.at_rest, request) returns order {
-    planning.would_break(order, rehearsal.at_rest, why)
+    planning.would_break(order, rehearsal.at_rest, 0, why)
   } else {
     planning.is_misdirected(request, rehearsal.at_rest, why)
   }
@@ -115,10 +115,6 @@ pub fn Rehearsal.start(edit self, request: Request) -> Order fails Refusal {
   if planning.refusal(order, @at_rest) is some(why) { fail why }
   @pumps = :running(Job { order, second: 0 })
   order
-}
-
-spec fn net_liters(order: Order) -> Int {
-  if order.motion is :transfer { order.liters } else { 0 }
 }
 
 // Runs the pumps up to a time on the ship's clock.
