@@ -1,4 +1,5 @@
 // Carries out one command on the rehearsal. Nothing here waits.
+import ./drill { LegRefusal }
 import ./plan_book { has_written }
 import ./planning { Refusal, Request }
 import ./protocol { Command }
@@ -69,7 +70,7 @@ pub fn carry_out(edit rehearsal: Rehearsal, command: Command, now: Size) -> Text
     :tanks => rehearsal == before and result == replies.tanks(before.ship())
     :pumps => rehearsal == before and result == replies.pumps(before.ship())
     :plans => rehearsal == before and result == replies.plans(before.book.plans)
-    :legs(_) | :help | :quit => rehearsal == before
+    :legs(_) | :check_plan(_) | :check_order(_) | :help | :quit => rehearsal == before
     :write_leg(name, number, request) => has_left_ship_alone(rehearsal, before)
       and (result.starts_with("ERR")
         or has_written(rehearsal.book, before.book, name, number, request, before.as_loaded))
@@ -87,10 +88,15 @@ pub fn carry_out(edit rehearsal: Rehearsal, command: Command, now: Size) -> Text
   claim if command is :order(request) { result.starts_with("OK") == can_start(before, request) }
 
   rehearsal.advance_to(now)
-  obey(edit rehearsal, command) catch why { replies.refusal(why, rehearsal.at_rest.limits) }
+  obey(edit rehearsal, command) catch failure {
+    match failure {
+      Refusal(why) => replies.refusal(why, rehearsal.at_rest.limits)
+      LegRefusal(refused) => replies.leg_refusal(refused, rehearsal.at_rest.limits)
+    }
+  }
 }
 
-fn obey(edit rehearsal: Rehearsal, command: Command) -> Text fails Refusal {
+fn obey(edit rehearsal: Rehearsal, command: Command) -> Text fails Refusal | LegRefusal {
   match command {
     :status => replies.status(rehearsal.ship(), rehearsal.pumps)
     :stability => replies.balance(rehearsal.ship())
@@ -98,12 +104,14 @@ fn obey(edit rehearsal: Rehearsal, command: Command) -> Text fails Refusal {
     :pumps => replies.pumps(rehearsal.ship())
     :order(request) => replies.started(rehearsal.start(request))
     :write_leg(name, number, request) => replies.written(rehearsal.write_leg(name, number, request))
-    :legs(name) => replies.legs(rehearsal.book.find(name), rehearsal.as_loaded)
+    :legs(name) => replies.plan_legs(rehearsal.book.find(name), rehearsal.as_loaded)
     :plans => replies.plans(rehearsal.book.plans)
     :forget(name) => {
       rehearsal.forget(name)
       "OK"
     }
+    :check_plan(name) => replies.accepted(rehearsal.check_plan(name).legs.value, rehearsal.at_rest)
+    :check_order(request) => replies.accepted(rehearsal.check_order(request), rehearsal.at_rest)
     :stop => {
       rehearsal.stop()
       "OK"

@@ -344,6 +344,53 @@ test "there may be 16 plans of 32 legs, and they're listed oldest first" with sc
   })
 }
 
+const as_loaded = "OK lean=0.00 trim=0.000 draft=6.000 gm=1.763 alarm=none pumps=idle"
+const free_extremes = "peak_lean=5.36 lowest_gm=1.728 lowest_freeboard=4.641"
+
+test "CHECK gives a plan's or an order's worst readings, and starts nothing" with scenarios {
+  with_server(() => {
+    write_free(90_000)
+    expect ask("mate", "CHECK free") == "OK legs=4 seconds=314 {free_extremes}"
+    expect ask("mate", "STATUS") == as_loaded
+    for route in ["port starboard", "starboard port"] {
+      expect ask("mate", "CHECK ROCK {route} 100000 2")
+        == "OK legs=1 seconds=200 peak_lean=5.87 lowest_gm=1.751 lowest_freeboard=4.869"
+    }
+
+    expect ask("mate", "CHECK TRANSFER starboard port 100000").contains(" peak_lean=5.87 ")
+    expect ask("mate", "CHECK TRANSFER bow galley 1") == "ERR no-such-tank tank=galley leg=1"
+    expect ask("mate", "CHECK TRANSFER starboard port 102260")
+      == "ERR lean second=26 lean=-6.01 max_lean=6.00 leg=1"
+    expect ask("mate", "STATUS") == as_loaded
+  })
+}
+
+test "a liter that an earlier leg leaves behind sloshes in a later one" with scenarios {
+  with_server(() => {
+    write_plan("dry", [
+      "TRANSFER stern bottom-aft 1000",
+      "TRANSFER bottom-aft stern 999",
+      "ROCK port starboard 100000 1",
+    ])
+    expect ask("mate", "CHECK dry") == "ERR lean second=15 lean=6.16 max_lean=6.00 leg=3"
+    expect ask("mate", "PLAN dry 2 TRANSFER bottom-aft stern 1000") == "OK legs=3"
+    expect ask("mate", "CHECK dry")
+      == "OK legs=3 seconds=104 peak_lean=5.87 lowest_gm=1.006 lowest_freeboard=4.869"
+  })
+}
+
+test "a plan needs the water for each leg, and may take a day" with scenarios {
+  with_server(() => {
+    write_plan("day", ["TRANSFER bow stern 150000", "TRANSFER bow stern 1"])
+    expect ask("mate", "CHECK day") == "ERR not-enough-water tank=bow liters=0 leg=2"
+    expect ask("mate", "PLAN day 2 WAIT 86326") == "OK legs=2"
+    expect ask("mate", "CHECK day") == "ERR too-long seconds=86401 max_seconds=86400 leg=2"
+    expect ask("mate", "PLAN day 2 WAIT 86325") == "OK legs=2"
+    expect ask("mate", "CHECK day")
+      == "OK legs=2 seconds=86400 peak_lean=0.00 lowest_gm=1.714 lowest_freeboard=5.508"
+  })
+}
+
 test "--speed runs the ship's clock faster" with scenarios {
   settings = arguments[..] + ["--speed", "60"]
   scenarios.run(main, settings: settings, files: [("ship.json", bothnia_json)], () => {

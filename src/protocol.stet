@@ -14,6 +14,8 @@ pub type Command =
   | legs(plan: Name)
   | plans
   | forget(plan: Name)
+  | check_plan(plan: Name)
+  | check_order(Request)
   | stop
   | sensor(Name, Sensor)
   | reset
@@ -33,6 +35,7 @@ pub table Verb | usage: Str                   | purpose: Str {
   plan         | "PLAN name [n leg]"          | "list a plan, or set its leg n to a TRANSFER, a ROCK or WAIT seconds"
   plans        | "PLANS"                      | "list the plans"
   forget       | "FORGET name"                | "remove a plan"
+  check        | "CHECK name|order"           | "try a plan, a TRANSFER or a ROCK without starting it"
   stop         | "STOP"                       | "stop the pumps"
   sensor       | "SENSOR tank FAIL|REPAIR"    | "fail or repair a tank's level sensor"
   reset        | "RESET"                      | "start again with the ship as she was loaded"
@@ -65,6 +68,8 @@ fn parse_arguments(verb: Verb, words: [Str]) -> Command? {
     }
     (:plans, []) => :plans
     (:forget, [name]) => :forget(try Name.of(name))
+    (:check, [name]) => :check_plan(try Name.of(name))
+    (:check, [order_verb, ..]) => :check_order(try parse_order(order_verb, words[1..]))
     (:stop, []) => :stop
     (:sensor, [name, "fail"]) => :sensor(try Name.of(name), :failed)
     (:sensor, [name, "repair"]) => :sensor(try Name.of(name), :working)
@@ -115,6 +120,9 @@ test "liters are a whole number from 1 up" {
 
 expect parse("PLAN Free 32 Wait 86400") == :write_leg("free", 32, :wait(86_400))
 expect parse("WAIT 5") fails :unknown_verb
+expect parse("CHECK rock") == :check_plan("rock")
+expect parse("CHECK WAIT 5") fails :usage(:check)
+expect parse("CHECK") fails :usage(:check)
 
 test "a leg has a plan's name, a number from 1 to 32, and an order or a wait" {
   words = each(

@@ -1,9 +1,10 @@
 // The one ship that all officers share, their plans, and the order that her pumps are carrying out.
 must only panic explicitly
 
-import ./leg { LegNumber }
+import ./drill { LegRefusal, are_allowed, is_first_refusal }
+import ./leg { LegNumber, Legs }
 import ./order { Order, both_slosh, fits, net_liters }
-import ./plan_book { PlanBook, has_written, is_written_for }
+import ./plan_book { Plan, PlanBook, has_written, is_written_for }
 import ./planning { LegRequest, Refusal, Request, is_allowed }
 import ./safety { is_safe_at }
 import ./ship { Ship, is_at_rest, is_same_ship }
@@ -277,4 +278,34 @@ pub fn Rehearsal.forget(edit self, name: Name) fails Refusal {
   }
 
   @book.forget(name)
+}
+
+// There's such a plan, the pumps are at rest, and all its legs are allowed from where she is.
+pub spec fn can_run(rehearsal: Rehearsal, name: Name) -> Bool {
+  rehearsal.book.find(name) returns plan
+    and rehearsal.pumps is not :running(_)
+    and are_allowed(plan.legs.value, rehearsal.at_rest, plan.legs.size)
+}
+
+// Returns the plan if it could run now.
+pub fn Rehearsal.check_plan(self, name: Name) -> Plan fails Refusal | LegRefusal {
+  claim succeeds == can_run(self, name)
+  claim if succeeds { result == @book.find(name) }
+
+  plan = @book.find(name)
+  if @pumps is :running(_) { fail Refusal.busy }
+  if drill.refusal(plan.legs.value, @at_rest) is some(refused) { fail refused }
+  plan
+}
+
+// Returns the order as a plan of one leg, if it could start now.
+pub fn Rehearsal.check_order(self, request: Request) -> Legs fails Refusal | LegRefusal {
+  claim succeeds == can_start(self, request)
+  claim if succeeds { are_allowed(result, @at_rest, result.size) }
+
+  if @pumps is :running(_) { fail Refusal.busy }
+  order = planning.order_for(@at_rest, request) catch why { fail LegRefusal { leg: 1, why } }
+  legs: Legs = [:order(order)]
+  if drill.refusal(legs, @at_rest) is some(refused) { fail refused }
+  legs
 }

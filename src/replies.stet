@@ -1,5 +1,7 @@
 // The wording of each reply, without its final line break.
-import ./leg { Leg }
+import ./drill { LegRefusal, are_allowed }
+import ./extremes { Extremes }
+import ./leg { Leg, Legs, seconds_of }
 import ./order { Order }
 import ./plan_book { Plan }
 import ./planning { Refusal }
@@ -84,7 +86,7 @@ pub fn plans(all: [Plan]) -> Text {
   listing(all.map(plan => "{plan.name} legs={plan.legs.size}"))
 }
 
-pub fn legs(plan: Plan, ship: Ship) -> Text {
+pub fn plan_legs(plan: Plan, ship: Ship) -> Text {
   listing(List.filled_by(plan.legs.size, at => "{at + 1} {as_typed(plan.legs.value[at], ship)}"))
 }
 
@@ -101,6 +103,14 @@ fn as_typed(leg: Leg, ship: Ship) -> Text {
 pub fn written(leg_count: Size) -> Text { "OK legs={leg_count}" }
 
 pub fn started(order: Order) -> Text { "OK pump={order.pump} seconds={order.seconds()}" }
+
+pub fn accepted(legs: Legs, start: Ship) -> Text {
+  proved require are_allowed(legs, start, legs.size)
+
+  worst = Extremes.of(legs, start)
+  "OK legs={legs.size} seconds={seconds_of(legs)} peak_lean={worst.peak_lean}"
+    + " lowest_gm={worst.lowest_gm} lowest_freeboard={clearance(worst.lowest_freeboard)}"
+}
 
 pub fn halted(limit: Limit) -> Text { "OK pumps={activity(:halted(limit))}" }
 
@@ -120,6 +130,12 @@ pub fn refusal(why: Refusal, limits: Limits) -> Text {
     :no_such_leg => "ERR no-such-leg"
     :too_many_plans => "ERR too-many-plans"
   }
+}
+
+pub fn leg_refusal(refused: LegRefusal, limits: Limits) -> Text {
+  claim result.starts_with("ERR ")
+
+  "{refusal(refused.why, limits)} leg={refused.leg}"
 }
 
 fn broken_limit(breach: Breach, limits: Limits) -> Text {

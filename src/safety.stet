@@ -43,7 +43,7 @@ pub fn first_breach(order: Order, start: Ship, from_second: Size = 0) -> Breach?
 }
 
 // Only two tanks change, so a step needn't copy the ship or add up the others again.
-fn moments_while_pumping(start: Ship, ballast: Moments, route: Route, shift: Int) -> Moments {
+pub fn moments_while_pumping(start: Ship, ballast: Moments, route: Route, shift: Int) -> Moments {
   proved require can_shift(start, route, shift), ballast == start.ballast_moments()
   claim result == start.shifted(route, shift, :running).ballast_moments()
 
