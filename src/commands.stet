@@ -1,10 +1,12 @@
 // Carries out one command on the rehearsal. Nothing here waits.
 import ./drill { LegRefusal }
+import ./job { Halt }
 import ./plan_book { has_written }
 import ./planning { Refusal, Request }
 import ./protocol { Command }
 import ./rehearsal {
-  Rehearsal, can_start, has_left_ship_alone, has_set_sensor, has_stopped, is_true_refusal,
+  Rehearsal, can_start, has_just_begun, has_left_ship_alone, has_set_sensor, has_stopped,
+  is_true_refusal,
 }
 import ./replies
 import ./tank { Name, Sensor }
@@ -25,10 +27,11 @@ spec fn has_answered_order(
 ) -> Bool {
   if can_start(before, request) {
     after.pumps is :running(job)
-      and job.second == 0
-      and planning.is_order_for(job.order, before.at_rest, request)
+      and job.leg() is :order(order)
+      and has_just_begun(after.pumps, order)
+      and planning.is_order_for(order, before.at_rest, request)
       and after.at_rest == before.at_rest
-      and reply == replies.started(job.order)
+      and reply == replies.started(order)
   } else {
     after == before and any why: Refusal {
       is_true_refusal(before, request, why)
@@ -50,8 +53,10 @@ spec fn has_answered_sensor(
   }
 
   at = planning.find_tank(before.at_rest, name) catch _ { return false }
-  if before.pumps is :running(_) and after.pumps is :halted(limit) {
-    has_set_sensor(after, before, at, sensor, limit) and reply == replies.halted(limit)
+  if before.pumps is :running(_) and after.pumps is :halted(_) {
+    any halt: Halt {
+      has_set_sensor(after, before, at, sensor, halt) and reply == replies.halted(halt)
+    }
   } else {
     has_set_sensor(after, before, at, sensor, none) and reply == "OK"
   }
@@ -117,7 +122,7 @@ fn obey(edit rehearsal: Rehearsal, command: Command) -> Text fails Refusal | Leg
       "OK"
     }
     :sensor(name, sensor) => {
-      if rehearsal.set_sensor(name, sensor) is some(limit) { replies.halted(limit) } else { "OK" }
+      if rehearsal.set_sensor(name, sensor) is some(halt) { replies.halted(halt) } else { "OK" }
     }
     :reset => {
       rehearsal.reset()

@@ -2,8 +2,10 @@
 must only panic explicitly
 
 import ./order { Order, fits, net_liters }
-import ./safety { Breach }
+import ./safety { Breach, is_safe_at }
 import ./ship { Ship, is_same_ship }
+import ./stability { is_safe }
+import ./tank { Pumping }
 
 pub const max_legs = 32
 
@@ -54,16 +56,51 @@ pub spec fn ship_before(legs: [Leg], first: Int, start: Ship, at: Int) -> Ship {
   ship_after(legs[at - 1], ship_before(legs, first, start, at - 1))
 }
 
+// The ship at one step of the leg, with its pump running or stopped. A wait leaves her as she is.
+pub spec fn ship_during(leg: Leg, start: Ship, second: Size, pumping: Pumping) -> Ship {
+  if leg is :order(order) and fits(order, start) {
+    start.shifted(order.route, order.shift_at(second), pumping)
+  } else {
+    start
+  }
+}
+
+pub fn Leg.ship_at(self, start: Ship, second: Size) -> Ship {
+  proved require has_water_for(self, start)
+  claim result == ship_during(self, start, second, :running)
+
+  if self is :order(order) { order.ship_at(start, second) } else { start }
+}
+
+pub fn Leg.ship_stopped_at(self, start: Ship, second: Size) -> Ship {
+  proved require has_water_for(self, start)
+  claim result == ship_during(self, start, second, :stopped)
+
+  if self is :order(order) { order.ship_stopped_at(start, second) } else { start }
+}
+
 pub fn Leg.ship_at_end(self, start: Ship) -> Ship {
   proved require has_water_for(self, start)
   claim result == ship_after(self, start)
 
-  if self is :order(order) { order.ship_stopped_at(start, order.seconds()) } else { start }
+  @ship_stopped_at(start, @seconds())
+}
+
+// This step of the leg, and each one after it, is within the limits.
+pub spec fn is_safe_from(leg: Leg, start: Ship, first: Size) -> Bool {
+  :order(order) = leg else return is_safe(start.limits, start.stability())
+  fits(order, start)
+    and every second in first..=order.seconds() { is_safe_at(order, start, second) }
 }
 
 // Steps before `from_second` are past, and are skipped. She's the same at every step of a wait.
 pub fn Leg.first_breach(self, start: Ship, from_second: Size = 0) -> Breach? {
   proved require has_water_for(self, start)
+  claim (result is none) == is_safe_from(self, start, from_second)
+  claim if result is some(breach) {
+    breach.state == ship_during(self, start, breach.second, :running).stability()
+      and start.limits.broken_by(breach.state) == breach.limit
+  }
 
   if self is :order(order) { return safety.first_breach(order, start, from_second) }
   state = start.stability()

@@ -1,25 +1,23 @@
-// The one ship that all officers share, their plans, and the order that her pumps are carrying out.
+// The one ship that all officers share, their plans, and the job that her pumps are carrying out.
 must only panic explicitly
 
 import ./drill { LegRefusal, are_allowed, is_first_refusal }
-import ./leg { LegNumber, Legs }
-import ./order { Order, both_slosh, fits, net_liters }
+import ./job { Halt, Job, is_safe_to_the_end }
+import ./leg { LegNumber, Legs, ship_before, ship_during }
+import ./order { Order, both_slosh }
 import ./plan_book { Plan, PlanBook, has_written, is_written_for }
 import ./planning { LegRequest, Refusal, Request, is_allowed }
-import ./safety { is_safe_at }
 import ./ship { Ship, is_at_rest, is_same_ship }
 import ./stability { Limit, is_safe }
 import ./tank { Name, Sensor }
 
-// An order, and how many of its seconds have passed.
-pub data Job { order: Order, second: Size }
-
-// Every case but `running` is a way for the pumps to be at rest.
+// Every case but `running` is a way for the pumps to be at rest. A plan is running in its waits
+// too.
 pub type Pumps = idle | running(Job) | done | stopped | halted(Limit)
 
 pub type Rehearsal {
   pub readonly as_loaded: Ship,
-  pub readonly at_rest: Ship,  // The ship as she was when the pumps were last at rest.
+  pub readonly at_rest: Ship,  // The ship as she was when the current leg began, if there is one.
   pub readonly pumps: Pumps = :idle,
   pub readonly clock: Size = 0,  // in the ship's seconds
   pub readonly book: PlanBook,
@@ -39,14 +37,8 @@ pub type Rehearsal {
   claim every method except [write_leg, forget] { @book == old @book }
   claim is_written_for(@book, @as_loaded)
 
-  // While a pump runs, this step and all those to come are within the limits.
+  // While a job runs, this step and all those to come, in every leg, are within the limits.
   claim if @pumps is :running(job) { is_safe_to_the_end(job, @at_rest) }
-
-spec fn is_safe_to_the_end(job: Job, start: Ship) -> Bool {
-  fits(job.order, start)
-    and job.second < job.order.seconds()
-    and every second in job.second..=job.order.seconds() { is_safe_at(job.order, start, second) }
-}
 
 pub fn Rehearsal.new(ship: Ship) -> Rehearsal {
   claim result.as_loaded == ship and result.at_rest == ship and result.pumps == :idle
@@ -60,15 +52,24 @@ pub fn Rehearsal.ship(self) -> Ship {
   claim result.ballast_liters() == @as_loaded.ballast_liters()
   claim if @pumps is :running(_) { is_safe(@as_loaded.limits, result.stability()) }
 
-  // She's where the order has got to.
+  // She's where the job has got to.
   claim if @pumps is :running(job) {
-    result == @at_rest.shifted(job.order.route, job.order.shift_at(job.second), :running)
-      and both_slosh(result, job.order.route)
+    result == ship_during(job.leg(), @at_rest, job.second, :running)
+      and if job.leg() is :order(order) { both_slosh(result, order.route) } else { true }
   } else {
     result == @at_rest
   }
 
-  if @pumps is :running(job) { job.order.ship_at(@at_rest, job.second) } else { @at_rest }
+  if @pumps is :running(job) { job.leg().ship_at(@at_rest, job.second) } else { @at_rest }
+}
+
+// The order is all that she's carrying out, and it's at its first step.
+pub spec fn has_just_begun(pumps: Pumps, order: Order) -> Bool {
+  pumps is :running(job)
+    and job.plan is none
+    and job.legs.size == 1
+    and job.leg() == :order(order)
+    and job.second == 0
 }
 
 // The pumps are at rest, and the request names two tanks that share a pump and keeps every limit.
@@ -105,7 +106,7 @@ pub fn Rehearsal.start(edit self, request: Request) -> Order fails Refusal {
 
   claim if succeeds {
     planning.is_order_for(result, @at_rest, request)
-      and @pumps == :running(Job { order: result, second: 0 })
+      and has_just_begun(@pumps, result)
       and @at_rest == old @at_rest
   }
 
@@ -114,7 +115,8 @@ pub fn Rehearsal.start(edit self, request: Request) -> Order fails Refusal {
   if @pumps is :running(_) { fail Refusal.busy }
   order = planning.order_for(@at_rest, request)
   if planning.refusal(order, @at_rest) is some(why) { fail why }
-  @pumps = :running(Job { order, second: 0 })
+  legs: Legs = [:order(order)]
+  @pumps = :running(Job { plan: none, legs: Frozen.of(legs) })
   order
 }
 
@@ -123,15 +125,19 @@ pub fn Rehearsal.advance_to(edit self, now: Size) {
   claim @clock == max(old @clock, now)
   spec passed = max(now - old @clock, 0)
 
-  // An order takes one step for each second, and ends when its last is taken and no sooner. It has
-  // then moved all that was asked, and leaves her within her limits.
+  // A job takes one step for each second, and ends when its last is taken and no sooner. Each leg
+  // that's over has moved all that was asked, and the last leaves her within her limits.
   claim if old @pumps is :running(job) {
-    if job.second + passed < job.order.seconds() {
-      @pumps == :running(Job { order: job.order, second: job.second + passed })
-        and @at_rest == old @at_rest
+    if passed < job.seconds_left() {
+      @pumps is :running(later)
+        and later.plan == job.plan
+        and later.legs == job.legs
+        and later.at >= job.at
+        and later.seconds_left() == job.seconds_left() - passed
+        and @at_rest == ship_before(job.legs.value, job.at, old @at_rest, later.at)
     } else {
       @pumps == :done
-        and @at_rest == (old @at_rest).shifted(job.order.route, net_liters(job.order), :stopped)
+        and @at_rest == ship_before(job.legs.value, job.at, old @at_rest, job.legs.size)
         and is_safe(@as_loaded.limits, @at_rest.stability())
     }
   } else {
@@ -143,33 +149,39 @@ pub fn Rehearsal.advance_to(edit self, now: Size) {
   @clock = now
 
   :running(job) = @pumps else return
-  if elapsed < job.order.seconds() - job.second {
-    @pumps = :running(Job { order: job.order, second: job.second + elapsed })
-  } else {
-    @at_rest = job.order.ship_stopped_at(@at_rest, job.order.seconds())
-    @pumps = :done
+  var second: Int = job.second + elapsed
+  for at in job.at..job.legs.size {
+    leg = job.legs.value[at]
+    if second < leg.seconds() {
+      @pumps = :running(Job { ..job, at, second })
+      return
+    }
+
+    @at_rest = leg.ship_at_end(@at_rest)
+    second -= leg.seconds()
   }
+
+  @pumps = :done
 }
 
-// A running order has stopped where it had got to, within the limits. Otherwise nothing changed.
+// A running job has stopped where it had got to, within the limits. Otherwise nothing changed.
 pub spec fn has_stopped(after: Rehearsal, before: Rehearsal) -> Bool {
   :running(job) = before.pumps else return after == before
   after.pumps == :stopped
-    and after.at_rest
-      == before.at_rest.shifted(job.order.route, job.order.shift_at(job.second), :stopped)
+    and after.at_rest == ship_during(job.leg(), before.at_rest, job.second, :stopped)
     and is_safe(after.as_loaded.limits, after.at_rest.stability())
 }
 
-// Stops the order, if there is one, and leaves the water where it is.
+// Ends the whole job, if there is one, and leaves the water where it is.
 pub fn Rehearsal.stop(edit self) {
   claim has_stopped(self, old self)
 
   :running(job) = @pumps else return
-  @at_rest = job.order.ship_stopped_at(@at_rest, job.second)
+  @at_rest = job.leg().ship_stopped_at(@at_rest, job.second)
   @pumps = :stopped
 }
 
-// The named tank has this sensor, no other sensor has changed, and no water has moved. An order
+// The named tank has this sensor, no other sensor has changed, and no water has moved. A job
 // goes on if all the rest of it is safe, and otherwise halts at the first limit that it would
 // break.
 pub spec fn has_set_sensor(
@@ -177,7 +189,7 @@ pub spec fn has_set_sensor(
   before: Rehearsal,
   at: Size,
   sensor: Sensor,
-  halted_by: Limit?,
+  halted_by: Halt?,
 ) -> Bool {
   require at < before.at_rest.tanks.size
 
@@ -185,17 +197,17 @@ pub spec fn has_set_sensor(
   ship.has_one_sensor_set(after.ship(), before.ship(), at, sensor)
     and ship.has_same_water(after.ship(), before.ship())
     and if before.pumps is :running(job) and not is_safe_to_the_end(job, changed) {
-      halted_by is some(limit)
-        and after.pumps == :halted(limit)
-        and safety.first_breach(job.order, changed, job.second)?.limit == limit
+      halted_by is some(halt)
+        and after.pumps == :halted(halt.limit)
+        and job.first_breach(changed) == halt
     } else {
       halted_by is none and after.pumps == before.pumps and after.at_rest == changed
     }
 }
 
-// The rest of a running order is simulated again, and it halts at once if it's no longer safe.
-// Returns the limit that halted it.
-pub fn Rehearsal.set_sensor(edit self, name: Name, sensor: Sensor) -> Limit? fails Refusal {
+// The rest of a running job is simulated again, and it halts at once if it's no longer safe.
+// Returns what halted it.
+pub fn Rehearsal.set_sensor(edit self, name: Name, sensor: Sensor) -> Halt? fails Refusal {
   claim succeeds == (old @at_rest).tanks.any(tank => tank.name == name)
   claim if succeeds {
     @at_rest.tanks.any(tank => tank.name == name and tank.sensor == sensor)
@@ -204,44 +216,19 @@ pub fn Rehearsal.set_sensor(edit self, name: Name, sensor: Sensor) -> Limit? fai
 
   claim if fails Refusal(why) { why == :no_such_tank(name) and self == old self }
 
-  // The harm: mending a sensor stops an order.
+  // The harm: mending a sensor stops an order or a plan.
   claim if sensor is :working { @pumps == old @pumps }
 
   at = planning.find_tank(@at_rest, name)
   changed = @at_rest.with_sensor(at, sensor)
-  proof if @pumps is :running(job) {
-    shift = job.order.shift_at(job.second)
-    ship.sensor_survives_shift(@at_rest, at, sensor, job.order.route, shift, :running)
-    ship.sensor_survives_shift(@at_rest, at, sensor, job.order.route, shift, :stopped)
-    if sensor is :working { repair_is_as_safe(job, @at_rest, at) }
-  }
-
-  if @pumps is :running(job)
-      and safety.first_breach(job.order, changed, job.second) is some(breach) {
-    prove not is_safe_at(job.order, changed, breach.second)
-    prove not is_safe_to_the_end(job, changed)
-    @at_rest = job.order.ship_stopped_at(changed, job.second)
-    @pumps = :halted(breach.limit)
-    prove @at_rest.ballast_liters() == @as_loaded.ballast_liters()
-    prove @at_rest.tanks[at].name == name and @at_rest.tanks[at].sensor == sensor
-    return breach.limit
+  if @pumps is :running(job) and job.first_breach(changed) is some(halt) {
+    @at_rest = job.leg().ship_stopped_at(changed, job.second)
+    @pumps = :halted(halt.limit)
+    return halt
   }
 
   @at_rest = changed
   none
-}
-
-proof fn repair_is_as_safe(job: Job, start: Ship, at: Size) {
-  require at < start.tanks.size, is_safe_to_the_end(job, start)
-
-  spec repaired = start.with_sensor(at, :working)
-  claim is_safe_to_the_end(job, repaired)
-
-  prove every second in job.second..=job.order.seconds() {
-    is_safe_at(job.order, repaired, second)
-  } by {
-    ship.calmer_is_as_safe(job.order.ship_at(repaired, second), job.order.ship_at(start, second))
-  }
 }
 
 pub fn Rehearsal.reset(edit self) {

@@ -71,7 +71,7 @@ test "a failure halts an order whose later steps are no longer safe" {
   var rehearsal = Rehearsal(bothnia())
   _ = rehearsal.start(Request { ..heel, liters: 100_000 })
   rehearsal.advance_to(2)
-  expect rehearsal.set_sensor("bottom-aft", :failed) == :lean
+  expect rehearsal.set_sensor("bottom-aft", :failed)?.limit == :lean
   rehearsal.advance_to(100)
   expect rehearsal.pumps == :halted(:lean)
   expect rehearsal.levels()[..2] == [292_000, 308_000]

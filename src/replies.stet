@@ -1,6 +1,7 @@
 // The wording of each reply, without its final line break.
 import ./drill { LegRefusal, are_allowed }
 import ./extremes { Extremes }
+import ./job { Halt }
 import ./leg { Leg, Legs, seconds_of }
 import ./order { Order }
 import ./plan_book { Plan }
@@ -10,7 +11,7 @@ import ./readings { arm }
 import ./rehearsal { Pumps }
 import ./safety { Breach }
 import ./ship { Ship }
-import ./stability { Limit, Limits, Stability }
+import ./stability { Limits, Stability }
 import ./tank { Tank }
 
 // The count comes first, so that a client knows how many lines follow.
@@ -35,7 +36,7 @@ pub fn status(ship: Ship, doing: Pumps) -> Text {
 fn activity(doing: Pumps) -> Text {
   match doing {
     :idle => "idle"
-    :running(job) => "running seconds_left={job.order.seconds() - job.second}"
+    :running(job) => "running seconds_left={job.seconds_left()}"
     :done => "done"
     :stopped => "stopped"
     :halted(limit) => "halted limit={limit.word}"
@@ -112,7 +113,7 @@ pub fn accepted(legs: Legs, start: Ship) -> Text {
     + " lowest_gm={worst.lowest_gm} lowest_freeboard={clearance(worst.lowest_freeboard)}"
 }
 
-pub fn halted(limit: Limit) -> Text { "OK pumps={activity(:halted(limit))}" }
+pub fn halted(halt: Halt) -> Text { "OK pumps={activity(:halted(halt.limit))}" }
 
 pub fn refusal(why: Refusal, limits: Limits) -> Text {
   claim result.starts_with("ERR ")
