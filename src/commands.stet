@@ -5,8 +5,8 @@ import ./plan_book { has_written }
 import ./planning { Refusal, Request }
 import ./protocol { Command }
 import ./rehearsal {
-  Rehearsal, can_start, has_just_begun, has_left_ship_alone, has_set_sensor, has_stopped,
-  is_true_refusal,
+  Rehearsal, can_run, can_start, has_begun_plan, has_just_begun, has_left_ship_alone,
+  has_set_sensor, has_stopped, is_true_refusal,
 }
 import ./replies
 import ./tank { Name, Sensor }
@@ -81,6 +81,11 @@ pub fn carry_out(edit rehearsal: Rehearsal, command: Command, now: Size) -> Text
         or has_written(rehearsal.book, before.book, name, number, request, before.as_loaded))
     :forget(_) => has_left_ship_alone(rehearsal, before)
     :order(request) => has_answered_order(rehearsal, before, request, result)
+    :run(name) => if can_run(before, name) {
+      has_begun_plan(rehearsal, before, before.book.find(name))
+    } else {
+      rehearsal == before
+    }
     :stop => has_stopped(rehearsal, before) and result == "OK"
     :sensor(name, sensor) => has_answered_sensor(rehearsal, before, name, sensor, result)
     :reset => rehearsal.ship() == before.as_loaded and rehearsal.pumps == :idle and result == "OK"
@@ -117,6 +122,10 @@ fn obey(edit rehearsal: Rehearsal, command: Command) -> Text fails Refusal | Leg
     }
     :check_plan(name) => replies.accepted(rehearsal.check_plan(name).legs.value, rehearsal.at_rest)
     :check_order(request) => replies.accepted(rehearsal.check_order(request), rehearsal.at_rest)
+    :run(name) => {
+      plan = rehearsal.run(name)
+      replies.accepted(plan.legs.value, rehearsal.at_rest)
+    }
     :stop => {
       rehearsal.stop()
       "OK"

@@ -2,7 +2,7 @@
 // race can be repeated.
 import json
 import tasks
-import server/scenarios { checkpoint, close, send_sigterm, wait, write_bytes }
+import server/scenarios { Checkpoint, checkpoint, close, send_sigterm, wait, write_bytes }
 import ./geometry { Point }
 import ./samples { bothnia_file, bothnia_json, deep_file, light_file }
 
@@ -388,6 +388,147 @@ test "a plan needs the water for each leg, and may take a day" with scenarios {
     expect ask("mate", "PLAN day 2 WAIT 86325") == "OK legs=2"
     expect ask("mate", "CHECK day")
       == "OK legs=2 seconds=86400 peak_lean=0.00 lowest_gm=1.714 lowest_freeboard=5.508"
+  })
+}
+
+test "a plan with an unsafe leg is refused before anything moves" with scenarios {
+  with_server(() => {
+    write_free(110_000)
+    expect ask("mate", "RUN free") == "ERR lean second=26 lean=6.20 max_lean=6.00 leg=2"
+    expect ask("mate", "STATUS") == as_loaded
+    expect ask("mate", "FORGET free") == "OK"
+    expect ask("mate", "RUN free") == "ERR no-such-plan plan=free"
+  })
+}
+
+// Each reply takes a tenth of a second, so a series of plain waits would drift.
+fn wait_until(start: Checkpoint, time: Duration) {
+  wait(time - Duration.from_ms(checkpoint().at - start.at))
+}
+
+test "a plan runs to its end as it was when it began" with scenarios {
+  with_server(() => {
+    before = ask("mate", "TANKS")
+    write_free(90_000)
+    start = checkpoint()
+    expect ask("mate", "RUN free") == "OK legs=4 seconds=314 {free_extremes}"
+    expect ask("mate", "PLAN free 3 WAIT 5") == "OK legs=4"
+    wait_until(start, 50s)
+    expect ask("mate", "STATUS")
+      == "OK lean=0.00 trim=-0.655 draft=6.000 gm=1.738 alarm=none "
+        + "pumps=running seconds_left=264 plan=free leg=2"
+    wait_until(start, 234s)
+    expect ask("mate", "STATUS").ends_with(" pumps=waiting seconds_left=80 plan=free leg=3")
+    expect ask("mate", "TRANSFER port starboard 1") == "ERR busy"
+    expect ask("mate", "FORGET free") == "OK"
+    wait_until(start, 313s)
+    expect ask("mate", "STATUS").ends_with(" pumps=running seconds_left=1 plan=free leg=4")
+    wait_until(start, 314s)
+    expect ask("mate", "STATUS")
+      == "OK lean=0.00 trim=0.000 draft=6.000 gm=1.763 alarm=none pumps=done"
+    expect ask("mate", "TANKS") == before
+  })
+}
+
+test "nothing is started or checked while an order or a plan runs" with scenarios {
+  first = each("TRANSFER bow stern 100000", "RUN free", "RUN hold")
+  with_server(() => {
+    write_free(90_000)
+    write_plan("hold", ["WAIT 60"])
+    expect ask("mate", first).starts_with("OK ")
+    for line in ["ROCK bow stern 1 1", "RUN free", "CHECK free", "CHECK TRANSFER bow galley 1"] {
+      expect ask("master", line) == "ERR busy"
+    }
+
+    for verb in ["RUN", "CHECK"] {
+      expect ask("master", "{verb} day") == "ERR no-such-plan plan=day"
+    }
+  })
+}
+
+test "STOP and RESET end the whole plan, in a leg that pumps or in a wait" with scenarios {
+  (seconds, bow) = each((10s, 130_000), (240s, 50_000))
+  with_server(() => {
+    write_free(90_000)
+    expect ask("mate", "RUN free").starts_with("OK ")
+    wait(seconds)
+    expect ask("master", "RESET") == "OK"
+    wait(10m)
+    expect ask("mate", "STATUS") == as_loaded
+
+    expect ask("mate", "RUN free").starts_with("OK ")
+    wait(seconds)
+    expect ask("master", "STOP") == "OK"
+    wait(10m)
+    expect ask("mate", "STATUS").ends_with(" pumps=stopped")
+    expect ask("mate", "TANKS").contains("\nbow liters={bow} ")
+  })
+}
+
+test "a failed sensor halts a plan at once, for a leg that's still to come" with scenarios {
+  with_server(() => {
+    write_free(90_000)
+    expect ask("mate", "PLAN free 3 WAIT 5") == "OK legs=4"
+    expect ask("mate", "RUN free") == "OK legs=4 seconds=289 {free_extremes}"
+    wait(10s)
+    expect ask("instructor", "SENSOR port FAIL") == "OK"
+    expect ask("instructor", "SENSOR bottom-aft FAIL") == "OK pumps=halted limit=lean leg=2"
+    expect ask("mate", "STATUS")
+      == "OK lean=0.00 trim=-0.131 draft=6.000 gm=1.003 alarm=none pumps=halted limit=lean"
+    expect ask("mate", "TANKS").contains("\nbow liters=130000 ")
+    expect ask("mate", "RESET") == "OK"
+    expect ask("mate", "PLANS") == "OK 1\nfree legs=4"
+  })
+}
+
+test "a failed sensor halts a wait, but a leg that's over no longer counts" with scenarios {
+  (seconds, reply) = each(
+    (24s, "OK pumps=halted limit=lean leg=1"),
+    (25s, "OK pumps=halted limit=lean leg=2"),
+    (30s, "OK pumps=halted limit=lean leg=3"),
+    (55s, "OK"),
+  )
+  with_server(() => {
+    write_plan("over", [
+      "TRANSFER port starboard 100000",
+      "WAIT 5",
+      "TRANSFER starboard port 100000",
+      "WAIT 5",
+    ])
+    expect ask("mate", "RUN over").starts_with("OK legs=4 seconds=60 ")
+    wait(seconds)
+    expect ask("instructor", "SENSOR bottom-aft FAIL") == reply
+  })
+}
+
+test "a wait is refused on a ship that's past a limit" with scenarios {
+  with_server(() => {
+    expect ask("mate", "TRANSFER port starboard 100000") == "OK pump=heeling seconds=25"
+    wait(25s)
+    expect ask("instructor", "SENSOR bottom-aft FAIL") == "OK"
+    write_plan("hold", ["WAIT 5"])
+    expect ask("mate", "RUN hold") == "ERR lean second=0 lean=10.27 max_lean=6.00 leg=1"
+  })
+}
+
+test "officers who run, change and forget a plan at once start at most one run" with scenarios {
+  with_server(() => {
+    write_plan("heel", ["WAIT 60", "TRANSFER port starboard 80000"])
+    lines = ["RUN heel", "run heel", "PLAN heel 2 TRANSFER port starboard 200000", "FORGET heel"]
+    replies = simulate(only: [], () => tasks.map(lines, line => ask(line, line)))
+    runs = replies.count(reply => reply.starts_with("OK legs=2 seconds=80 "))
+    expect runs <= 1 and runs == replies[..2].count(reply => reply.starts_with("OK"))
+    wait(5m)
+    expect ask("mate", "TANKS").contains("\nport liters={300_000 - runs * 80_000} ")
+  })
+}
+
+test "HELP lists the commands for plans" with scenarios {
+  with_server(() => {
+    help = ask("mate", "HELP")
+    for start in ["PLAN name ", "PLANS ", "FORGET name ", "CHECK name", "RUN name "] {
+      expect help.contains("\n{start}")
+    }
   })
 }
 

@@ -16,6 +16,7 @@ pub type Command =
   | forget(plan: Name)
   | check_plan(plan: Name)
   | check_order(Request)
+  | run(plan: Name)
   | stop
   | sensor(Name, Sensor)
   | reset
@@ -36,6 +37,7 @@ pub table Verb | usage: Str                   | purpose: Str {
   plans        | "PLANS"                      | "list the plans"
   forget       | "FORGET name"                | "remove a plan"
   check        | "CHECK name|order"           | "try a plan, a TRANSFER or a ROCK without starting it"
+  run          | "RUN name"                   | "check a whole plan, and start it"
   stop         | "STOP"                       | "stop the pumps"
   sensor       | "SENSOR tank FAIL|REPAIR"    | "fail or repair a tank's level sensor"
   reset        | "RESET"                      | "start again with the ship as she was loaded"
@@ -70,6 +72,7 @@ fn parse_arguments(verb: Verb, words: [Str]) -> Command? {
     (:forget, [name]) => :forget(try Name.of(name))
     (:check, [name]) => :check_plan(try Name.of(name))
     (:check, [order_verb, ..]) => :check_order(try parse_order(order_verb, words[1..]))
+    (:run, [name]) => :run(try Name.of(name))
     (:stop, []) => :stop
     (:sensor, [name, "fail"]) => :sensor(try Name.of(name), :failed)
     (:sensor, [name, "repair"]) => :sensor(try Name.of(name), :working)

@@ -296,3 +296,23 @@ pub fn Rehearsal.check_order(self, request: Request) -> Legs fails Refusal | Leg
   if drill.refusal(legs, @at_rest) is some(refused) { fail refused }
   legs
 }
+
+// The plan is at its first step, and no water has moved yet.
+pub spec fn has_begun_plan(after: Rehearsal, before: Rehearsal, plan: Plan) -> Bool {
+  after.pumps == :running(Job { plan: plan.name, legs: plan.legs })
+    and after.at_rest == before.at_rest
+}
+
+// The job keeps the legs as they are now, whatever happens to the plan.
+pub fn Rehearsal.run(edit self, name: Name) -> Plan fails Refusal | LegRefusal {
+  claim succeeds == can_run(old self, name)
+  claim if succeeds {
+    result == @book.find(name) and has_begun_plan(self, old self, result)
+  }
+
+  claim if fails { self == old self }
+
+  plan = @check_plan(name)
+  @pumps = :running(Job { plan: plan.name, legs: plan.legs })
+  plan
+}

@@ -1,7 +1,7 @@
 // The wording of each reply, without its final line break.
 import ./drill { LegRefusal, are_allowed }
 import ./extremes { Extremes }
-import ./job { Halt }
+import ./job { Halt, Job }
 import ./leg { Leg, Legs, seconds_of }
 import ./order { Order }
 import ./plan_book { Plan }
@@ -36,11 +36,17 @@ pub fn status(ship: Ship, doing: Pumps) -> Text {
 fn activity(doing: Pumps) -> Text {
   match doing {
     :idle => "idle"
-    :running(job) => "running seconds_left={job.seconds_left()}"
+    :running(job) => progress(job)
     :done => "done"
     :stopped => "stopped"
     :halted(limit) => "halted limit={limit.word}"
   }
+}
+
+fn progress(job: Job) -> Text {
+  doing = if job.leg() is :wait(_) { "waiting" } else { "running" }
+  place = if job.plan is some(name) { " plan={name} leg={job.at + 1}" } else { "" }
+  "{doing} seconds_left={job.seconds_left()}{place}"
 }
 
 fn lean(state: Stability) -> Text { readings.lean(state)?.text() else "unstable" }
@@ -113,7 +119,10 @@ pub fn accepted(legs: Legs, start: Ship) -> Text {
     + " lowest_gm={worst.lowest_gm} lowest_freeboard={clearance(worst.lowest_freeboard)}"
 }
 
-pub fn halted(halt: Halt) -> Text { "OK pumps={activity(:halted(halt.limit))}" }
+pub fn halted(halt: Halt) -> Text {
+  place = if halt.is_of_plan { " leg={halt.leg}" } else { "" }
+  "OK pumps={activity(:halted(halt.limit))}{place}"
+}
 
 pub fn refusal(why: Refusal, limits: Limits) -> Text {
   claim result.starts_with("ERR ")
