@@ -1,5 +1,5 @@
 // Plays random rehearsals against the plain model, and compares all that an officer reads.
-import ./model { Figures, Model, Place, meters }
+import ./model { Answer, Figures, Model, Place, TypedLeg, Verdict, meters }
 import ./random_ships { random_ship }
 import ./samples { bothnia_file }
 import ./ship_file { ShipFile }
@@ -50,13 +50,23 @@ fn expect_clearance(reply: Str, key: Str, exact: F64, figures: Figures) {
 type Lots = Int where 1 <= it <= 12
 type FewCycles = Int where 0 <= it <= 2  // 0 is a transfer.
 
+type FewSeconds = Int where 1 <= it <= 20
+
+type Draft =
+  | order(from: Place, to: Place, Lots, FewCycles)
+  | heel(to_port: Bool, Lots, FewCycles)
+  | wait(FewSeconds)
+
+type Drafts = List<Draft> where 1 <= it.size <= 6
+
 type Step =
   | order(from: Place, to: Place, Lots, FewCycles)
   | heel(to_port: Bool, Lots, FewCycles)
   | drain(from: Place, to: Place)  // until one is empty or the other is full
   | sensor(Place, has_failed: Bool)
   | wait(u8)
-  | finish
+  | run(Drafts)
+  | finish  // the order, or the current leg
   | stop
   | reset
 
@@ -69,10 +79,24 @@ fn Pair.new(file: ShipFile, lot: Size) -> Pair {
 
 fn Pair.ask(edit self, line: Str) -> Text { carry_out(edit @rehearsal, protocol.parse(line), @now) }
 
+fn Pair.line(self, leg: TypedLeg) -> Text {
+  match leg {
+    :order(from, to, liters, cycles) => {
+      words = "{@model.name(from)} {@model.name(to)} {liters}"
+      if cycles == 0 { "TRANSFER {words}" } else { "ROCK {words} {cycles}" }
+    }
+    :wait(seconds) => "WAIT {seconds}"
+  }
+}
+
 fn Pair.order(edit self, from: Place, to: Place, liters: Int, cycles: FewCycles) {
-  words = "{@model.name(from)} {@model.name(to)} {liters}"
-  reply = @ask(if cycles == 0 { "TRANSFER {words}" } else { "ROCK {words} {cycles}" })
-  match @model.order(from, to, liters, cycles) {
+  reply = @ask(@line(:order(from, to, liters, cycles)))
+  answer = @model.order(from, to, liters, cycles)
+  @expect_answer(reply, answer)
+}
+
+fn Pair.expect_answer(self, reply: Str, answer: Answer) {
+  match answer {
     :exactly(expected) => expect reply == expected
     :unsafe(limit, second, figures) => {
       expect reply.starts_with("ERR {limit} second={second} ")
@@ -88,6 +112,61 @@ fn Pair.order(edit self, from: Place, to: Place, liters: Int, cycles: FewCycles)
         "freeboard" => expect_clearance(reply, "freeboard", figures.freeboard, figures)
         else => expect_clearance(reply, "least_draft", figures.least_draft(), figures)
       }
+    }
+  }
+}
+
+fn Pair.leg(self, draft: Draft) -> TypedLeg {
+  match draft {
+    :order(from, to, lots, cycles) => :order(from, to, lots * @lot, cycles)
+    :heel(true, lots, cycles) => :order(1, 0, lots * @lot / 4, cycles)
+    :heel(false, lots, cycles) => :order(0, 1, lots * @lot / 4, cycles)
+    :wait(seconds) => :wait(seconds)
+  }
+}
+
+// Checks the plan after each leg. The next replaces one that's refused, so that many plans run.
+fn Pair.run(edit self, drafts: Drafts) {
+  _ = @ask("FORGET drill")
+  expect @ask("PLAN drill 1 WAIT 1") == "OK legs=1"
+  var legs: List<TypedLeg> = [:wait(1)], kept = 0
+  for draft in drafts {
+    leg = @leg(draft)
+    reply = @ask("PLAN drill {kept + 1} {@line(leg)}")
+    if reply != "OK legs={kept + 1}" {
+      expect Model(@model.file).verdict([leg]) is :refused(1, :exactly(why)) and reply == why
+      expect reply is "ERR same-tank" | "ERR no-pump"
+      continue
+    }
+
+    legs = legs[..kept] + [leg]
+    verdict = @model.verdict(legs)
+    checked = @ask("CHECK drill")
+    @expect_verdict(checked, legs.size, verdict)
+    if verdict is :accepted(_, _) { kept += 1 }
+  }
+
+  checked = @ask("CHECK drill")
+  expect @ask("RUN drill") == checked
+  verdict = @model.run("drill", legs)
+  @expect_verdict(checked, legs.size, verdict)
+}
+
+fn Pair.expect_verdict(self, reply: Str, leg_count: Size, verdict: Verdict) {
+  match verdict {
+    :busy => expect reply == "ERR busy"
+    :refused(leg, answer) => {
+      expect reply.ends_with(" leg={leg}")
+      @expect_answer(reply.trim_suffix(" leg={leg}"), answer)
+    }
+    :accepted(seconds, steps) => {
+      expect reply.starts_with("OK legs={leg_count} seconds={seconds} peak_lean=")
+      steepest = steps.max_by(figures => figures.lean().abs()) else panic("a plan has steps")
+      weakest = steps.min_by(figures => figures.gm()) else panic("a plan has steps")
+      wettest = steps.min_by(figures => figures.freeboard) else panic("a plan has steps")
+      expect -noise <= number(reply, "peak_lean") - steepest.lean().abs() <= 0.010_058
+      expect -noise <= weakest.gm() - number(reply, "lowest_gm") <= 0.001 + noise
+      expect_clearance(reply, "lowest_freeboard", wettest.freeboard, wettest)
     }
   }
 }
@@ -111,6 +190,7 @@ fn Pair.play(edit self, step: Step) {
       expect reply == @model.set_sensor(place, has_failed)
     }
     :wait(seconds) => @wait(seconds)
+    :run(drafts) => @run(drafts)
     :finish => @wait(@model.to_come.size)
     :stop => {
       expect @ask("STOP") == "OK"
@@ -174,6 +254,49 @@ test "a rehearsal on the sample ship agrees with the model" (steps: List<Step>) 
 test "a rehearsal on a random ship agrees with the model" (seed: u64, steps: List<Step>) {
   var pair = Pair(random_ship(seed), 5_000)
   pair.rehearse(steps)
+}
+
+test "sensors that fail during a plan agree with the model" (
+  seed: u64,
+  drafts: Drafts,
+  failures: [(u8, Place); 3],
+) {
+  var pair = Pair(random_ship(seed), 5_000)
+  pair.rehearse([:run(drafts)])
+  for (seconds, place) in failures {
+    pair.rehearse([:wait(seconds % 16), :sensor(place, true), :finish])
+  }
+}
+
+test "a plan of orders does just what they do when they're typed one after another" (
+  seed: u64,
+  drafts: Drafts,
+) {
+  var planned = Pair(random_ship(seed), 5_000), typed = Pair(random_ship(seed), 5_000)
+  var count = 0, seconds = 0
+  for draft in drafts.filter(draft => draft is not :wait(_)) {
+    line = typed.line(typed.leg(draft))
+    reply = typed.ask(line)
+    written = planned.ask("PLAN drill {count + 1} {line}")
+    if written.starts_with("ERR") {
+      expect written == reply
+      continue
+    }
+
+    count += 1
+    if reply.starts_with("ERR") {
+      expect planned.ask("RUN drill") == "{reply} leg={count}"
+      return
+    }
+
+    seconds += field(reply, "seconds").to_int() else panic("the seconds are a whole number")
+    typed.now = seconds
+  }
+
+  if count == 0 { return }
+  expect planned.ask("RUN drill").starts_with("OK legs={count} seconds={seconds} ")
+  planned.now = seconds
+  for poll in ["TANKS", "STATUS", "STABILITY"] { expect planned.ask(poll) == typed.ask(poll) }
 }
 
 // This needs no model. A sensor moves no water, so whatever it does to her GM is down to sloshing.

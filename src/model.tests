@@ -11,9 +11,17 @@ pub data Model {
   levels: Levels,
   failed: [Bool; 6] = [false; 6],
   pumped: List<Place> = [],
-  to_come: List<Levels> = [],  // the levels after each second that's left of the order
+  to_come: List<Levels> = [],  // the levels after each second that's left of the order or leg
   ending: Text = "idle",       // what the pumps show once nothing is left to come
+  plan: Text? = none,
+  leg: Int = 1,
+  later: List<Course> = [],  // the plan's legs after this one
 }
+
+// What one leg will do. A wait pumps no tanks.
+pub data Course { pumped: List<Place>, to_come: List<Levels> }
+
+pub type TypedLeg = order(from: Place, to: Place, liters: Int, cycles: Int) | wait(Int)
 
 pub fn Model.new(file: ShipFile) -> Model {
   var levels = [0; 6]
@@ -145,8 +153,64 @@ pub fn Model.order(edit self, from: Place, to: Place, liters: Int, cycles: Int) 
   @pumped = [from, to]
   @to_come = copy path[1..]
   @ending = "done"
+  @plan = none
   :exactly("OK pump={pump} seconds={@to_come.size}")
 }
+
+fn Model.wait(edit self, seconds: Int) -> Answer {
+  if @broken_limit(@figures()) is some(limit) { return :unsafe(limit, 0, @figures()) }
+  @pumped = []
+  @to_come = List.filled(seconds, @levels)
+  :exactly("OK")
+}
+
+// The figures at this step of the order or leg, and at each one that's left of it.
+fn Model.steps_left(self) -> List<Figures> {
+  ([@levels][..] + @to_come).map(levels => @figures_at(levels, @pumped))
+}
+
+pub type Verdict = busy | refused(leg: Int, Answer) | accepted(seconds: Int, steps: List<Figures>)
+
+// Types each leg into a copy of the ship, as the one before ends. No plan here is near a day long.
+pub fn Model.run(edit self, name: Str, legs: [TypedLeg]) -> Verdict {
+  if not @to_come.is_empty() { return :busy }
+
+  var trial = copy self, courses = List<Course>(), steps = List<Figures>()
+  for at, leg in legs {
+    answer = match leg {
+      :order(from, to, liters, cycles) => trial.order(from, to, liters, cycles)
+      :wait(seconds) => trial.wait(seconds)
+    }
+
+    if trial.to_come.is_empty() { return :refused(at + 1, answer) }
+    courses.push(Course { pumped: trial.pumped, to_come: trial.to_come })
+    steps += trial.steps_left()
+    trial.pass_time(trial.to_come.size)
+  }
+
+  @plan = name
+  @leg = 0
+  @later = courses
+  @ending = "done"
+  @begin_next_leg()
+  :accepted(@seconds_left(), steps)
+}
+
+// What running them would answer.
+pub fn Model.verdict(self, legs: [TypedLeg]) -> Verdict {
+  var trial = copy self
+  trial.run("trial", legs)
+}
+
+fn Model.begin_next_leg(edit self) {
+  if @later.is_empty() { return }
+  next = @later.remove(0)
+  @pumped = next.pumped
+  @to_come = next.to_come
+  @leg += 1
+}
+
+pub fn Model.seconds_left(self) -> Size { @to_come.size + @later.sum(leg => leg.to_come.size) }
 
 fn Model.shortage(self, giver: Place, taker: Place, liters: Int) -> Text? {
   (water, room) = (@levels[giver], @capacity(taker) - @levels[taker])
@@ -172,28 +236,38 @@ fn shifts(liters: Int, cycles: Int, rate: Int) -> List<Int> {
 // Returns the reply.
 pub fn Model.set_sensor(edit self, place: Place, has_failed: Bool) -> Text {
   @failed[place] = has_failed
-  if @to_come.is_empty() { return "OK" }
+  var trial = copy self
+  while not trial.to_come.is_empty() {
+    if trial.steps_left().filter_map(figures => @broken_limit(figures)).first() is some(limit) {
+      @stop()
+      @ending = "halted limit={limit}"
+      return if @plan is none { "OK pumps={@ending}" } else { "OK pumps={@ending} leg={trial.leg}" }
+    }
 
-  limits =
-    ([@levels][..] + @to_come).filter_map(levels => { @broken_limit(@figures_at(levels, @pumped)) })
+    trial.pass_time(trial.to_come.size)
+  }
 
-  limit = limits.first() else return "OK"
-  @to_come.clear()
-  @ending = "halted limit={limit}"
-  "OK pumps={@ending}"
+  "OK"
 }
 
 pub fn Model.stop(edit self) {
   if not @to_come.is_empty() { @ending = "stopped" }
   @to_come.clear()
+  @later.clear()
 }
 
 pub fn Model.pass_time(edit self, seconds: Int) {
-  for _ in 0..min(seconds, @to_come.size) { @levels = @to_come.remove(0) }
+  for _ in 0..min(seconds, @seconds_left()) {
+    @levels = @to_come.remove(0)
+    if @to_come.is_empty() { @begin_next_leg() }
+  }
 }
 
 pub fn Model.activity(self) -> Text {
-  if @to_come.is_empty() { @ending } else { "running seconds_left={@to_come.size}" }
+  if @to_come.is_empty() { return @ending }
+  name = @plan else return "running seconds_left={@to_come.size}"
+  doing = if @pumped.is_empty() { "waiting" } else { "running" }
+  "{doing} seconds_left={@seconds_left()} plan={name} leg={@leg}"
 }
 
 pub fn Model.tank_listing(self) -> Text {
