@@ -501,6 +501,15 @@ test "a failed sensor halts a wait, but a leg that's over no longer counts" with
   })
 }
 
+test "a failure late in one leg counts the next leg from its first step" with scenarios {
+  with_server(() => {
+    write_plan("late", ["WAIT 120", "ROCK port starboard 100000 1"])
+    expect ask("mate", "RUN late").starts_with("OK legs=2 seconds=220 ")
+    wait(110s)
+    expect ask("instructor", "SENSOR bottom-aft FAIL") == "OK pumps=halted limit=lean leg=2"
+  })
+}
+
 test "a wait is refused on a ship that's past a limit" with scenarios {
   with_server(() => {
     expect ask("mate", "TRANSFER port starboard 100000") == "OK pump=heeling seconds=25"
