@@ -1,5 +1,5 @@
 #!/usr/bin/env python3
-"""Gives the built server the largest ship and the longest orders, while other officers poll."""
+"""Gives the built server the largest ship and the longest orders and plans, while other officers poll."""
 import json
 import os
 import socket
@@ -61,6 +61,33 @@ def poll(_):
         assert " alarm=none " in officer.ask("STATUS")
 
 
+def timed(officer, line):
+    started = time.monotonic()
+    reply = officer.ask(line)
+    print(f"{line.split()[0]} of a day's plan took {time.monotonic() - started:.3f} s")
+    return reply
+
+
+def run_largest_plan(mate):
+    for plan in NAMES[:16]:
+        for leg in range(1, 33):
+            route = f"{NAMES[leg - 1]} {NAMES[64 - leg]}"
+            order = f"TRANSFER {route} 2700000" if leg % 2 else f"ROCK {route} 675000 1"
+            assert mate.ask(f"PLAN {plan} {leg} {order}") == f"OK legs={leg}"
+    assert len(mate.listing("PLANS")) == 16
+    assert len(mate.listing(f"PLAN {plan}")) == 32
+
+    checked = timed(mate, f"CHECK {plan}")
+    assert checked.startswith("OK legs=32 seconds=86400 "), checked
+    assert timed(mate, f"RUN {plan}") == checked
+    assert timed(mate, f"SENSOR {NAMES[6]} FAIL") == "OK"
+    with ThreadPoolExecutor(100) as pool:
+        list(pool.map(poll, range(100)))
+    assert mate.ask(f"FORGET {plan}") == "OK"
+    assert mate.ask("STOP") == "OK"
+    assert mate.total_liters() == 64 * START_LITERS
+
+
 def rehearse():
     mate = Officer()
     route = f"{NAMES[0]} {NAMES[63]}"
@@ -81,6 +108,7 @@ def rehearse():
     print(f"100 officers polled 2,000 times in {time.monotonic() - started:.3f} s")
     assert mate.ask("STOP") == "OK"
     assert mate.total_liters() == 64 * START_LITERS
+    run_largest_plan(mate)
 
 
 with open("ship.json", "w") as file:
