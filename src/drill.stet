@@ -1,7 +1,9 @@
 // Decides whether a plan's legs may run, each from where the one before leaves her.
 must only panic explicitly
 
-import ./leg { Leg, LegNumber, Legs, is_aboard, seconds_of, ship_before }
+import ./leg {
+  Leg, LegNumber, Legs, is_aboard, seconds_add_up, seconds_between, ship_after, ship_before,
+}
 import ./planning { Refusal, is_leg_allowed, would_break_leg }
 import ./ship { Ship, is_same_ship }
 
@@ -11,7 +13,7 @@ pub data LegRefusal { leg: LegNumber, why: Refusal }
 // together they take at most a day.
 pub spec fn are_allowed(legs: [Leg], start: Ship, count: Int) -> Bool {
   0 <= count <= legs.size
-    and seconds_of(legs[..count]) <= 86_400
+    and seconds_between(legs, 0, count) <= 86_400
     and every at in 0..count { is_leg_allowed(legs[at], ship_before(legs, 0, start, at)) }
 }
 
@@ -23,7 +25,7 @@ pub spec fn is_first_refusal(legs: [Leg], start: Ship, refused: LegRefusal) -> B
     and would_break_leg(
       legs[at],
       ship_before(legs, 0, start, at),
-      seconds_of(legs[..at]),
+      seconds_between(legs, 0, at),
       refused.why,
     )
 }
@@ -36,8 +38,11 @@ pub fn refusal(legs: Legs, start: Ship) -> LegRefusal? {
   var ship = start, elapsed = 0
   for at, leg in legs {
     invariant ship == ship_before(legs, 0, start, at) and is_same_ship(ship, start)
-    invariant elapsed == seconds_of(legs[..at]) and are_allowed(legs, start, at)
+    invariant elapsed == seconds_between(legs, 0, at) and are_allowed(legs, start, at)
 
+    proof seconds_add_up(legs, 0, at + 1, legs.size)
+    prove seconds_between(legs, 0, at + 1) == elapsed + leg.seconds()
+    prove ship_before(legs, 0, start, at + 1) == ship_after(leg, ship)
     if planning.leg_refusal(leg, ship, elapsed) is some(why) {
       return LegRefusal { leg: at + 1, why }
     }

@@ -2,7 +2,7 @@
 must only panic explicitly
 
 import ./geometry { Liters }
-import ./leg { Leg, WaitSeconds, is_aboard }
+import ./leg { Leg, WaitSeconds, has_water_for, is_aboard, is_safe_from }
 import ./order { Amount, Motion, Order, fits }
 import ./pump
 import ./safety { Breach, is_safe_at }
@@ -174,6 +174,10 @@ fn overrun(seconds: Size) -> Refusal? {
 
 // An order is judged as it would be by itself, and a wait on the ship at rest.
 pub spec fn is_leg_allowed(leg: Leg, ship: Ship) -> Bool {
+  opaque
+
+  claim if result { has_water_for(leg, ship) and is_safe_from(leg, ship, 0) }
+
   if leg is :order(order) {
     is_allowed(order, ship)
   } else {
@@ -182,6 +186,8 @@ pub spec fn is_leg_allowed(leg: Leg, ship: Ship) -> Bool {
 }
 
 pub spec fn would_break_leg(leg: Leg, ship: Ship, elapsed: Int, why: Refusal) -> Bool {
+  opaque
+
   if leg is :order(order) { return would_break(order, ship, elapsed, why) }
   match why {
     :too_long(seconds) => seconds == elapsed + leg.seconds() and is_over_a_day(seconds)

@@ -2,8 +2,8 @@
 must only panic explicitly
 
 import ./drill { LegRefusal, are_allowed, is_first_refusal }
-import ./job { Halt, Job, is_safe_to_the_end }
-import ./leg { LegNumber, Legs, ship_before, ship_during }
+import ./job { Halt, Job, effect_of_sensor, has_water_to_the_end, is_safe_now, is_safe_to_the_end }
+import ./leg { LegNumber, Legs, sensor_survives_step, ship_before, ship_during, stays_safe }
 import ./order { Order, both_slosh }
 import ./plan_book { Plan, PlanBook, has_written, is_written_for }
 import ./planning { LegRequest, Refusal, Request, is_allowed }
@@ -58,6 +58,11 @@ pub fn Rehearsal.ship(self) -> Ship {
       and if job.leg() is :order(order) { both_slosh(result, order.route) } else { true }
   } else {
     result == @at_rest
+  }
+
+  proof if @pumps is :running(job) {
+    is_safe_now(job, @at_rest)
+    stays_safe(job.leg(), @at_rest, job.second, job.second)
   }
 
   if @pumps is :running(job) { job.leg().ship_at(@at_rest, job.second) } else { @at_rest }
@@ -149,19 +154,9 @@ pub fn Rehearsal.advance_to(edit self, now: Size) {
   @clock = now
 
   :running(job) = @pumps else return
-  var second: Int = job.second + elapsed
-  for at in job.at..job.legs.size {
-    leg = job.legs.value[at]
-    if second < leg.seconds() {
-      @pumps = :running(Job { ..job, at, second })
-      return
-    }
-
-    @at_rest = leg.ship_at_end(@at_rest)
-    second -= leg.seconds()
-  }
-
-  @pumps = :done
+  (later, ship) = job.after(@at_rest, elapsed)
+  @at_rest = ship
+  @pumps = if later is some(going) { :running(going) } else { :done }
 }
 
 // A running job has stopped where it had got to, within the limits. Otherwise nothing changed.
@@ -177,6 +172,8 @@ pub fn Rehearsal.stop(edit self) {
   claim has_stopped(self, old self)
 
   :running(job) = @pumps else return
+  proof is_safe_now(job, @at_rest)
+  proof stays_safe(job.leg(), @at_rest, job.second, job.second)
   @at_rest = job.leg().ship_stopped_at(@at_rest, job.second)
   @pumps = :stopped
 }
@@ -199,6 +196,7 @@ pub spec fn has_set_sensor(
     and if before.pumps is :running(job) and not is_safe_to_the_end(job, changed) {
       halted_by is some(halt)
         and after.pumps == :halted(halt.limit)
+        and has_water_to_the_end(job, changed)
         and job.first_breach(changed) == halt
     } else {
       halted_by is none and after.pumps == before.pumps and after.at_rest == changed
@@ -221,9 +219,19 @@ pub fn Rehearsal.set_sensor(edit self, name: Name, sensor: Sensor) -> Halt? fail
 
   at = planning.find_tank(@at_rest, name)
   changed = @at_rest.with_sensor(at, sensor)
+  proof if @pumps is :running(job) {
+    effect_of_sensor(job, @at_rest, at, sensor)
+    is_safe_now(job, @at_rest)
+    stays_safe(job.leg(), @at_rest, job.second, job.second)
+    sensor_survives_step(job.leg(), @at_rest, job.second, at, sensor, :running)
+    sensor_survives_step(job.leg(), @at_rest, job.second, at, sensor, :stopped)
+  }
+
   if @pumps is :running(job) and job.first_breach(changed) is some(halt) {
     @at_rest = job.leg().ship_stopped_at(changed, job.second)
     @pumps = :halted(halt.limit)
+    prove @at_rest.ballast_liters() == changed.ballast_liters()
+    prove @at_rest.tanks[at].name == name and @at_rest.tanks[at].sensor == sensor
     return halt
   }
 

@@ -2,7 +2,7 @@
 import ./drill { LegRefusal, are_allowed }
 import ./extremes { Extremes }
 import ./job { Halt, Job }
-import ./leg { Leg, Legs, seconds_of }
+import ./leg { Leg, Legs, seconds_from }
 import ./order { Order }
 import ./plan_book { Plan }
 import ./planning { Refusal }
@@ -113,9 +113,10 @@ pub fn started(order: Order) -> Text { "OK pump={order.pump} seconds={order.seco
 
 pub fn accepted(legs: Legs, start: Ship) -> Text {
   proved require are_allowed(legs, start, legs.size)
+  claim result.starts_with("OK ")
 
   worst = Extremes.of(legs, start)
-  "OK legs={legs.size} seconds={seconds_of(legs)} peak_lean={worst.peak_lean}"
+  "OK legs={legs.size} seconds={seconds_from(legs, 0)} peak_lean={worst.peak_lean}"
     + " lowest_gm={worst.lowest_gm} lowest_freeboard={clearance(worst.lowest_freeboard)}"
 }
 

@@ -157,6 +157,27 @@ pub proof fn sensor_survives_shift(
   claim has_same_water(after, before) and has_one_sensor_set(after, before, at, sensor)
 }
 
+// So the two can be done in either order.
+pub proof fn sensor_commutes(
+  start: Ship,
+  at: Size,
+  sensor: Sensor,
+  route: Route,
+  shift: Int,
+  pumping: Pumping,
+) {
+  require at < start.tanks.size, can_shift(start, route, shift)
+  claim start.with_sensor(at, sensor).shifted(route, shift, pumping)
+    == start.shifted(route, shift, pumping).with_sensor(at, sensor)
+}
+
+pub proof fn repair_is_as_safe(ship: Ship, at: Size) {
+  require at < ship.tanks.size, is_safe(ship.limits, ship.stability())
+  claim is_safe(ship.limits, ship.with_sensor(at, :working).stability())
+
+  calmer_is_as_safe(ship.with_sensor(at, :working), ship)
+}
+
 // The same water is in each tank, and sloshes no more in `calm` than in `rough`.
 pub spec fn are_calmer(calm: [Tank], rough: [Tank]) -> Bool {
   calm.size == rough.size and every at in 0..calm.size {
