@@ -1,7 +1,7 @@
 // Carries out one command on the rehearsal. Nothing here waits.
 import ./drill { LegRefusal }
 import ./job { Halt }
-import ./plan_book { has_written }
+import ./plan_book { has_written, write_refusal }
 import ./planning { Refusal, Request }
 import ./protocol { Command }
 import ./rehearsal {
@@ -76,10 +76,20 @@ pub fn carry_out(edit rehearsal: Rehearsal, command: Command, now: Size) -> Text
     :pumps => rehearsal == before and result == replies.pumps(before.ship())
     :plans => rehearsal == before and result == replies.plans(before.book.plans)
     :legs(_) | :check_plan(_) | :check_order(_) | :help | :quit => rehearsal == before
-    :write_leg(name, number, request) => has_left_ship_alone(rehearsal, before)
-      and (result.starts_with("ERR")
-        or has_written(rehearsal.book, before.book, name, number, request, before.as_loaded))
-    :forget(_) => has_left_ship_alone(rehearsal, before)
+    :write_leg(name, number, request) => if write_refusal(
+      before.book, name, number, request, before.as_loaded,
+    ) is some(why) {
+      rehearsal == before and result == replies.refusal(why, before.as_loaded.limits)
+    } else {
+      has_left_ship_alone(rehearsal, before)
+        and has_written(rehearsal.book, before.book, name, number, request, before.as_loaded)
+    }
+    :forget(name) => if before.book.position(name) is some(at) {
+      has_left_ship_alone(rehearsal, before)
+        and rehearsal.book.plans == before.book.plans.without(at)
+    } else {
+      rehearsal == before
+    }
     :order(request) => has_answered_order(rehearsal, before, request, result)
     :run(name) => if can_run(before, name) {
       has_begun_plan(rehearsal, before, before.book.find(name))
@@ -91,11 +101,30 @@ pub fn carry_out(edit rehearsal: Rehearsal, command: Command, now: Size) -> Text
     :reset => rehearsal.ship() == before.as_loaded and rehearsal.pumps == :idle and result == "OK"
   }
 
+  // CHECK and RUN give the same reply, which is worded from what check_plan finds.
+  claim if command is :check_plan(name) | :run(name) {
+    if before.check_plan(name) returns plan {
+      result == replies.accepted(plan.legs.value, before.at_rest)
+    } else if before.check_plan(name) fails LegRefusal(refused) {
+      result == replies.leg_refusal(refused, before.as_loaded.limits)
+    } else {
+      before.check_plan(name) fails Refusal(why)
+        and result == replies.refusal(why, before.as_loaded.limits)
+    }
+  }
+
+  // Only writing or forgetting a plan changes the plans.
   claim command is :write_leg(_, _, _) | :forget(_) or rehearsal.book == before.book
 
   // The harms: an officer is told ERR though something changed, or OK though an order didn't start.
   claim if result.starts_with("ERR") { rehearsal == before }
-  claim if command is :order(request) { result.starts_with("OK") == can_start(before, request) }
+  claim if command is :order(request) | :check_order(request) {
+    result.starts_with("OK") == can_start(before, request)
+  }
+
+  claim if command is :run(name) | :check_plan(name) {
+    result.starts_with("OK") == can_run(before, name)
+  }
 
   rehearsal.advance_to(now)
   obey(edit rehearsal, command) catch failure {

@@ -12,6 +12,8 @@ pub data LegRefusal { leg: LegNumber, why: Refusal }
 // Each of the first `count` legs would be accepted if it were typed as the one before ended, and
 // together they take at most a day.
 pub spec fn are_allowed(legs: [Leg], start: Ship, count: Int) -> Bool {
+  opaque
+
   0 <= count <= legs.size
     and seconds_between(legs, 0, count) <= 86_400
     and every at in 0..count { is_leg_allowed(legs[at], ship_before(legs, 0, start, at)) }

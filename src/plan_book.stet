@@ -3,7 +3,7 @@
 must only panic explicitly
 
 import ./leg { Leg, LegNumber, Legs, is_aboard }
-import ./planning { LegRequest, Refusal, is_leg_for }
+import ./planning { LegRequest, Refusal }
 import ./ship { Ship }
 import ./tank { Name }
 
@@ -48,6 +48,24 @@ pub fn PlanBook.find(self, name: Name) -> Plan fails Refusal {
   @plans[at]
 }
 
+// A name that isn't in the book has no legs.
+pub spec fn leg_count(book: PlanBook, name: Name) -> Int {
+  if book.position(name) is some(at) { book.plans[at].legs.size } else { 0 }
+}
+
+// The first reason that there is to refuse the leg.
+pub spec fn write_refusal(
+  book: PlanBook,
+  name: Name,
+  number: LegNumber,
+  request: LegRequest,
+  ship: Ship,
+) -> Refusal? {
+  if number > leg_count(book, name) + 1 { return :no_such_leg }
+  if book.position(name) is none and book.plans.size == 16 { return :too_many_plans }
+  if planning.leg_for(ship, request) fails why { why } else { none }
+}
+
 // The plan has that leg, and its other legs and every other plan are as they were.
 pub spec fn has_written(
   after: PlanBook,
@@ -59,11 +77,12 @@ pub spec fn has_written(
 ) -> Bool {
   at = before.position(name) else before.plans.size
   plan = after.plans.get(at) else return false
-  old_size = before.plans.get(at)?.legs.size else 0
+  old_size = leg_count(before, name)
   plan.name == name
     and plan.legs.size == max(old_size, number)
     and number <= old_size + 1
-    and is_leg_for(plan.legs.value[number - 1], ship, request)
+    and planning.leg_for(ship, request) returns leg
+    and plan.legs.value[number - 1] == leg
     and every other in 0..old_size {
       other == number - 1 or plan.legs.value[other] == before.plans[at].legs.value[other]
     }
@@ -79,6 +98,8 @@ pub fn PlanBook.write(
   request: LegRequest,
   ship: Ship,
 ) -> Size fails Refusal {
+  claim succeeds == (write_refusal(old self, name, number, request, ship) is none)
+  claim if fails Refusal(why) { write_refusal(old self, name, number, request, ship) == why }
   claim if succeeds { has_written(self, old self, name, number, request, ship) }
   claim if fails { self == old self }
   claim if is_written_for(old self, ship) { is_written_for(self, ship) }

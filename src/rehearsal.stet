@@ -5,7 +5,7 @@ import ./drill { LegRefusal, are_allowed, is_first_refusal }
 import ./job { Halt, Job, effect_of_sensor, has_water_to_the_end, is_safe_now, is_safe_to_the_end }
 import ./leg { LegNumber, Legs, sensor_survives_step, ship_before, ship_during, stays_safe }
 import ./order { Order, both_slosh }
-import ./plan_book { Plan, PlanBook, has_written, is_written_for }
+import ./plan_book { Plan, PlanBook, has_written, is_written_for, write_refusal }
 import ./planning { LegRequest, Refusal, Request, is_allowed }
 import ./ship { Ship, is_at_rest, is_same_ship }
 import ./stability { Limit, is_safe }
@@ -255,6 +255,11 @@ pub spec fn has_left_ship_alone(after: Rehearsal, before: Rehearsal) -> Bool {
 pub fn Rehearsal.write_leg(edit self, name: Name, number: LegNumber, request: LegRequest) -> Size
     fails Refusal {
   claim has_left_ship_alone(self, old self)
+  claim succeeds == (write_refusal(old @book, name, number, request, @as_loaded) is none)
+  claim if fails Refusal(why) {
+    write_refusal(old @book, name, number, request, @as_loaded) == why
+  }
+
   claim if succeeds {
     has_written(@book, old @book, name, number, request, @as_loaded)
   }
@@ -282,10 +287,24 @@ pub spec fn can_run(rehearsal: Rehearsal, name: Name) -> Bool {
     and are_allowed(plan.legs.value, rehearsal.at_rest, plan.legs.size)
 }
 
+// An unknown name is reported ahead of busy pumps.
+spec fn is_unknown_or_busy(rehearsal: Rehearsal, name: Name, why: Refusal) -> Bool {
+  if rehearsal.book.position(name) is none { return why == :no_such_plan(name) }
+  rehearsal.pumps is :running(_) and why == :busy
+}
+
+spec fn is_true_leg_refusal(rehearsal: Rehearsal, name: Name, refused: LegRefusal) -> Bool {
+  rehearsal.book.find(name) returns plan
+    and rehearsal.pumps is not :running(_)
+    and is_first_refusal(plan.legs.value, rehearsal.at_rest, refused)
+}
+
 // Returns the plan if it could run now.
 pub fn Rehearsal.check_plan(self, name: Name) -> Plan fails Refusal | LegRefusal {
   claim succeeds == can_run(self, name)
   claim if succeeds { result == @book.find(name) }
+  claim if fails Refusal(why) { is_unknown_or_busy(self, name, why) }
+  claim if fails LegRefusal(refused) { is_true_leg_refusal(self, name, refused) }
 
   plan = @book.find(name)
   if @pumps is :running(_) { fail Refusal.busy }
@@ -318,6 +337,7 @@ pub fn Rehearsal.run(edit self, name: Name) -> Plan fails Refusal | LegRefusal {
     result == @book.find(name) and has_begun_plan(self, old self, result)
   }
 
+  claim if (old self).check_plan(name) fails found { fails found }
   claim if fails { self == old self }
 
   plan = @check_plan(name)
