@@ -42,9 +42,6 @@ pub fn refusal(legs: Legs, start: Ship) -> LegRefusal? {
     invariant ship == ship_before(legs, 0, start, at) and is_same_ship(ship, start)
     invariant elapsed == seconds_between(legs, 0, at) and are_allowed(legs, start, at)
 
-    proof seconds_add_up(legs, 0, at + 1, legs.size)
-    prove seconds_between(legs, 0, at + 1) == elapsed + leg.seconds()
-    prove ship_before(legs, 0, start, at + 1) == ship_after(leg, ship)
     if planning.leg_refusal(leg, ship, elapsed) is some(why) {
       return LegRefusal { leg: at + 1, why }
     }

@@ -67,7 +67,6 @@ pub fn Job.after(self, start: Ship, seconds: Size) -> (Job?, Ship) {
   var ship = start, second: Int = @second + seconds
   for at in @at..@legs.size {
     invariant ship == ship_before(@legs.value, @at, start, at)
-    invariant second == @second + seconds - seconds_between(@legs.value, @at, at)
     invariant second >= @first_step_left(at)
     invariant at == @at or is_safe(start.limits, ship.stability())
 
@@ -133,17 +132,12 @@ pub proof fn is_safe_later(job: Job, start: Ship, later: Job) {
     is_safe_from(legs[at], ship_before(legs, later.at, ship, at), later.first_step_left(at))
   } by {
     resumes_anywhere(legs, job.at, start, later.at, at)
-    if at == later.at {
-      stays_safe(legs[at], ship, job.first_step_left(at), later.second)
-    }
   }
 }
 
 pub proof fn is_safe_now(job: Job, start: Ship) {
   require is_safe_to_the_end(job, start)
   claim is_safe_from(job.leg(), start, job.second)
-
-  prove ship_before(job.legs.value, job.at, start, job.at) == start
 }
 
 // A sensor moves no water, so every leg still has what it needs. A repair leaves every step safe.
@@ -163,7 +157,6 @@ pub proof fn effect_of_sensor(job: Job, start: Ship, tank: Size, sensor: Sensor)
     before = ship_before(legs, job.at, start, at)
     sensor_survives_legs(legs, job.at, start, at, tank, sensor)
     sensor_survives_leg(legs[at], before, tank, sensor)
-    ends_safely(legs[at], before, job.first_step_left(at))
     repair_keeps_leg_safe(legs[at], before, job.first_step_left(at), tank)
   }
 }

@@ -52,12 +52,7 @@ pub fn seconds_from(legs: Legs, first: Size) -> Int {
   claim result == seconds_between(legs, first, legs.size) and result >= 0
 
   var total = 0
-  for at in first..legs.size {
-    invariant total == seconds_between(legs, first, at)
-    invariant 0 <= total <= (at - first) * 50_000_000_000_000_000
-
-    total += legs[at].seconds()
-  }
+  for at in first..legs.size { total += legs[at].seconds() }
 
   total
 }
@@ -168,7 +163,6 @@ pub proof fn ends_safely(leg: Leg, start: Ship, first: Size) {
   claim has_water_for(leg, start) and is_safe(start.limits, ship_after(leg, start).stability())
 
   stays_safe(leg, start, first, leg.seconds())
-  prove ship_after(leg, start) == ship_during(leg, start, leg.seconds(), :stopped)
 }
 
 pub proof fn resumes_anywhere(legs: [Leg], first: Int, start: Ship, middle: Int, at: Int) {
@@ -244,7 +238,5 @@ pub proof fn repair_keeps_leg_safe(leg: Leg, start: Ship, first: Size, tank: Siz
       ship.sensor_commutes(start, tank, :working, order.route, order.shift_at(second), :running)
       ship.repair_is_as_safe(order.ship_at(start, second), tank)
     }
-  } else {
-    ship.repair_is_as_safe(start, tank)
   }
 }

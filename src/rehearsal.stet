@@ -221,8 +221,6 @@ pub fn Rehearsal.set_sensor(edit self, name: Name, sensor: Sensor) -> Halt? fail
   changed = @at_rest.with_sensor(at, sensor)
   proof if @pumps is :running(job) {
     effect_of_sensor(job, @at_rest, at, sensor)
-    is_safe_now(job, @at_rest)
-    stays_safe(job.leg(), @at_rest, job.second, job.second)
     sensor_survives_step(job.leg(), @at_rest, job.second, at, sensor, :running)
     sensor_survives_step(job.leg(), @at_rest, job.second, at, sensor, :stopped)
   }
