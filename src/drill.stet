@@ -1,9 +1,7 @@
 // Decides whether a plan's legs may run, each from where the one before leaves her.
 must only panic explicitly
 
-import ./leg {
-  Leg, LegNumber, Legs, is_aboard, seconds_add_up, seconds_between, ship_after, ship_before,
-}
+import ./leg { Leg, LegNumber, Legs, is_aboard, seconds_between, ship_before }
 import ./planning { Refusal, is_leg_allowed, would_break_leg }
 import ./ship { Ship, is_same_ship }
 

@@ -3,9 +3,9 @@
 must only panic explicitly
 
 import ./leg {
-  Leg, LegNumber, Legs, has_water_for, is_safe_from, ends_safely, repair_keeps_leg_safe,
-  resumes_anywhere, seconds_add_up, seconds_between, seconds_from, sensor_survives_leg,
-  sensor_survives_legs, stays_safe, ship_before,
+  Leg, LegNumber, Legs, ends_safely, has_water_for, is_safe_from, repair_keeps_leg_safe,
+  resumes_anywhere, seconds_add_up, seconds_from, sensor_survives_leg, sensor_survives_legs,
+  ship_before,
 }
 import ./ship { Ship }
 import ./stability { Limit, is_safe }
@@ -38,7 +38,7 @@ pub spec fn is_safe_before(job: Job, start: Ship, end: Int) -> Bool {
     is_safe_from(
       job.legs.value[at],
       ship_before(job.legs.value, job.at, start, at),
-      job.first_step_left(at),
+      if at == job.at { job.second } else { 0 },  // Not first_step_left, which this checks.
     )
   }
 }

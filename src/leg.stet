@@ -135,6 +135,7 @@ pub spec fn is_safe_from(leg: Leg, start: Ship, first: Size) -> Bool {
 pub fn Leg.first_breach(self, start: Ship, from_second: Size = 0) -> Breach? {
   proved require has_water_for(self, start)
   claim (result is none) == is_safe_from(self, start, from_second)
+  claim if self is :order(order) { result == safety.first_breach(order, start, from_second) }
   claim if result is some(breach) {
     breach.state == ship_during(self, start, breach.second, :running).stability()
       and start.limits.broken_by(breach.state) == breach.limit
