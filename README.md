@@ -2,7 +2,7 @@
 A TCP server on which officers rehearse rocking an icebreaker by pumping ballast water between her
 tanks. It simulates each order a second at a time before the pump starts, and refuses it if any
 step would break her stability limit or her lean limit, put her deck under water, or lift her bottom
-out of it.
+out of it. A whole drill can be written as a plan, which is checked before anything moves.
 
     stet build
     tmp/main --listen 127.0.0.1:7000 --ship ships/bothnia.json
@@ -32,17 +32,45 @@ Five seconds later, she has begun to lean:
 The first transfer would have ended safely, but both of those wide tanks slosh on the way. The
 failed sensor means that one of them may be sloshing, so the full swing is no longer safe.
 
+## A plan
+A plan is a named list of up to 32 legs. Each is a `TRANSFER`, a `ROCK` or `WAIT seconds`. Officers
+share up to 16 plans.
+
+    > PLAN free 1 TRANSFER bow stern 100000
+    OK legs=1
+    > PLAN free 2 ROCK port starboard 110000 2
+    OK legs=2
+    > PLAN free 3 WAIT 30
+    OK legs=3
+    > PLAN free 4 TRANSFER stern bow 100000
+    OK legs=4
+    > CHECK free
+    ERR lean second=26 lean=6.20 max_lean=6.00 leg=2
+    > PLAN free 2 ROCK port starboard 90000 2
+    OK legs=4
+    > RUN free
+    OK legs=4 seconds=314 peak_lean=5.36 lowest_gm=1.728 lowest_freeboard=4.641
+
+Each leg is judged as if it were typed the moment that the one before ended, and the whole plan may
+take a day. Those three readings are the worst at any of its steps. While it runs, `STATUS` ends
+like `pumps=running seconds_left=264 plan=free leg=2`.
+
 ## Commands
 | Command | What it does |
 |-|-|
-| `STATUS` | Shows the lean, trim, draft, GM, any limit that she's past (`alarm`), and whether the pumps are `idle`, `running`, `done`, `stopped` or `halted` |
+| `STATUS` | Shows the lean, trim, draft, GM, any limit that she's past (`alarm`), and whether the pumps are `idle`, `running`, `waiting`, `done`, `stopped` or `halted` |
 | `STABILITY` | Shows the center of gravity, the GM lost to sloshing, the limits on GM and lean, and her freeboard and least draft |
 | `TANKS`, `PUMPS`, `HELP` | Reply `OK n`, and then n lines |
 | `TRANSFER from to liters` | Starts a transfer, with the fastest pump that's piped to both tanks |
 | `ROCK from to liters cycles` | In each cycle, pumps the liters over and back, and then as many the other way and back |
-| `STOP` | Stops the pump, and leaves the water where it is |
-| `SENSOR tank FAIL`, `SENSOR tank REPAIR` | Fails or repairs a level sensor. A running order halts if the rest of it is no longer safe |
-| `RESET` | Puts the ship back as she was loaded, with every sensor working |
+| `PLAN name n leg` | Replaces leg n of a plan, or adds it as the next. Leg 1 of a new name begins a plan |
+| `PLAN name`, `PLANS` | List a plan's legs, or the plans, oldest first, after `OK n` |
+| `FORGET name` | Removes a plan. Neither this nor changing it alters a run that has begun |
+| `RUN name` | Simulates the whole plan from the ship as she is, and starts it if every leg is accepted |
+| `CHECK name` | Gives the reply that `RUN` would, and starts nothing. It also takes a `TRANSFER` or a `ROCK` in place of the name |
+| `STOP` | Ends the order or the whole plan, and leaves the water where it is |
+| `SENSOR tank FAIL`, `SENSOR tank REPAIR` | Fails or repairs a level sensor. A running order or plan halts if the rest of it is no longer safe |
+| `RESET` | Puts the ship back as she was loaded, with every sensor working. The plans are kept |
 | `QUIT` | Closes the connection |
 
 Lengths are in meters, and the lean is in degrees. The lean is positive to starboard, and the trim
@@ -53,8 +81,9 @@ signs. Her `freeboard` is the hull's height less her draft and her dip, and her 
 draft less her dip. Neither may be below zero.
 
 A refusal is `ERR` and one of `stability`, `lean`, `freeboard`, `least-draft`, `not-enough-water`,
-`not-enough-room`, `too-long` (over 24 hours), `busy`, `no-pump`, `same-tank`, `no-such-tank` or
-`usage`, with the numbers behind it.
+`not-enough-room`, `too-long` (over 24 hours), `busy`, `no-pump`, `same-tank`, `no-such-tank`,
+`no-such-plan`, `no-such-leg`, `too-many-plans` or `usage`, with the numbers behind it. When `RUN` or
+`CHECK` refuses a leg, the reply ends with `leg=K`.
 
 ## The ship
 Copy ships/bothnia.json to describe another, with up to 64 tanks and 64 pumps. The hull and the
@@ -75,8 +104,9 @@ program's own figures for the ship's weight, moments and stiffness.
   never said to start past a limit. No other hull is said to have an impossible center of gravity.
 - When she's within her limits, no corner of her deck is under water, and no corner of her bottom is
   out of it.
-- Whenever a pump is running, she's within her limits. She still is when the order finishes or an
-  officer stops it. A failed sensor can put her past one, but then no pump is left running.
+- Whenever an order or a plan is running, waits included, she's within her limits. She still is when
+  it finishes or an officer stops it. A failed sensor can put her past one, but then nothing is left
+  running.
 - Both tanks of an order count as sloshing while it runs. So if she's within her stability and lean
   limits at two steps, she's within them at every liter between, give or take two liter-millimeters
   of rounding in her stiffness. Her freeboard and least draft are judged only at the steps.
@@ -86,8 +116,9 @@ program's own figures for the ship's weight, moments and stiffness.
 
 **Water**
 - She always has exactly the liters that she was loaded with, and no tank is overfilled or overdrawn.
-- An order takes one step for each of the ship's seconds. Each step moves some water, and no more
-  than the pump's rate. Only `STOP`, `RESET` or a failed sensor ends it early.
+- An order or a plan takes one step for each of the ship's seconds. Each step of an order moves some
+  water, and no more than the pump's rate, and a wait moves none. Only `STOP`, `RESET` or a failed
+  sensor ends either early.
 - A finished transfer has moved just the liters that were asked for. Each cycle of rocking takes
   them all to one side and then the other, and finished rocking has put them all back.
 
@@ -102,12 +133,27 @@ program's own figures for the ship's weight, moments and stiffness.
   left her. A poll's reply is made from the ship as she is at that second.
 - `STOP` leaves the water where it is, and `RESET` puts her back as she was loaded.
 
+**Plans**
+- `RUN` and `CHECK` answer `OK` for a plan exactly when it exists, nothing is running, each leg
+  would be accepted from where the one before leaves her, and the legs take at most a day. The two
+  give the same reply.
+- So a plan of orders is accepted exactly when they would be, typed one after another, and they take
+  at most a day. Run to its end, it leaves the water just where they would.
+- A plan's refusal is true, and names the first leg that would be refused. An unknown name is
+  reported ahead of `busy`.
+- `CHECK` of a single order answers `OK` exactly when the order itself would.
+- `CHECK`, a refused `RUN`, and writing or forgetting a plan change neither the ship nor a run that
+  has begun. No other command changes the plans.
+- `PLAN` sets just the leg that it names, or else gives the first refusal that applies. `FORGET`
+  removes just that plan. There are at most 16, each with its own name, and they stay in order.
+
 **Sensors**
 - A tank with a failed sensor loses as much stability as a partly full one. The failure itself never
   makes her stiffer, and never turns any of the four limits from broken to kept.
-- `SENSOR` moves no water, and changes no other tank's sensor. It halts an order exactly when the
-  rest of it is no longer safe, which a repair never causes. A halt can raise her GM, since a full
-  or empty tank stops sloshing when its pump does.
+- `SENSOR` moves no water, and changes no other tank's sensor. It halts an order or a plan exactly
+  when the rest of it, in any leg, is no longer safe, which a repair never causes. It gives the limit
+  and the leg of the first unsafe step. A halt can raise her GM, since a full or empty tank stops
+  sloshing when its pump does.
 
 The proofs begin with a command or a ship's file that has been parsed, and a time on the ship's
 clock. They end with the values that a reply is worded from, and whether it begins `OK` or `ERR`.
@@ -117,13 +163,17 @@ clock. They end with the values that a reply is worded from, and whether it begi
   of gravity and sloshing loss that are shown. They're compared with worked examples, and with a
   separate model over random rehearsals. Those run on the sample ship and on random lopsided ones,
   about half of which are weaker fore and aft and some of which are deeply loaded, and compare every
-  field of `STATUS`, `STABILITY` and `TANKS` after each step.
+  field of `STATUS`, `STABILITY` and `TANKS` after each step. The rehearsals include plans.
+- A plan's `peak_lean`, `lowest_gm` and `lowest_freeboard`, which are compared with that model too.
+- The listing of a plan's legs, the count in `PLAN`'s reply, and what `CHECK` of a single order says
+  after its `OK` or `ERR`.
 - That the lean which is shown agrees with a refusal. It's tried on both sides of all 3,000 limits.
 - Looking up whether a pump is piped to a tank.
 - Parsing the ship's file and the commands, the file's other flaws, and the wording of replies.
-- The ship's clock, a connection's limits on silence and line length, a full server, and officers
-  acting at the same time.
-- The largest ship, on the built server with 100 officers. A day-long order is checked in about 30 ms.
+- The ship's clock, a connection's limits on silence and line length, which unknown commands close
+  it, a full server, and officers acting at the same time.
+- The largest ship, on the built server with 100 officers. A day-long order is checked in about 30 ms,
+  and a day-long plan of 32 legs in about 50 ms.
 
 ## What's checked at run time
 - The ranges of the numbers in the ship's file, as it's read.
