@@ -1,7 +1,11 @@
 # Notes
 
 ## Open questions about the spec
-None.
+- **What should `SKIP` do if the later legs wouldn't be safe from where the water is?** The ticket
+  has the next leg begin at once, with nothing made up for. But `RUN` checked those legs from where
+  the whole leg would have left her, and from anywhere else they may take her past a limit, or
+  overdraw or overfill a tank. Rules 1, 2 and 7 forbid that, so such a `SKIP` is refused and the plan
+  goes on. The officer can try again at another second, or `STOP`. It could instead end the plan.
 
 ## Rules that must always hold
 1. The pumps never take the ship past her stability limit or her lean limit, not even for one step
@@ -13,9 +17,11 @@ None.
 4. A refusal names a limit that the order really would break, and it moves no water.
 5. An order that is within all four limits is accepted, and moves just what was asked.
 6. A plan of orders is accepted exactly when they would be, typed one after another, and they take
-   at most a day. Run to its end, it leaves the water just where they would.
+   at most a day. Run to its end with nothing skipped, it leaves the water just where they would.
 7. The pumps never take her past a limit at any step of a plan, whatever is typed while it runs.
 8. `CHECK`, writing a plan and a refused `RUN` never change the ship.
+9. `SKIP` itself moves no water, and never changes a written plan.
+10. A `SKIP` that's answered `ERR` changes nothing: whatever was running goes on as it would have.
 
 ## Other rules
 - A step is one second of pumping. Step 0 is the moment that the pump starts, and is checked too.
@@ -61,6 +67,11 @@ None.
 - In a plan's refusal, `second` counts from the leg's start, and `too-long` from the plan's start to
   that leg's end. Within a leg, `too-long` comes after the water and the room, and before the limits.
 - `CHECK TRANSFER` and `CHECK ROCK` end every refusal but `busy` with `leg=1`.
+- `SKIP` judges all the later legs as `RUN` would, from the ship as `STOP` would leave her. Its
+  refusal is worded as `RUN`'s is, and `leg` is the leg's number in the run. A later leg counts even
+  if the officer means to skip that one too.
+- Where two legs meet, `SKIP` skips the new one. In the last leg, even of a plan that has only one,
+  it's never refused.
 - A failed sensor halts a plan, even in a wait, if any step that's left of any leg would break a
   limit. Only the reply to `SENSOR` names the leg.
 - Commands and names may be typed in either case, and blank lines are ignored.
