@@ -7,39 +7,43 @@ import ./ship { Ship, is_same_ship }
 
 pub data LegRefusal { leg: LegNumber, why: Refusal }
 
-// Each of the first `count` legs would be accepted if it were typed as the one before ended, and
+// Each leg from `first` up to `end` would be accepted if it were typed as the one before ended, and
 // together they take at most a day.
-pub spec fn are_allowed(legs: [Leg], start: Ship, count: Int) -> Bool {
+pub spec fn are_allowed(legs: [Leg], first: Size, start: Ship, end: Int) -> Bool {
   opaque
 
-  0 <= count <= legs.size
-    and seconds_between(legs, 0, count) <= 86_400
-    and every at in 0..count { is_leg_allowed(legs[at], ship_before(legs, 0, start, at)) }
+  first <= end <= legs.size
+    and seconds_between(legs, first, end) <= 86_400
+    and every at in first..end {
+      is_leg_allowed(legs[at], ship_before(legs, first, start, at))
+    }
 }
 
 // The legs before the one that's named are allowed, and what's said of that one is true.
-pub spec fn is_first_refusal(legs: [Leg], start: Ship, refused: LegRefusal) -> Bool {
+pub spec fn is_first_refusal(legs: [Leg], first: Size, start: Ship, refused: LegRefusal) -> Bool {
   at = refused.leg - 1
   at < legs.size
-    and are_allowed(legs, start, at)
+    and are_allowed(legs, first, start, at)
     and would_break_leg(
       legs[at],
-      ship_before(legs, 0, start, at),
-      seconds_between(legs, 0, at),
+      ship_before(legs, first, start, at),
+      seconds_between(legs, first, at),
       refused.why,
     )
 }
 
-pub fn refusal(legs: Legs, start: Ship) -> LegRefusal? {
-  proved require every leg in legs { is_aboard(leg, start) }
-  claim (result is none) == are_allowed(legs, start, legs.size)
-  claim if result is some(refused) { is_first_refusal(legs, start, refused) }
+// The leg at `first` begins from `start`, and those before it are left out.
+pub fn refusal(legs: Legs, start: Ship, first: Size = 0) -> LegRefusal? {
+  proved require first < legs.size, every at in first..legs.size { is_aboard(legs[at], start) }
+  claim (result is none) == are_allowed(legs, first, start, legs.size)
+  claim if result is some(refused) { is_first_refusal(legs, first, start, refused) }
 
   var ship = start, elapsed = 0
-  for at, leg in legs {
-    invariant ship == ship_before(legs, 0, start, at) and is_same_ship(ship, start)
-    invariant elapsed == seconds_between(legs, 0, at) and are_allowed(legs, start, at)
+  for at in first..legs.size {
+    invariant ship == ship_before(legs, first, start, at) and is_same_ship(ship, start)
+    invariant elapsed == seconds_between(legs, first, at) and are_allowed(legs, first, start, at)
 
+    leg = legs[at]
     if planning.leg_refusal(leg, ship, elapsed) is some(why) {
       return LegRefusal { leg: at + 1, why }
     }

@@ -16,6 +16,15 @@ test "a leg is judged from where the one before leaves her" {
     is some(LegRefusal { leg: 3, why: :unsafe(Breach { limit: :lean, second: 11, .. }) })
 }
 
+test "legs that are left out move no water, and the rest keep their numbers" {
+  heel = pump("port", "starboard", 60_000)
+  legs: Legs = [pump("starboard", "port", 60_000), heel, heel]
+  expect refusal(legs, bothnia()) is none
+  expect refusal(legs, bothnia(), first: 1)
+    is some(LegRefusal { leg: 3, why: :unsafe(Breach { limit: :lean, second: 11, .. }) })
+  expect refusal(legs, bothnia(), first: 2) is none
+}
+
 test "where two legs meet, she's checked with the new leg's tanks sloshing too" {
   legs: Legs = [pump("port", "starboard", 100_000), pump("stern", "bottom-aft", 1)]
   expect refusal(legs, bothnia())

@@ -11,7 +11,7 @@ import ./stability { Degrees, Stability }
 pub data Extremes { peak_lean: Degrees, lowest_gm: Meters, lowest_freeboard: i128 }
 
 pub fn Extremes.of(legs: Legs, start: Ship) -> Extremes {
-  proved require are_allowed(legs, start, legs.size)
+  proved require are_allowed(legs, 0, start, legs.size)
 
   // She's at rest before the first step, and is no worse then than she is at that step.
   var ship = start, worst = Extremes.at(start.stability())

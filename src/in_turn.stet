@@ -30,7 +30,7 @@ pub proof fn plan_is_as_typed(legs: [Leg], requests: [Request], as_loaded: Ship,
   require are_written_from(legs, requests, as_loaded), is_same_ship(start, as_loaded)
 
   spec typed = typed_in_turn(requests, start, requests.size)
-  claim are_allowed(legs, start, legs.size)
+  claim are_allowed(legs, 0, start, legs.size)
     == (typed is not none and seconds_between(legs, 0, legs.size) <= 86_400)
   claim if typed is some(ship) { ship == ship_before(legs, 0, start, legs.size) }
 

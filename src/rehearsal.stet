@@ -282,7 +282,7 @@ pub fn Rehearsal.forget(edit self, name: Name) fails Refusal {
 pub spec fn can_run(rehearsal: Rehearsal, name: Name) -> Bool {
   rehearsal.book.find(name) returns plan
     and rehearsal.pumps is not :running(_)
-    and are_allowed(plan.legs.value, rehearsal.at_rest, plan.legs.size)
+    and are_allowed(plan.legs.value, 0, rehearsal.at_rest, plan.legs.size)
 }
 
 // An unknown name is reported ahead of busy pumps.
@@ -294,7 +294,7 @@ spec fn is_unknown_or_busy(rehearsal: Rehearsal, name: Name, why: Refusal) -> Bo
 spec fn is_true_leg_refusal(rehearsal: Rehearsal, name: Name, refused: LegRefusal) -> Bool {
   rehearsal.book.find(name) returns plan
     and rehearsal.pumps is not :running(_)
-    and is_first_refusal(plan.legs.value, rehearsal.at_rest, refused)
+    and is_first_refusal(plan.legs.value, 0, rehearsal.at_rest, refused)
 }
 
 // Returns the plan if it could run now.
@@ -313,7 +313,7 @@ pub fn Rehearsal.check_plan(self, name: Name) -> Plan fails Refusal | LegRefusal
 // Returns the order as a plan of one leg, if it could start now.
 pub fn Rehearsal.check_order(self, request: Request) -> Legs fails Refusal | LegRefusal {
   claim succeeds == can_start(self, request)
-  claim if succeeds { are_allowed(result, @at_rest, result.size) }
+  claim if succeeds { are_allowed(result, 0, @at_rest, result.size) }
 
   if @pumps is :running(_) { fail Refusal.busy }
   order = planning.order_for(@at_rest, request) catch why { fail LegRefusal { leg: 1, why } }

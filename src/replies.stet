@@ -112,7 +112,7 @@ pub fn written(leg_count: Size) -> Text { "OK legs={leg_count}" }
 pub fn started(order: Order) -> Text { "OK pump={order.pump} seconds={order.seconds()}" }
 
 pub fn accepted(legs: Legs, start: Ship) -> Text {
-  proved require are_allowed(legs, start, legs.size)
+  proved require are_allowed(legs, 0, start, legs.size)
   claim result.starts_with("OK ")
 
   worst = Extremes.of(legs, start)
