@@ -96,6 +96,7 @@ pub fn carry_out(edit rehearsal: Rehearsal, command: Command, now: Size) -> Text
     } else {
       rehearsal == before
     }
+    :skip => rehearsal.book == before.book
     :stop => has_stopped(rehearsal, before) and result == "OK"
     :sensor(name, sensor) => has_answered_sensor(rehearsal, before, name, sensor, result)
     :reset => rehearsal.ship() == before.as_loaded and rehearsal.pumps == :idle and result == "OK"
@@ -154,6 +155,10 @@ fn obey(edit rehearsal: Rehearsal, command: Command) -> Text fails Refusal | Leg
     :run(name) => {
       plan = rehearsal.run(name)
       replies.accepted(plan.legs.value, rehearsal.at_rest)
+    }
+    :skip => {
+      rehearsal.skip()
+      replies.skipped(rehearsal.pumps)
     }
     :stop => {
       rehearsal.stop()

@@ -33,6 +33,7 @@ pub type Refusal =
   | no_such_plan(Name)
   | no_such_leg
   | too_many_plans
+  | no_plan_running
 
 pub fn find_tank(ship: Ship, name: Name) -> Size {
   claim succeeds == ship.tanks.any(tank => tank.name == name)

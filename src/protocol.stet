@@ -17,6 +17,7 @@ pub type Command =
   | check_plan(plan: Name)
   | check_order(Request)
   | run(plan: Name)
+  | skip
   | stop
   | sensor(Name, Sensor)
   | reset
@@ -38,6 +39,7 @@ pub table Verb | usage: Str                   | purpose: Str {
   forget       | "FORGET name"                | "remove a plan"
   check        | "CHECK name|order"           | "try a plan, a TRANSFER or a ROCK without starting it"
   run          | "RUN name"                   | "check a whole plan, and start it"
+  skip         | "SKIP"                       | "end a running plan's leg now, and begin the next"
   stop         | "STOP"                       | "stop the pumps"
   sensor       | "SENSOR tank FAIL|REPAIR"    | "fail or repair a tank's level sensor"
   reset        | "RESET"                      | "start again with the ship as she was loaded"
@@ -73,6 +75,7 @@ fn parse_arguments(verb: Verb, words: [Str]) -> Command? {
     (:check, [name]) => :check_plan(try Name.of(name))
     (:check, [order_verb, ..]) => :check_order(try parse_order(order_verb, words[1..]))
     (:run, [name]) => :run(try Name.of(name))
+    (:skip, []) => :skip
     (:stop, []) => :stop
     (:sensor, [name, "fail"]) => :sensor(try Name.of(name), :failed)
     (:sensor, [name, "repair"]) => :sensor(try Name.of(name), :working)

@@ -342,3 +342,17 @@ pub fn Rehearsal.run(edit self, name: Name) -> Plan fails Refusal | LegRefusal {
   @pumps = :running(Job { plan: plan.name, legs: plan.legs })
   plan
 }
+
+// Ends a plan's leg where it has got to, and begins the next. The later legs were judged from where
+// the whole leg would have left her, so they're judged again from here.
+pub fn Rehearsal.skip(edit self) fails Refusal | LegRefusal {
+  :running(job) = @pumps else fail Refusal.no_plan_running
+  if job.plan is none { fail Refusal.no_plan_running }
+  next = job.at + 1
+  if next == job.legs.size { return @stop() }
+
+  here = job.leg().ship_stopped_at(@at_rest, job.second)
+  if drill.refusal(job.legs.value, here, first: next) is some(refused) { fail refused }
+  @pumps = :running(Job { ..job, at: next, second: 0 })
+  @at_rest = here
+}

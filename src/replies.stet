@@ -120,6 +120,11 @@ pub fn accepted(legs: Legs, start: Ship) -> Text {
     + " lowest_gm={worst.lowest_gm} lowest_freeboard={clearance(worst.lowest_freeboard)}"
 }
 
+pub fn skipped(doing: Pumps) -> Text {
+  :running(job) = doing else return "OK pumps={activity(doing)}"
+  "OK leg={job.at + 1} seconds_left={job.seconds_left()}"
+}
+
 pub fn halted(halt: Halt) -> Text {
   place = if halt.is_of_plan { " leg={halt.leg}" } else { "" }
   "OK pumps={activity(:halted(halt.limit))}{place}"
@@ -140,6 +145,7 @@ pub fn refusal(why: Refusal, limits: Limits) -> Text {
     :no_such_plan(name) => "ERR no-such-plan plan={name}"
     :no_such_leg => "ERR no-such-leg"
     :too_many_plans => "ERR too-many-plans"
+    :no_plan_running => "ERR no-plan-running"
   }
 }
 
