@@ -67,6 +67,7 @@ type Step =
   | wait(u8)
   | run(Drafts)
   | finish  // the order, or the current leg
+  | skip
   | stop
   | reset
 
@@ -152,13 +153,15 @@ fn Pair.run(edit self, drafts: Drafts) {
   @expect_verdict(checked, legs.size, verdict)
 }
 
+fn Pair.expect_refused_leg(self, reply: Str, leg: Int, answer: Answer) {
+  expect reply.ends_with(" leg={leg}")
+  @expect_answer(reply.trim_suffix(" leg={leg}"), answer)
+}
+
 fn Pair.expect_verdict(self, reply: Str, leg_count: Size, verdict: Verdict) {
   match verdict {
     :busy => expect reply == "ERR busy"
-    :refused(leg, answer) => {
-      expect reply.ends_with(" leg={leg}")
-      @expect_answer(reply.trim_suffix(" leg={leg}"), answer)
-    }
+    :refused(leg, answer) => @expect_refused_leg(reply, leg, answer)
     :accepted(seconds, steps) => {
       expect reply.starts_with("OK legs={leg_count} seconds={seconds} peak_lean=")
       steepest = steps.max_by(figures => figures.lean().abs()) else panic("a plan has steps")
@@ -169,6 +172,17 @@ fn Pair.expect_verdict(self, reply: Str, leg_count: Size, verdict: Verdict) {
       expect_clearance(reply, "lowest_freeboard", wettest.freeboard, wettest)
     }
   }
+}
+
+// Returns the reply.
+fn Pair.skip(edit self) -> Text {
+  reply = @ask("SKIP")
+  match @model.skip() {
+    :exactly(expected) => expect reply == expected
+    :refused(leg, answer) => @expect_refused_leg(reply, leg, answer)
+  }
+
+  reply
 }
 
 fn Pair.wait(edit self, seconds: Size) {
@@ -192,6 +206,7 @@ fn Pair.play(edit self, step: Step) {
     :wait(seconds) => @wait(seconds)
     :run(drafts) => @run(drafts)
     :finish => @wait(@model.to_come.size)
+    :skip => _ = @skip()
     :stop => {
       expect @ask("STOP") == "OK"
       @model.stop()
@@ -265,6 +280,41 @@ test "sensors that fail during a plan agree with the model" (
   pair.rehearse([:run(drafts)])
   for (seconds, place) in failures {
     pair.rehearse([:wait(seconds % 16), :sensor(place, true), :finish])
+  }
+}
+
+test "skips and failed sensors during a plan agree with the model" (
+  seed: u64,
+  drafts: Drafts,
+  turns: [(u8, Place?); 6],
+) {
+  var pair = Pair(random_ship(seed), 5_000)
+  pair.rehearse([:run(drafts)])
+  for (seconds, failure) in turns {
+    pair.rehearse([:wait(seconds % 8), :skip])
+    if failure is some(place) { pair.rehearse([:sensor(place, true)]) }
+  }
+}
+
+// Random legs seldom depend on an earlier one, but here the last needs the first. Between them,
+// these ships refuse a skip for each reason that there is.
+test "skips in a plan that heels her over and back agree with the model" {
+  var refusals = List<Text>()
+  for seed in 0..200 {
+    for lot in [2_000, 4_000, 8_000, 16_000, 32_000] {
+      var pair = Pair(random_ship(u64(seed)), lot)
+      pair.rehearse([:run([:heel(true, 6, 0), :wait(2), :heel(false, 12, 0)])])
+      for _ in 0..4 {
+        if pair.skip().words().list() is ["ERR", why, ..] { refusals.push(why) }
+        pair.rehearse([:wait(2)])
+      }
+    }
+  }
+
+  for why in [
+    "stability", "lean", "freeboard", "least-draft", "not-enough-water", "not-enough-room",
+  ] {
+    expect refusals.has(why)
   }
 }
 

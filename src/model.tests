@@ -15,7 +15,8 @@ pub data Model {
   ending: Text = "idle",       // what the pumps show once nothing is left to come
   plan: Text? = none,
   leg: Int = 1,
-  later: List<Course> = [],  // the plan's legs after this one
+  later: List<Course> = [],    // the plan's legs after this one
+  typed: List<TypedLeg> = [],  // all the legs that the run began with
 }
 
 // What one leg will do. A wait pumps no tanks.
@@ -191,6 +192,7 @@ pub fn Model.run(edit self, name: Str, legs: [TypedLeg]) -> Verdict {
   @plan = name
   @leg = 0
   @later = courses
+  @typed = legs
   @ending = "done"
   @begin_next_leg()
   :accepted(@seconds_left(), steps)
@@ -200,6 +202,30 @@ pub fn Model.run(edit self, name: Str, legs: [TypedLeg]) -> Verdict {
 pub fn Model.verdict(self, legs: [TypedLeg]) -> Verdict {
   var trial = copy self
   trial.run("trial", legs)
+}
+
+pub type Skip = exactly(Text) | refused(leg: Int, Answer)
+
+// Stops a copy of the ship, and runs the later legs on it as a plan of their own.
+pub fn Model.skip(edit self) -> Skip {
+  if @plan is none or @to_come.is_empty() { return :exactly("ERR no-plan-running") }
+
+  var trial = copy self
+  trial.stop()
+  if @later.is_empty() {
+    self = trial
+    return :exactly("OK pumps=stopped")
+  }
+
+  if trial.run("rest", @typed[@leg..]) is :refused(leg, answer) {
+    return :refused(@leg + leg, answer)
+  }
+
+  @pumped = trial.pumped
+  @to_come = trial.to_come
+  @later = trial.later
+  @leg += 1
+  :exactly("OK leg={@leg} seconds_left={@seconds_left()}")
 }
 
 fn Model.begin_next_leg(edit self) {
