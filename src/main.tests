@@ -694,6 +694,34 @@ test "a tank that SKIP would leave partly full sloshes in the later legs" with s
   })
 }
 
+test "officers who skip at once each skip a leg of their own" with scenarios {
+  with_server(() => {
+    write_plan("hold", ["WAIT 60"; 3])
+    expect ask("mate", "RUN hold").starts_with("OK ")
+    replies = simulate(only: [], () => tasks.map_index(4, i => ask("officer-{i}", "SKIP")))
+    expect replies.sorted() == [
+      "ERR no-plan-running",
+      "OK leg=2 seconds_left=120",
+      "OK leg=3 seconds_left=60",
+      "OK pumps=stopped",
+    ]
+  })
+}
+
+// The last leg is safe after the skip or after the failure, but not after both.
+test "a failure that races with SKIP either halts the plan or has SKIP refused" with scenarios {
+  with_server(() => {
+    write_plan("heel", ["TRANSFER starboard port 40000", "TRANSFER port starboard 80000"])
+    expect ask("mate", "RUN heel").starts_with("OK ")
+    lines = ["SKIP", "SENSOR bottom-aft FAIL"]
+    replies = simulate(only: [], () => tasks.map(lines, line => ask(line, line)))
+    expect replies == ["OK leg=2 seconds_left=20", "OK pumps=halted limit=lean leg=2"]
+      or replies == ["ERR lean second=15 lean=6.16 max_lean=6.00 leg=2", "OK"]
+    wait(5m)
+    expect ask("mate", "STATUS").contains(" alarm=none ")
+  })
+}
+
 test "HELP lists the commands for plans" with scenarios {
   with_server(() => {
     help = ask("mate", "HELP")

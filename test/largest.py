@@ -88,6 +88,18 @@ def run_largest_plan(mate):
     assert mate.total_liters() == 64 * START_LITERS
 
 
+def skip_through_largest_plan(mate):
+    assert mate.ask("RESET") == "OK"
+    assert mate.ask(f"RUN {NAMES[0]}").startswith("OK legs=32 seconds=86400 ")
+    reply, leg = timed(mate, "SKIP"), 1
+    while reply != "OK pumps=stopped":
+        # The clock is running, so on a slow machine a leg may also end by itself.
+        begun = int(reply.split()[1].removeprefix("leg="))
+        assert begun > leg and reply == f"OK leg={begun} seconds_left={2700 * (33 - begun)}", reply
+        reply, leg = mate.ask("SKIP"), begun
+    assert mate.total_liters() == 64 * START_LITERS
+
+
 def rehearse():
     mate = Officer()
     route = f"{NAMES[0]} {NAMES[63]}"
@@ -109,6 +121,7 @@ def rehearse():
     assert mate.ask("STOP") == "OK"
     assert mate.total_liters() == 64 * START_LITERS
     run_largest_plan(mate)
+    skip_through_largest_plan(mate)
 
 
 with open("ship.json", "w") as file:
