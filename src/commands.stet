@@ -5,10 +5,11 @@ import ./plan_book { has_written, write_refusal }
 import ./planning { Refusal, Request }
 import ./protocol { Command }
 import ./rehearsal {
-  Rehearsal, can_run, can_start, has_begun_plan, has_just_begun, has_left_ship_alone,
-  has_set_sensor, has_stopped, is_true_refusal,
+  Rehearsal, can_run, can_skip, can_start, has_begun_plan, has_just_begun, has_left_ship_alone,
+  has_set_sensor, has_skipped, has_stopped, is_running_plan, is_true_refusal, is_true_skip_refusal,
 }
 import ./replies
+import ./ship
 import ./tank { Name, Sensor }
 
 // What time alone does to a rehearsal. Only claims use this, since they can't call advance_to.
@@ -62,6 +63,23 @@ spec fn has_answered_sensor(
   }
 }
 
+// The leg has been skipped if it may be. If it may not, the reply gives a true reason.
+spec fn has_answered_skip(after: Rehearsal, before: Rehearsal, reply: Text) -> Bool {
+  if can_skip(before) {
+    return has_skipped(after, before) and reply == replies.skipped(after.pumps)
+  }
+
+  after == before
+    and if is_running_plan(before) {
+      any refused: LegRefusal {
+        is_true_skip_refusal(before, refused)
+          and reply == replies.leg_refusal(refused, before.as_loaded.limits)
+      }
+    } else {
+      reply == "ERR no-plan-running"
+    }
+}
+
 // Returns the reply. `now` is the time on the ship's clock.
 pub fn carry_out(edit rehearsal: Rehearsal, command: Command, now: Size) -> Text {
   spec before = advanced(old rehearsal, now)
@@ -96,7 +114,7 @@ pub fn carry_out(edit rehearsal: Rehearsal, command: Command, now: Size) -> Text
     } else {
       rehearsal == before
     }
-    :skip => rehearsal.book == before.book
+    :skip => has_answered_skip(rehearsal, before, result)
     :stop => has_stopped(rehearsal, before) and result == "OK"
     :sensor(name, sensor) => has_answered_sensor(rehearsal, before, name, sensor, result)
     :reset => rehearsal.ship() == before.as_loaded and rehearsal.pumps == :idle and result == "OK"
@@ -125,6 +143,11 @@ pub fn carry_out(edit rehearsal: Rehearsal, command: Command, now: Size) -> Text
 
   claim if command is :run(name) | :check_plan(name) {
     result.starts_with("OK") == can_run(before, name)
+  }
+
+  claim if command is :skip {
+    result.starts_with("OK") == can_skip(before)
+      and ship.has_same_water(rehearsal.ship(), before.ship())
   }
 
   rehearsal.advance_to(now)

@@ -1,7 +1,7 @@
 // Decides whether a plan's legs may run, each from where the one before leaves her.
 must only panic explicitly
 
-import ./leg { Leg, LegNumber, Legs, is_aboard, seconds_between, ship_before }
+import ./leg { Leg, LegNumber, Legs, is_aboard, seconds_add_up, seconds_between, ship_before }
 import ./planning { Refusal, is_leg_allowed, would_break_leg }
 import ./ship { Ship, is_same_ship }
 
@@ -37,6 +37,9 @@ pub fn refusal(legs: Legs, start: Ship, first: Size = 0) -> LegRefusal? {
   proved require first < legs.size, every at in first..legs.size { is_aboard(legs[at], start) }
   claim (result is none) == are_allowed(legs, first, start, legs.size)
   claim if result is some(refused) { is_first_refusal(legs, first, start, refused) }
+  claim if result is some(refused) and refused.why is :too_long(_) {
+    seconds_between(legs, 0, legs.size) > 86_400
+  }
 
   var ship = start, elapsed = 0
   for at in first..legs.size {
@@ -44,6 +47,8 @@ pub fn refusal(legs: Legs, start: Ship, first: Size = 0) -> LegRefusal? {
     invariant elapsed == seconds_between(legs, first, at) and are_allowed(legs, first, start, at)
 
     leg = legs[at]
+    proof seconds_add_up(legs, 0, first, at + 1)
+    proof seconds_add_up(legs, 0, at + 1, legs.size)
     if planning.leg_refusal(leg, ship, elapsed) is some(why) {
       return LegRefusal { leg: at + 1, why }
     }

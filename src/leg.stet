@@ -166,6 +166,14 @@ pub proof fn ends_safely(leg: Leg, start: Ship, first: Size) {
   stays_safe(leg, start, first, leg.seconds())
 }
 
+// No water moves as a leg's pump stops, or as the next leg's starts.
+pub proof fn handover_moves_no_water(leg: Leg, start: Ship, second: Size, next: Leg) {
+  spec before = ship_during(leg, start, second, :running)
+  spec stopped = ship_during(leg, start, second, :stopped)
+  claim ship.has_same_water(stopped, before)
+  claim ship.has_same_water(ship_during(next, stopped, 0, :running), before)
+}
+
 pub proof fn resumes_anywhere(legs: [Leg], first: Int, start: Ship, middle: Int, at: Int) {
   require 0 <= first <= middle <= at <= legs.size
   claim ship_before(legs, middle, ship_before(legs, first, start, middle), at)

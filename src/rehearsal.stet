@@ -3,7 +3,10 @@ must only panic explicitly
 
 import ./drill { LegRefusal, are_allowed, is_first_refusal }
 import ./job { Halt, Job, effect_of_sensor, has_water_to_the_end, is_safe_now, is_safe_to_the_end }
-import ./leg { LegNumber, Legs, sensor_survives_step, ship_before, ship_during, stays_safe }
+import ./leg {
+  LegNumber, Legs, handover_moves_no_water, seconds_between, sensor_survives_step, ship_before,
+  ship_during, stays_safe,
+}
 import ./order { Order, both_slosh }
 import ./plan_book { Plan, PlanBook, has_written, is_written_for, write_refusal }
 import ./planning { LegRequest, Refusal, Request, is_allowed }
@@ -39,6 +42,7 @@ pub type Rehearsal {
 
   // While a job runs, this step and all those to come, in every leg, are within the limits.
   claim if @pumps is :running(job) { is_safe_to_the_end(job, @at_rest) }
+  claim if @pumps is :running(job) { seconds_between(job.legs.value, 0, job.legs.size) <= 86_400 }
 
 pub fn Rehearsal.new(ship: Ship) -> Rehearsal {
   claim result.as_loaded == ship and result.at_rest == ship and result.pumps == :idle
@@ -343,12 +347,49 @@ pub fn Rehearsal.run(edit self, name: Name) -> Plan fails Refusal | LegRefusal {
   plan
 }
 
+// A single order isn't a plan.
+pub spec fn is_running_plan(rehearsal: Rehearsal) -> Bool {
+  rehearsal.pumps is :running(job) and job.plan is not none
+}
+
+// A plan is running, and each of its later legs is allowed if this one ends where it has got to.
+pub spec fn can_skip(rehearsal: Rehearsal) -> Bool {
+  :running(job) = rehearsal.pumps else return false
+  here = ship_during(job.leg(), rehearsal.at_rest, job.second, :stopped)
+  job.plan is not none and are_allowed(job.legs.value, job.at + 1, here, job.legs.size)
+}
+
+pub spec fn is_true_skip_refusal(rehearsal: Rehearsal, refused: LegRefusal) -> Bool {
+  :running(job) = rehearsal.pumps else return false
+  here = ship_during(job.leg(), rehearsal.at_rest, job.second, :stopped)
+  job.plan is not none and is_first_refusal(job.legs.value, job.at + 1, here, refused)
+}
+
+// The same run is at the first step of its next leg, or has stopped if there's none.
+pub spec fn has_skipped(after: Rehearsal, before: Rehearsal) -> Bool {
+  :running(job) = before.pumps else return false
+  if job.at + 1 == job.legs.size { return has_stopped(after, before) }
+  after.pumps == :running(Job { plan: job.plan, legs: job.legs, at: job.at + 1, second: 0 })
+    and after.at_rest == ship_during(job.leg(), before.at_rest, job.second, :stopped)
+}
+
 // Ends a plan's leg where it has got to, and begins the next. The later legs were judged from where
 // the whole leg would have left her, so they're judged again from here.
 pub fn Rehearsal.skip(edit self) fails Refusal | LegRefusal {
+  claim succeeds == can_skip(old self)
+  claim if succeeds { has_skipped(self, old self) }
+  claim if fails Refusal(why) { why == :no_plan_running and not is_running_plan(old self) }
+  claim if fails LegRefusal(refused) { is_true_skip_refusal(old self, refused) }
+  claim if fails { self == old self }
+
+  // The harms: water jumps from one tank to another, or a plan that was let run is called too long.
+  claim ship.has_same_water(@ship(), (old self).ship())
+  claim if fails LegRefusal(refused) { refused.why is not :too_long(_) }
+
   :running(job) = @pumps else fail Refusal.no_plan_running
   if job.plan is none { fail Refusal.no_plan_running }
   next = job.at + 1
+  proof handover_moves_no_water(job.leg(), @at_rest, job.second, job.legs.get(next) else job.leg())
   if next == job.legs.size { return @stop() }
 
   here = job.leg().ship_stopped_at(@at_rest, job.second)
