@@ -163,6 +163,8 @@ proof fn limits_are_convex(
   claim is_safe_but_for_rounding(limits, middle)
 
   least = limits.min_gm.units * middle.displacement
+
+  // Each end has the least stiffness that she may, on both axes.
   prove a * least <= a * low.stiffness_across and b * least <= b * high.stiffness_across
   prove a * least <= a * low.stiffness_along and b * least <= b * high.stiffness_along
 
@@ -170,6 +172,8 @@ proof fn limits_are_convex(
   most = limits.max_slope * (middle.stiffness_across + rounding)
   most_low = limits.max_slope * low.stiffness_across
   most_high = limits.max_slope * high.stiffness_across
+
+  // The average of the ends' bounds is no more than the middle's.
   prove limits.max_slope * (a * low.stiffness_across + b * high.stiffness_across)
     <= limits.max_slope * ((a + b) * (middle.stiffness_across + rounding))
 

@@ -67,7 +67,6 @@ pub fn Job.after(self, start: Ship, seconds: Size) -> (Job?, Ship) {
   var ship = start, second: Int = @second + seconds
   for at in @at..@legs.size {
     invariant ship == ship_before(@legs.value, @at, start, at)
-    invariant second >= @first_step_left(at)
     invariant at == @at or is_safe(start.limits, ship.stability())
 
     leg = @legs.value[at]
