@@ -55,6 +55,15 @@ Each leg is judged as if it were typed the moment that the one before ended, and
 take a day. Those three readings are the worst at any of its steps. While it runs, `STATUS` ends
 like `pumps=running seconds_left=264 plan=free leg=2`.
 
+If she's free after one cycle, `SKIP` ends that leg and begins the next:
+
+    > SKIP
+    OK leg=3 seconds_left=80
+
+The water stays where it is, and the later legs still move the liters that they name. So they're
+checked again from there. If one of them would be refused, `SKIP` gives that refusal as `RUN` would,
+and the plan goes on. The officer can try again at another second, or `STOP`.
+
 ## Commands
 | Command | What it does |
 |-|-|
@@ -68,6 +77,7 @@ like `pumps=running seconds_left=264 plan=free leg=2`.
 | `FORGET name` | Removes a plan. Neither this nor changing it alters a run that has begun |
 | `RUN name` | Simulates the whole plan from the ship as she is, and starts it if every leg is accepted |
 | `CHECK name` | Gives the reply that `RUN` would, and starts nothing. It also takes a `TRANSFER` or a `ROCK` in place of the name |
+| `SKIP` | Ends a running plan's leg, and begins the next if all the later legs are accepted from there. In the last leg it ends the plan, and replies `OK pumps=stopped` |
 | `STOP` | Ends the order or the whole plan, and leaves the water where it is |
 | `SENSOR tank FAIL`, `SENSOR tank REPAIR` | Fails or repairs a level sensor. A running order or plan halts if the rest of it is no longer safe |
 | `RESET` | Puts the ship back as she was loaded, with every sensor working. The plans are kept |
@@ -82,8 +92,8 @@ draft less her dip. Neither may be below zero.
 
 A refusal is `ERR` and one of `stability`, `lean`, `freeboard`, `least-draft`, `not-enough-water`,
 `not-enough-room`, `too-long` (over 24 hours), `busy`, `no-pump`, `same-tank`, `no-such-tank`,
-`no-such-plan`, `no-such-leg`, `too-many-plans` or `usage`, with the numbers behind it. When `RUN` or
-`CHECK` refuses a leg, the reply ends with `leg=K`.
+`no-such-plan`, `no-such-leg`, `too-many-plans`, `no-plan-running` or `usage`, with the numbers
+behind it. When `RUN`, `CHECK` or `SKIP` refuses a leg, the reply ends with `leg=K`.
 
 ## The ship
 Copy ships/bothnia.json to describe another, with up to 64 tanks and 64 pumps. The hull and the
@@ -118,9 +128,10 @@ program's own figures for the ship's weight, moments and stiffness.
 - She always has exactly the liters that she was loaded with, and no tank is overfilled or overdrawn.
 - An order or a plan takes one step for each of the ship's seconds. Each step of an order moves some
   water, and no more than the pump's rate, and a wait moves none. Only `STOP`, `RESET` or a failed
-  sensor ends either early.
-- A finished transfer has moved just the liters that were asked for. Each cycle of rocking takes
-  them all to one side and then the other, and finished rocking has put them all back.
+  sensor ends either early, apart from `SKIP`, which ends one leg of a plan.
+- A transfer that runs to its end has moved just the liters that were asked for. Each cycle of
+  rocking takes them all to one side and then the other, and at its end rocking has put them all
+  back.
 
 **Commands**
 - An order is answered `OK` exactly when the pumps are at rest, it names two tanks that share a
@@ -138,7 +149,7 @@ program's own figures for the ship's weight, moments and stiffness.
   would be accepted from where the one before leaves her, and the legs take at most a day. The two
   give the same reply.
 - So a plan of orders is accepted exactly when they would be, typed one after another, and they take
-  at most a day. Run to its end, it leaves the water just where they would.
+  at most a day. Run to its end with nothing skipped, it leaves the water just where they would.
 - A plan's refusal is true, and names the first leg that would be refused. An unknown name is
   reported ahead of `busy`.
 - `CHECK` of a single order answers `OK` exactly when the order itself would.
@@ -146,6 +157,12 @@ program's own figures for the ship's weight, moments and stiffness.
   has begun. No other command changes the plans.
 - `PLAN` sets just the leg that it names, or else gives the first refusal that applies. `FORGET`
   removes just that plan. There are at most 16, each with its own name, and they stay in order.
+- `SKIP` answers `OK` exactly when a plan is running, and each later leg would be accepted if this
+  one ended where it has got to. The same run is then at the first step of its next leg, or has
+  stopped as for `STOP` if there's none.
+- `SKIP` moves no water. It answers `no-plan-running` exactly when none is. Any other refusal is
+  true, names the first leg that would be refused, and is never `too-long`. A refused `SKIP` changes
+  nothing.
 
 **Sensors**
 - A tank with a failed sensor loses as much stability as a partly full one. The failure itself never
@@ -163,7 +180,8 @@ clock. They end with the values that a reply is worded from, and whether it begi
   of gravity and sloshing loss that are shown. They're compared with worked examples, and with a
   separate model over random rehearsals. Those run on the sample ship and on random lopsided ones,
   about half of which are weaker fore and aft and some of which are deeply loaded, and compare every
-  field of `STATUS`, `STABILITY` and `TANKS` after each step. The rehearsals include plans.
+  field of `STATUS`, `STABILITY` and `TANKS` after each step. The rehearsals include plans and
+  skips.
 - A plan's `peak_lean`, `lowest_gm` and `lowest_freeboard`, which are compared with that model too.
 - The listing of a plan's legs, the count in `PLAN`'s reply, and what `CHECK` of a single order says
   after its `OK` or `ERR`.
@@ -173,7 +191,7 @@ clock. They end with the values that a reply is worded from, and whether it begi
 - The ship's clock, a connection's limits on silence and line length, which unknown commands close
   it, a full server, and officers acting at the same time.
 - The largest ship, on the built server with 100 officers. A day-long order is checked in about 30 ms,
-  and a day-long plan of 32 legs in about 50 ms.
+  and a day-long plan of 32 legs in about 50 ms. A `SKIP` in its first leg takes about 30 ms.
 
 ## What's checked at run time
 - The ranges of the numbers in the ship's file, as it's read.
