@@ -106,29 +106,36 @@ sides.
 
 ## What's proved
 These hold for every ship and every sequence of commands. "Within her limits" means all four, by the
-program's own figures for the ship's weight, moments and stiffness.
+program's own figures for the ship's weight and stability. A *step* is one second of an order or a
+wait.
+
+The proofs begin after a command or a ship's file has been parsed. They cover what the server does,
+and the reasons and readings that it works out. Writing those into a reply is only tested, and so are
+a reply's `alarm` and `seconds_left`. Whether a reply begins `OK` or `ERR` is proved for `TRANSFER`,
+`ROCK`, `CHECK`, `RUN` and `SKIP`.
 
 **Limits**
-- She's loaded as her file says, within her limits, and no two of her tanks have the same name.
-- A hull whose center of gravity is below the keel, or beyond her ends or sides, never loads, and is
-  never said to start past a limit. No other hull is said to have an impossible center of gravity.
+- A ship that loads is as her file says, is within her limits, and has no two tanks with the same
+  name. That a good file does load is only tested.
+- A hull whose center of gravity is below the keel, or beyond her ends or sides, never loads. That
+  flaw is reported ahead of a broken limit, and only for such a hull.
 - When she's within her limits, no corner of her deck is under water, and no corner of her bottom is
   out of it.
-- Whenever an order or a plan is running, waits included, she's within her limits. She still is when
-  it finishes or an officer stops it. A failed sensor can put her past one, but then nothing is left
-  running.
-- Both tanks of an order count as sloshing while it runs. So if she's within her stability and lean
-  limits at two steps, she's within them at every liter between, give or take two liter-millimeters
-  of rounding in her stiffness. Her freeboard and least draft are judged only at the steps.
-- The GM that's worked out for a reply is under the minimum exactly when she's past that limit.
-- The freeboard and least draft that are worked out for a reply are the exact figures, rounded down
-  to a millimeter. So each is negative, or `unstable`, exactly when she's past that limit.
+- She's within her limits at every step of an order or a plan, and when it finishes or an officer
+  stops it. A failed sensor can put her past one, but then nothing is left running.
+- Both tanks of an order count as sloshing while it runs.
+- She keeps her stability and lean limits between steps too, apart from a tiny rounding error.
+  Freeboard and least draft are judged only at the steps, so with a very fast pump her deck can go
+  under between two.
+- Her GM reading is under the minimum exactly when she's past that limit.
+- Her freeboard and least draft readings are the exact figures, rounded down to a millimeter. So each
+  is negative, or `unstable`, exactly when she's past that limit.
 
 **Water**
 - She always has exactly the liters that she was loaded with, and no tank is overfilled or overdrawn.
 - An order or a plan takes one step for each of the ship's seconds. Each step of an order moves some
-  water, and no more than the pump's rate, and a wait moves none. Only `STOP`, `RESET` or a failed
-  sensor ends either early, apart from `SKIP`, which ends one leg of a plan.
+  water, and no more than the pump's rate, and a wait moves none. Only `STOP`, `RESET`, `SKIP` or a
+  failed sensor cuts one short.
 - A transfer that runs to its end has moved just the liters that were asked for. Each cycle of
   rocking takes them all to one side and then the other, and at its end rocking has put them all
   back.
@@ -155,25 +162,23 @@ program's own figures for the ship's weight, moments and stiffness.
 - `CHECK` of a single order answers `OK` exactly when the order itself would.
 - `CHECK`, a refused `RUN`, and writing or forgetting a plan change neither the ship nor a run that
   has begun. No other command changes the plans.
-- `PLAN` sets just the leg that it names, or else gives the first refusal that applies. `FORGET`
-  removes just that plan. There are at most 16, each with its own name, and they stay in order.
-- `SKIP` answers `OK` exactly when a plan is running, and each later leg would be accepted if this
-  one ended where it has got to. The same run is then at the first step of its next leg, or has
-  stopped as for `STOP` if there's none.
-- `SKIP` moves no water. It answers `no-plan-running` exactly when none is. Any other refusal is
-  true, names the first leg that would be refused, and is never `too-long`. A refused `SKIP` changes
-  nothing.
+- `PLAN` sets just the leg that it names, or else changes nothing. It refuses a gap in the legs'
+  numbers, and a 17th plan. That it accepts every other good leg, and gives the right reason for a
+  bad one, is only tested.
+- `FORGET` removes just the plan that it names. Each plan has its own name, and they stay in order.
+- `SKIP` answers `OK` exactly when a plan is running, and every later leg would be accepted starting
+  from where the water is now. The next leg then begins, or the plan stops if there's none.
+- `SKIP` moves no water, and a refused one changes nothing. It answers `no-plan-running` exactly when
+  no plan is running. Any other refusal is true, names the first leg that would be refused, and is
+  never `too-long`.
 
 **Sensors**
 - A tank with a failed sensor loses as much stability as a partly full one. The failure itself never
-  makes her stiffer, and never turns any of the four limits from broken to kept.
+  raises her GM, and never turns any of the four limits from broken to kept.
 - `SENSOR` moves no water, and changes no other tank's sensor. It halts an order or a plan exactly
   when the rest of it, in any leg, is no longer safe, which a repair never causes. It gives the limit
   and the leg of the first unsafe step. A halt can raise her GM, since a full or empty tank stops
   sloshing when its pump does.
-
-The proofs begin with a command or a ship's file that has been parsed, and a time on the ship's
-clock. They end with the values that a reply is worded from, and whether it begins `OK` or `ERR`.
 
 ## What's only tested
 - The formulas themselves, turning the lean limit into a tangent, and the lean, trim, draft, center
