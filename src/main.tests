@@ -783,6 +783,51 @@ test "a web page can't send commands in the body of a request" with scenarios {
   })
 }
 
+const unknown_command = "ERR unknown-command try HELP"
+
+fn run_long_wait() {
+  write_plan("day", ["WAIT 600"])
+  expect ask("mate", "RUN day").starts_with("OK ")
+}
+
+fn expect_still_waiting() {
+  expect ask("mate", "STATUS").ends_with(" plan=day leg=1")
+  expect ask("mate", "PLANS") == "OK 1\nday legs=1"
+}
+
+// A new connection that sends this is told that it's unknown, and nothing more, and is closed.
+fn expect_turned_away(sent: [u8]) {
+  reply = write_bytes("stranger", sent, 1s)
+  expect reply.bytes() == "{unknown_command}\n"
+  expect reply.is_closed()
+}
+
+test "an HTTP request of any version is turned away, and its body isn't obeyed" with scenarios {
+  request_line = each(
+    concat(["STOP / HTTP/1.0"]),
+    concat(["STOP / HTTP/0.9"]),
+    concat(["reset * http/2.0"]),
+    concat(["CHECK /a b HTTP/1.1"]),
+    concat(["STOP /", [0xff], " HTTP/1.0"]),
+  )
+  with_server(() => {
+    run_long_wait()
+    expect_turned_away(concat([request_line, "\r\nContent-Length: 17\r\n\r\nRESET\nFORGET day\n"]))
+    expect_still_waiting()
+  })
+}
+
+test "an HTTP request keeps an officer's connection, and so does half of one" with scenarios {
+  with_server(() => {
+    run_long_wait()
+    expect ask("mate", "STOP / HTTP/1.0") == unknown_command
+    expect ask("master", "STOP /") == "ERR usage STOP"
+    expect ask("master", "STOP HTTP/1.0 /") == "ERR usage STOP"
+    expect ask("master", "PLNA") == unknown_command
+    expect_still_waiting()
+  })
+}
+
 test "a line may have 256 bytes, and one that isn't text is no command" with scenarios {
   with_server(() => {
     expect ask("mate", "STOP".pad_end(256)) == "OK"
