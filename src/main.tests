@@ -4,6 +4,7 @@ import json
 import tasks
 import server/scenarios { Checkpoint, checkpoint, close, send_sigterm, wait, write_bytes }
 import ./geometry { Point }
+import ./protocol { Verb }
 import ./samples { bothnia_file, bothnia_json, deep_file, light_file }
 
 const arguments: [Str; 4] = ["--listen", "127.0.0.1:8090", "--ship", "ship.json"]
@@ -813,6 +814,34 @@ test "an HTTP request of any version is turned away, and its body isn't obeyed" 
   with_server(() => {
     run_long_wait()
     expect_turned_away(concat([request_line, "\r\nContent-Length: 17\r\n\r\nRESET\nFORGET day\n"]))
+    expect_still_waiting()
+  })
+}
+
+// These are short, so that a line of them is never too long.
+type LineByte = u8 where it != '\n'
+type WordByte = u8 where not it.is_space()
+type AnyWords = List<LineByte> where it.size <= 100
+type AnyWord = List<WordByte> where it.size <= 20
+type Gap = space | tab | several
+
+table Gap.text(self) -> Str {
+  :space   => " "
+  :tab     => "\t"
+  :several => " \t\r "
+}
+
+test "a connection that begins with an HTTP request changes nothing" (
+  method: Verb,
+  target: AnyWords,
+  gap: Gap,
+  version: AnyWord,
+) with scenarios {
+  name = each("HTTP/", "http/", "hTtP/")
+  request_line = concat([method.name, " ", target, gap.text(), name, version])
+  with_server(() => {
+    run_long_wait()
+    expect_turned_away(concat([request_line, "\r\n\r\nSTATUS\nRESET\nFORGET day\n"]))
     expect_still_waiting()
   })
 }
