@@ -22,6 +22,7 @@
 8. `CHECK`, writing a plan and a refused `RUN` never change the ship.
 9. `SKIP` itself moves no water, and never changes a written plan.
 10. A `SKIP` that's answered `ERR` changes nothing: whatever was running goes on as it would have.
+11. A connection that begins with an HTTP request changes nothing, whatever it sends afterwards.
 
 ## Other rules
 - A step is one second of pumping. Step 0 is the moment that the pump starts, and is checked too.
@@ -76,7 +77,9 @@
   limit. Only the reply to `SENSOR` names the leg.
 - Commands and names may be typed in either case, and blank lines are ignored.
 - `ERR unknown-command` closes a connection that hasn't yet sent a known verb. A verb with the wrong
-  words after it counts as known, unless the line is an HTTP request, as `STOP / HTTP/1.1` is.
+  words after it counts as known, unless the line is an HTTP request.
+- A line is an HTTP request if its last word begins `HTTP/`, in either case, whatever comes before.
+  It's an unknown command.
 - The connection is closed after `ERR line-too-long` (over 256 bytes) or `ERR server-full`, and
   after 30 minutes of silence, or one minute in the middle of a line.
 - The server exits with 2 if the ship's file is flawed: a number is out of range, a name is

@@ -53,7 +53,7 @@ pub fn parse(line: [u8]) -> Command {
   words = text.words().list()
 
   // A web page can choose its request's method, and mustn't get in by choosing one of our verbs.
-  if words is [_, _, "http/1.1"] { fail BadLine.unknown_verb }
+  if words.last() is some(last) and last.starts_with("http/") { fail BadLine.unknown_verb }
   verb = Verb.from_name(words.first() else "") else fail BadLine.unknown_verb
   parse_arguments(verb, words[1..]) else fail BadLine.usage(verb)
 }
