@@ -857,6 +857,32 @@ test "an HTTP request keeps an officer's connection, and so does half of one" wi
   })
 }
 
+// The line is sent as a terminal that's set to Latin-1 would send it.
+fn latin_1(line: Str) -> List<u8> { "{line}\n".char_list().map(letter => u8(Int(letter))) }
+
+fn ask_in_latin_1(officer: Str, line: Str) -> Text {
+  write_bytes(officer, latin_1(line), 1s).bytes().utf8_lossy().trim_suffix("\n")
+}
+
+test "a name in Latin-1 gets its verb's usage, and keeps the connection" with scenarios {
+  with_server(() => {
+    expect ask_in_latin_1("mate", "SENSOR böw FAIL") == "ERR usage SENSOR tank FAIL|REPAIR"
+    expect ask_in_latin_1("mate", "PLAN kör 1 WAIT 1") == "ERR usage PLAN name [n leg]"
+    expect ask("mate", "PLNA") == unknown_command
+    expect ask("mate", "PLANS") == "OK 0"
+  })
+}
+
+test "a stray byte after STOP or inside it doesn't stop the pump" with scenarios {
+  misspelled = each("STÖP", "STOPÿ")
+  with_server(() => {
+    expect ask("mate", "TRANSFER bow stern 100000") == "OK pump=trimming seconds=50"
+    expect ask_in_latin_1("mate", "STOP ÿ") == "ERR usage STOP"
+    expect_turned_away(latin_1(misspelled))
+    expect ask("mate", "STATUS").contains(" pumps=running ")
+  })
+}
+
 test "a line may have 256 bytes, and one that isn't text is no command" with scenarios {
   with_server(() => {
     expect ask("mate", "STOP".pad_end(256)) == "OK"
