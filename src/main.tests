@@ -883,6 +883,27 @@ test "a stray byte after STOP or inside it doesn't stop the pump" with scenarios
   })
 }
 
+test "only its first word makes a line unknown, unless it's an HTTP request" (
+  verb: Verb,
+  stray: AnyWord,
+  gap: Gap,
+  rest: AnyWords,
+) with scenarios {
+  first = concat([verb.name, each([], stray)])
+  line = concat([first, gap.text(), rest])
+  is_verb = Verb.all.any(known => first.equals_no_case_ascii(known.name))
+  is_http = line.words().last() is some(last) and last.lower_ascii().starts_with("http/")
+  with_server(() => {
+    if is_verb and not is_http {
+      reply = write_bytes("mate", concat([line, "\n"]), 1s)
+      expect not reply.bytes().is_empty() and not reply.bytes().starts_with(unknown_command)
+      expect reply.is_closed() == (reply.bytes() == "OK bye\n")
+    } else {
+      expect_turned_away(concat([line, "\n"]))
+    }
+  })
+}
+
 test "a line may have 256 bytes, and one that isn't text is no command" with scenarios {
   with_server(() => {
     expect ask("mate", "STOP".pad_end(256)) == "OK"
