@@ -23,6 +23,8 @@
 9. `SKIP` itself moves no water, and never changes a written plan.
 10. A `SKIP` that's answered `ERR` changes nothing: whatever was running goes on as it would have.
 11. A connection that begins with an HTTP request changes nothing, whatever it sends afterwards.
+12. A line whose first word is a known verb, and which isn't an HTTP request, is never answered
+    `ERR unknown-command`.
 
 ## Other rules
 - A step is one second of pumping. Step 0 is the moment that the pump starts, and is checked too.
@@ -80,6 +82,8 @@
   words after it counts as known, unless the line is an HTTP request.
 - A line is an HTTP request if its last word begins `HTTP/`, in either case, whatever comes before.
   It's an unknown command.
+- A byte that isn't UTF-8 makes its word wrong. That's `ERR usage` after a known verb, and
+  `ERR unknown-command` in the first word.
 - The connection is closed after `ERR line-too-long` (over 256 bytes) or `ERR server-full`, and
   after 30 minutes of silence, or one minute in the middle of a line.
 - The server exits with 2 if the ship's file is flawed: a number is out of range, a name is

@@ -904,7 +904,7 @@ test "only its first word makes a line unknown, unless it's an HTTP request" (
   })
 }
 
-test "a line may have 256 bytes, and one that isn't text is no command" with scenarios {
+test "a line may have 256 bytes, and a stray byte alone is no command" with scenarios {
   with_server(() => {
     expect ask("mate", "STOP".pad_end(256)) == "OK"
     expect write_bytes("mate", [0xff, '\n'], 1s).bytes() == "ERR unknown-command try HELP\n"

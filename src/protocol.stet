@@ -49,7 +49,7 @@ pub table Verb | usage: Str                   | purpose: Str {
 
 // Upper and lower case are the same, in verbs and in names.
 pub fn parse(line: [u8]) -> Command {
-  text = (line.utf8() else fail BadLine.unknown_verb).lower_ascii()
+  text = line.utf8_lossy().lower_ascii()  // A byte that isn't UTF-8 spoils only its own word.
   words = text.words().list()
 
   // A web page can choose its request's method, and mustn't get in by choosing one of our verbs.
