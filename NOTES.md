@@ -1,11 +1,7 @@
 # Notes
 
 ## Open questions about the spec
-- **What should `SKIP` do if the later legs wouldn't be safe from where the water is?** The ticket
-  has the next leg begin at once, with nothing made up for. But `RUN` checked those legs from where
-  the whole leg would have left her, and from anywhere else they may take her past a limit, or
-  overdraw or overfill a tank. Rules 1, 2 and 7 forbid that, so such a `SKIP` is refused and the plan
-  goes on. The officer can try again at another second, or `STOP`. It could instead end the plan.
+None.
 
 ## Rules that must always hold
 1. The pumps never take the ship past her stability limit or her lean limit, not even for one step
@@ -70,9 +66,9 @@
 - In a plan's refusal, `second` counts from the leg's start, and `too-long` from the plan's start to
   that leg's end. Within a leg, `too-long` comes after the water and the room, and before the limits.
 - `CHECK TRANSFER` and `CHECK ROCK` end every refusal but `busy` with `leg=1`.
-- `SKIP` judges all the later legs as `RUN` would, from the ship as `STOP` would leave her. Its
-  refusal is worded as `RUN`'s is, and `leg` is the leg's number in the run. A later leg counts even
-  if the officer means to skip that one too.
+- `SKIP` judges all the later legs as `RUN` would, from the ship as `STOP` would leave her. If one
+  would be refused, so is the `SKIP`, and the plan goes on, even if the officer means to skip that
+  leg too. The refusal is worded as `RUN`'s is, and `leg` is the leg's number in the run.
 - Where two legs meet, `SKIP` skips the new one. In the last leg, even of a plan that has only one,
   it's never refused.
 - A failed sensor halts a plan, even in a wait, if any step that's left of any leg would break a
