@@ -5,7 +5,7 @@ import tasks
 import server/scenarios { Checkpoint, checkpoint, close, send_sigterm, wait, write_bytes }
 import ./geometry { Point }
 import ./protocol { Verb }
-import ./samples { bothnia_file, bothnia_json, deep_file, light_file }
+import ./samples { bothnia_file, bothnia_json, deep_file, leaning_file, light_file, round_file }
 
 const arguments: [Str; 4] = ["--listen", "127.0.0.1:8090", "--ship", "ship.json"]
 
@@ -228,6 +228,50 @@ test "an order that would lift her bottom out of the water is refused or halted"
     expect ask("instructor", "SENSOR bottom-aft FAIL") == "OK pumps=halted limit=least-draft"
     expect ask("mate", "STATUS").ends_with(" alarm=least-draft pumps=halted limit=least-draft")
   })
+}
+
+test "an order may take her deck exactly to the water" with scenarios {
+  with_ship(round_file(5.45), () => {
+    expect ask("mate", "CHECK TRANSFER port starboard 120000")
+      == "OK legs=1 seconds=60 peak_lean=2.58 lowest_gm=4.266 lowest_freeboard=0.000"
+    expect ask("mate", "TRANSFER port starboard 120000") == "OK pump=heeling seconds=60"
+    wait(60s)
+    expect ask("mate", "STATUS")
+      == "OK lean=2.58 trim=0.000 draft=5.000 gm=4.266 alarm=none pumps=done"
+    expect ask("mate", "STABILITY").ends_with(" freeboard=0.000 least_draft=4.550")
+
+    expect ask("mate", "RESET") == "OK"
+    expect ask("mate", "TRANSFER port starboard 120001")
+      == "ERR freeboard second=61 freeboard=-0.001"
+    expect ask("mate", "ROCK port starboard 120000 1") == "OK pump=heeling seconds=240"
+  })
+}
+
+test "a millimeter of freeboard reads as one" with scenarios {
+  with_ship(round_file(5.451), () => {
+    expect ask("mate", "TRANSFER port starboard 120000") == "OK pump=heeling seconds=60"
+    wait(60s)
+    expect ask("mate", "STABILITY").ends_with(" freeboard=0.001 least_draft=4.550")
+  })
+}
+
+test "a deck that would go a millimeter under is refused for one" with scenarios {
+  with_ship(round_file(5.449), () => {
+    expect ask("mate", "TRANSFER port starboard 120000")
+      == "ERR freeboard second=60 freeboard=-0.001"
+  })
+}
+
+test "a ship may be loaded with the edge of her deck exactly at the water" with scenarios {
+  with_ship(leaning_file(5.6), () => {
+    expect ask("mate", "STATUS")
+      == "OK lean=3.44 trim=0.000 draft=5.000 gm=1.666 alarm=none pumps=idle"
+    expect ask("mate", "STABILITY").ends_with(" freeboard=0.000 least_draft=4.400")
+  })
+}
+
+test "a ship that's loaded with it a millimeter under stops the server" with scenarios {
+  expect_rejected(leaning_file(5.599), "starts past her freeboard limit")
 }
 
 // The order is safe only with the sensor working, so it's either refused or halted.

@@ -1,7 +1,10 @@
-// The sample ship, for every module's tests.
+// The sample ship and a few others, for every module's tests.
 import json
+import ./geometry { Block, Extent, Point }
+import ./hull { Hull }
+import ./pump { Pump }
 import ./ship { Ship }
-import ./ship_file { ShipFile }
+import ./ship_file { LimitsEntry, ShipFile, TankEntry }
 
 pub const bothnia_json: [u8] = embed "../ships/bothnia.json"
 
@@ -26,5 +29,44 @@ pub fn deep_file() -> ShipFile {
   file.hull.size.height_m = 9.5
   file.hull.weight_kg = 14_500_000
   file.hull.center_of_gravity.up_m = 7.5
+  file
+}
+
+// With a height of 5.45 m, 120,000 liters to either side take her deck exactly to the water.
+pub fn round_file(height: Extent) -> ShipFile {
+  size = Block { length_m: 30, width_m: 4, height_m: 4 }
+  ShipFile {
+    hull: Hull {
+      size: Block { length_m: 100, width_m: 20, height_m: height },
+      weight_kg: 9_520_000,
+      center_of_gravity: Point { forward_m: 0, starboard_m: 0, up_m: 5 },
+      water_kg_per_m3: 1_000,
+    },
+    limits: LimitsEntry { min_gm_m: 0.5, max_lean_deg: 10 },
+    tanks: [
+      TankEntry {
+        name: "port",
+        size,
+        floor_center: Point { forward_m: 0, starboard_m: -8, up_m: 1 },
+        liters: 240_000,
+      },
+      TankEntry {
+        name: "starboard",
+        size,
+        floor_center: Point { forward_m: 0, starboard_m: 8, up_m: 1 },
+        liters: 240_000,
+      },
+    ],
+    pumps: [Pump { name: "heeling", liters_per_second: 2_000, tanks: ["port", "starboard"] }],
+  }
+}
+
+// That hull with no ballast. With a height of 5.6 m, she lies with her deck exactly at the water.
+pub fn leaning_file(height: Extent) -> ShipFile {
+  var file = round_file(height)
+  file.tanks = []
+  file.pumps = []
+  file.hull.weight_kg = 10_000_000
+  file.hull.center_of_gravity = Point { forward_m: 0, starboard_m: 0.1, up_m: 7.5 }
   file
 }
