@@ -2,13 +2,13 @@
 // stability and lean limits aren't broken between two steps. Both tanks slosh throughout, so the
 // heeling moment changes evenly, and the stiffness is least at one end or the other. Her freeboard
 // and least draft are judged only at the steps.
-import ./geometry { Block, Liters }
+import ./geometry { Block, Density, Liters }
 import ./ship { Route, Ship, can_shift }
 import ./stability { Limits, Stability, is_stable, is_upright, slope_scale }
 import ./tank { Tank }
 
-// Each of the two tanks' moments is rounded down to a whole liter-millimeter. On the sample ship,
-// this much stiffness is a five-millionth of a millimeter of GM.
+// Each of the two tanks' moments is rounded down to a whole gram-millimeter. On the sample ship,
+// this much stiffness is a five-billionth of a millimeter of GM.
 const rounding = 2
 
 pub spec fn is_stable_and_upright(limits: Limits, state: Stability) -> Bool {
@@ -37,8 +37,15 @@ pub proof fn is_safe_between(ship: Ship, route: Route, low: Int, shift: Int, hig
 
   from = ship.tanks[route.from]
   to = ship.tanks[route.to]
-  water_moment_is_convex(from.size, from.liters - high, from.liters - shift, from.liters - low)
-  water_moment_is_convex(to.size, to.liters + low, to.liters + shift, to.liters + high)
+  density = ship.density()
+  water_moment_is_convex(
+    from.size,
+    density,
+    from.liters - high,
+    from.liters - shift,
+    from.liters - low,
+  )
+  water_moment_is_convex(to.size, density, to.liters + low, to.liters + shift, to.liters + high)
   effect_of_pumping(ship, route, low, shift)
   effect_of_pumping(ship, route, high, shift)
   limits_are_convex(
@@ -57,7 +64,8 @@ spec fn water_moments(ship: Ship, route: Route, shift: Int) -> Int {
 
   from = ship.tanks[route.from]
   to = ship.tanks[route.to]
-  from.size.water_moment(from.liters - shift) + to.size.water_moment(to.liters + shift)
+  from.size.water_moment(from.liters - shift, ship.density())
+    + to.size.water_moment(to.liters + shift, ship.density())
 }
 
 // Her stiffness changes only by the water that's lifted, and never by more or less sloshing.
@@ -68,8 +76,9 @@ proof fn effect_of_pumping(ship: Ship, route: Route, first: Int, second: Int) {
   spec to = ship.tanks[route.to].floor_center
   spec before = pumped(ship, route, first)
   spec after = pumped(ship, route, second)
-  spec heeled = (second - first) * (to.starboard_m.units - from.starboard_m.units)
-  spec lifted = (second - first) * (to.up_m.units - from.up_m.units)
+  spec heeled =
+    (second - first) * (ship.density() * (to.starboard_m.units - from.starboard_m.units))
+  spec lifted = (second - first) * (ship.density() * (to.up_m.units - from.up_m.units))
     + (water_moments(ship, route, second) - water_moments(ship, route, first))
   claim after.displacement == before.displacement
   claim after.weight.starboard == before.weight.starboard + heeled
@@ -78,8 +87,8 @@ proof fn effect_of_pumping(ship: Ship, route: Route, first: Int, second: Int) {
 
   only_two_tanks_change(ship, route, first)
   only_two_tanks_change(ship, route, second)
-  effect_on_tank(ship.tanks[route.from], -first, -second)
-  effect_on_tank(ship.tanks[route.to], first, second)
+  effect_on_tank(ship.tanks[route.from], ship.density(), -first, -second)
+  effect_on_tank(ship.tanks[route.to], ship.density(), first, second)
 }
 
 proof fn only_two_tanks_change(ship: Ship, route: Route, shift: Int) {
@@ -87,54 +96,71 @@ proof fn only_two_tanks_change(ship: Ship, route: Route, shift: Int) {
 
   spec from = ship.tanks[route.from]
   spec to = ship.tanks[route.to]
+  spec density = ship.density()
   claim ship.shifted(route, shift, :running).ballast_moments()
     == ship.ballast_moments()
-      .minus(from.moments().plus(to.moments()))
-      .plus(from.after_gaining(-shift, :running).moments())
-      .plus(to.after_gaining(shift, :running).moments())
+      .minus(from.moments(density).plus(to.moments(density)))
+      .plus(from.after_gaining(-shift, :running).moments(density))
+      .plus(to.after_gaining(shift, :running).moments(density))
 }
 
-proof fn effect_on_tank(tank: Tank, first: Int, second: Int) {
+proof fn effect_on_tank(tank: Tank, density: Density, first: Int, second: Int) {
   require tank.can_gain(first), tank.can_gain(second)
 
-  spec before = tank.after_gaining(first, :running).moments()
-  spec after = tank.after_gaining(second, :running).moments()
+  spec before = tank.after_gaining(first, :running).moments(density)
+  spec after = tank.after_gaining(second, :running).moments(density)
   claim after.slosh_across == before.slosh_across and after.slosh_along == before.slosh_along
-  claim after.starboard - before.starboard == (second - first) * tank.floor_center.starboard_m.units
+  spec water_before = tank.size.water_moment(tank.liters + first, density)
+  spec water_after = tank.size.water_moment(tank.liters + second, density)
+  claim after.starboard - before.starboard
+    == (second - first) * (density * tank.floor_center.starboard_m.units)
   claim after.up - before.up
-    == (second - first) * tank.floor_center.up_m.units
-      + (tank.size.water_moment(tank.liters + second) - tank.size.water_moment(tank.liters + first))
+    == (second - first) * (density * tank.floor_center.up_m.units) + (water_after - water_before)
 
-  height = tank.floor_center.up_m.units
-  prove before.up == (tank.liters + first) * height + tank.size.water_moment(tank.liters + first)
-  prove after.up == (tank.liters + second) * height + tank.size.water_moment(tank.liters + second)
+  moment_up(tank.after_gaining(first, :running), density)
+  moment_up(tank.after_gaining(second, :running), density)
+  per_liter = density * tank.floor_center.up_m.units
+  prove before.up == (tank.liters + first) * per_liter + water_before
+  prove after.up == (tank.liters + second) * per_liter + water_after
 }
 
-proof fn water_moment_is_convex(size: Block, low: Liters, middle: Liters, high: Liters) {
+proof fn moment_up(tank: Tank, density: Density) {
+  claim tank.moments(density).up
+    == tank.liters * (density * tank.floor_center.up_m.units)
+      + tank.size.water_moment(tank.liters, density)
+}
+
+proof fn water_moment_is_convex(
+  size: Block,
+  density: Density,
+  low: Liters,
+  middle: Liters,
+  high: Liters,
+) {
   require low < middle < high
-  claim (high - low) * (size.water_moment(middle) - 1)
-    <= (high - middle) * size.water_moment(low) + (middle - low) * size.water_moment(high)
+  claim (high - low) * (size.water_moment(middle, density) - 1)
+    <= (high - middle) * size.water_moment(low, density)
+      + (middle - low) * size.water_moment(high, density)
 
-  squares_are_convex(2 * size.length_m.units * size.width_m.units, low, middle, high)
+  scale = density * geometry.cubic_mm_per_liter
+  squares_are_convex(scale, 2 * size.length_m.units * size.width_m.units, low, middle, high)
 }
 
-spec fn square_over(liters: Int, divisor: Int) -> Int {
+spec fn square_over(liters: Int, scale: Int, divisor: Int) -> Int {
   require divisor > 0
 
-  liters * liters * geometry.cubic_mm_per_liter / divisor
+  liters * liters * scale / divisor
 }
 
-proof fn squares_are_convex(divisor: Int, low: Int, middle: Int, high: Int) {
-  require divisor > 0, 0 <= low < middle < high
+proof fn squares_are_convex(scale: Int, divisor: Int, low: Int, middle: Int, high: Int) {
+  require scale > 0, divisor > 0, 0 <= low < middle < high
 
   spec a = high - middle
   spec b = middle - low
-  spec at_low = square_over(low, divisor)
-  spec at_middle = square_over(middle, divisor)
-  spec at_high = square_over(high, divisor)
+  spec at_low = square_over(low, scale, divisor)
+  spec at_middle = square_over(middle, scale, divisor)
+  spec at_high = square_over(high, scale, divisor)
   claim (a + b) * (at_middle - 1) <= a * at_low + b * at_high
-
-  scale = geometry.cubic_mm_per_liter
 
   // Before rounding, a chord lies above the parabola by this much.
   prove a * low * low + b * high * high - (a + b) * middle * middle == a * b * (a + b)

@@ -14,7 +14,7 @@ fn number(reply: Str, key: Str) -> F64 {
   field(reply, key).to_float() else panic("{key} isn't a number in {reply}")
 }
 
-// The program counts moments in whole liter-millimeters, and the model in floats.
+// The program counts moments in whole gram-millimeters, and the model in floats.
 const noise = 0.000_001
 
 fn expect_nearest_millimeter(reply: Str, key: Str, exact: F64) {
@@ -36,11 +36,11 @@ fn expect_lean(reply: Str, figures: Figures) {
   }
 }
 
-// The program's GM is within 7 liter-millimeters of the model's, which on the lightest ship here is
-// 20 nanometers. Her dip is divided by her GM, so the less she has, the more that counts.
+// The program's GM is within 14 gram-millimeters of the model's, which on the lightest ship here is
+// 0.05 nanometers. Her dip is divided by her GM, so the less she has, the more that counts.
 fn expect_clearance(reply: Str, key: Str, exact: F64, figures: Figures) {
   if figures.is_steady {
-    slack = noise + figures.dip * 0.000_000_02 / figures.gm()
+    slack = noise + figures.dip * 0.000_000_000_05 / figures.gm()
     expect -slack <= exact - number(reply, key) <= 0.001 + slack
   } else {
     expect field(reply, key) == "unstable"

@@ -43,9 +43,9 @@ fn Extremes.include_leg(edit self, leg: Leg, start: Ship) {
 
   :order(order) = leg else return @include(start.stability())
   displacement = start.displacement()
-  ballast = start.ballast_moments()
+  others = safety.moments_of_other_tanks(start, order.route)
   for second in 0..=order.seconds() {
-    shifted = safety.moments_while_pumping(start, ballast, order.route, order.shift_at(second))
+    shifted = safety.moments_while_pumping(start, others, order.route, order.shift_at(second))
     @include(Stability.of(start.hull, displacement, shifted))
   }
 }

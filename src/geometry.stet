@@ -12,11 +12,16 @@ pub type Offset = Meters where -500 <= it <= 500
 // The upper bound is the volume of the largest block.
 pub type Liters = Int where 0 <= it <= 125_000_000_000
 
-// A weight in liters of water. The upper bound is more than the heaviest hull with every tank full.
-pub type Weight = Int where 0 <= it <= 10_000_000_000_000
-pub type Displacement = Weight where it > 0
+// Kilograms in a cubic meter of water, which is also grams in a liter.
+pub type Density = Int where 900 <= it <= 1_300
+
+// The upper bound is more than the heaviest hull with every tank full.
+pub type Grams = Int where 0 <= it <= 11_000_000_000_000_000
+pub type Displacement = Grams where it >= 1_000_000  // the lightest hull
 
 pub const cubic_mm_per_liter = 1_000_000
+
+pub type Rounding = floor | ceiling
 
 // A place on the ship, measured from the keel amidships.
 pub data Point { forward_m: Offset, starboard_m: Offset, up_m: Offset }
@@ -33,27 +38,35 @@ pub fn Block.capacity(self) -> Liters {
   @length_m.units * @width_m.units * @height_m.units / cubic_mm_per_liter
 }
 
-// The moment about the floor of some water in the block: its liters times half its depth.
-pub fn Block.water_moment(self, liters: Weight) -> i128 {
-  i128(liters) * liters * cubic_mm_per_liter / (2 * @length_m.units * @width_m.units)
+// The moment about the floor of some water in the block: its weight times half its depth, rounded
+// down.
+pub fn Block.water_moment(self, liters: Liters, density: Density) -> i128 {
+  i128(liters) * liters * (density * cubic_mm_per_liter) / (2 * @length_m.units * @width_m.units)
 }
 
-// The moment of inertia of a water surface in the block, when it tilts from side to side. This is
-// what steadies a floating hull, and what a sloshing tank takes away.
-pub fn Block.surface_across(self) -> i128 { surface_inertia(@length_m, @width_m) }
+// The moment of inertia of a water surface in the block, when it tilts from side to side, times the
+// water's density. This is what steadies a floating hull, and what a sloshing tank takes away.
+pub fn Block.surface_across(self, density: Density, rounding: Rounding) -> i128 {
+  surface_inertia(@length_m, @width_m, density, rounding)
+}
 
 // The same, when it tilts fore and aft.
-pub fn Block.surface_along(self) -> i128 { surface_inertia(@width_m, @length_m) }
+pub fn Block.surface_along(self, density: Density, rounding: Rounding) -> i128 {
+  surface_inertia(@width_m, @length_m, density, rounding)
+}
 
-fn surface_inertia(axis: Extent, span: Extent) -> i128 {
-  i128(axis.units) * span.units * span.units * span.units / (12 * cubic_mm_per_liter)
+fn surface_inertia(axis: Extent, span: Extent, density: Density, rounding: Rounding) -> i128 {
+  // This runs many times in each step of an order, where div_round is much slower.
+  exact = i128(axis.units) * span.units * span.units * span.units * density
+  divisor = 12 * cubic_mm_per_liter
+  (if rounding is :ceiling { exact + divisor - 1 } else { exact }) / divisor
 }
 
 // The moments of a weight whose center is at this point.
-pub fn Point.moments(self, liters: Weight) -> Moments {
+pub fn Point.moments(self, grams: Grams) -> Moments {
   Moments {
-    forward: i128(liters) * @forward_m.units,
-    starboard: i128(liters) * @starboard_m.units,
-    up: i128(liters) * @up_m.units,
+    forward: i128(grams) * @forward_m.units,
+    starboard: i128(grams) * @starboard_m.units,
+    up: i128(grams) * @up_m.units,
   }
 }

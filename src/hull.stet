@@ -2,11 +2,10 @@
 must not panic
 
 import json { Json }
-import ./geometry { Block, Displacement, Point }
+import ./geometry { Block, Density, Displacement, Point, cubic_mm_per_liter }
 import ./moments { Moments, are_within }
 
 pub type Kilograms = Int where 1_000 <= it <= 100_000_000_000
-pub type Density = Int where 900 <= it <= 1_300
 
 pub data Hull {
   size: Block,
@@ -17,11 +16,17 @@ pub data Hull {
 
 pub Hull is Json
 
-// The liters of water that weigh as much as the empty ship.
-pub fn Hull.weight_in_liters(self) -> Displacement { @weight_kg * 1_000 / @water_kg_per_m3 }
+pub fn Hull.grams(self) -> Displacement { @weight_kg * 1_000 }
 
 pub fn Hull.moments(self) -> Moments {
   claim are_within(result, moments.max_for_one_mass)
 
-  @center_of_gravity.moments(@weight_in_liters())
+  @center_of_gravity.moments(@grams())
+}
+
+// The moment about the keel of the water that she displaces: its weight times half her draft,
+// rounded up.
+pub fn Hull.buoyancy_moment(self, displacement: Displacement) -> i128 {
+  divisor = 2 * @size.area() * @water_kg_per_m3
+  (i128(displacement) * displacement * cubic_mm_per_liter + divisor - 1) / divisor
 }

@@ -1,9 +1,9 @@
-// What a mass adds to the ship's balance. Every weight is counted in liters of the water that she
-// floats in, so a moment is in liter-millimeters, and moments add up exactly.
+// What a mass adds to the ship's balance. A moment is a whole number of gram-millimeters, so
+// moments add up exactly.
 must not panic
 
 // These bounds are far above any real ship's. They show that the arithmetic can't overflow.
-pub const max_for_one_mass: i128 = 1_000_000_000_000_000_000_000_000
+pub const max_for_one_mass: i128 = 10_000_000_000_000_000_000_000_000_000
 pub const max_total: i128 = 100 * max_for_one_mass
 
 pub type Torque = i128 where -2 * max_total <= it <= 2 * max_total

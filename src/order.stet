@@ -100,10 +100,11 @@ pub proof fn misfit_is_real(order: Order, ship: Ship) {
 }
 
 pub spec fn both_slosh(ship: Ship, route: Route) -> Bool {
-  route.from < ship.tanks.size
-    and route.to < ship.tanks.size
-    and has_free_surface(ship.tanks[route.from].size, ship.tanks[route.from].moments())
-    and has_free_surface(ship.tanks[route.to].size, ship.tanks[route.to].moments())
+  (from, to, density) = (route.from, route.to, ship.density())
+  from < ship.tanks.size
+    and to < ship.tanks.size
+    and has_free_surface(ship.tanks[from].size, density, ship.tanks[from].moments(density))
+    and has_free_surface(ship.tanks[to].size, density, ship.tanks[to].moments(density))
 }
 
 // The ship at one step of the order, with the pump running. Step 0 is the moment that it starts.

@@ -101,7 +101,7 @@ fn random_tank(edit rng: Rng, hull: Block, place: Place) -> TankEntry {
 // Moves the hull's weight until she's nearly level and has little GM, and sets her limits close by.
 fn balance(edit rng: Rng, edit file: ShipFile) {
   loose = Model(file).figures()
-  hull_liters = file.hull.weight_in_liters()
+  hull_liters = file.hull.weight_kg * 1_000 / file.hull.water_kg_per_m3
   leverage = F64(hull_liters + file.tanks.sum(tank => tank.liters)) / F64(hull_liters)
   gm = [0.05, 0.3, 1.5][rng.below(3)]
   file.hull.center_of_gravity = Point {

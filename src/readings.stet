@@ -8,7 +8,7 @@ import ./stability {
 
 // A moment divided by the displacement is a distance, such as that of the center of gravity.
 pub fn arm(state: Stability, moment: i128) -> Meters {
-  nearest_millimeter(F64(moment) / F64(state.displacement))
+  nearest_millimeter(moment, i128(state.displacement))
 }
 
 pub fn gm(state: Stability) -> Meters {
@@ -20,7 +20,7 @@ pub fn gm(state: Stability) -> Meters {
 
 // Positive to starboard. A ship with no stability has no steady lean.
 pub fn lean(state: Stability) -> Degrees? {
-  if state.stiffness() <= 0 { return none }
+  if not state.rights_herself() { return none }
 
   slope = (state.weight.starboard.abs() * slope_scale).div_round(state.stiffness_across, :up)
     else panic("the stiffness is positive")
@@ -34,15 +34,11 @@ pub fn lean(state: Stability) -> Degrees? {
 pub fn trim(state: Stability) -> Meters? {
   if not state.is_steady() { return none }
 
-  slope = F64(state.weight.forward) / F64(state.stiffness_along)
-  nearest_millimeter(slope * F64(state.hull.length_m.units))
+  nearest_millimeter(state.weight.forward * state.hull.length_m.units, state.stiffness_along)
 }
 
 // The draft amidships.
-pub fn draft(state: Stability) -> Meters {
-  area = state.hull.area()
-  nearest_millimeter(F64(state.displacement) * F64(geometry.cubic_mm_per_liter) / F64(area))
-}
+pub fn draft(state: Stability) -> Meters { nearest_millimeter(state.draft(), state.parts_per_mm()) }
 
 // These two are in millimeters. With next to no stability, she can dip by more than Meters holds.
 pub fn freeboard(state: Stability) -> i128? {
@@ -50,7 +46,7 @@ pub fn freeboard(state: Stability) -> i128? {
     (result is some(shown) and shown >= millimeters) == has_freeboard(state, millimeters)
   }
 
-  (try state.clearances()).freeboard.floor_div(i128(state.hull.area()))
+  (try state.clearances()).freeboard.floor_div(state.parts_per_mm())
 }
 
 pub fn least_draft(state: Stability) -> i128? {
@@ -58,9 +54,10 @@ pub fn least_draft(state: Stability) -> i128? {
     (result is some(shown) and shown >= millimeters) == has_least_draft(state, millimeters)
   }
 
-  (try state.clearances()).least_draft.floor_div(i128(state.hull.area()))
+  (try state.clearances()).least_draft.floor_div(state.parts_per_mm())
 }
 
-fn nearest_millimeter(millimeters: F64) -> Meters {
-  Meters.units(millimeters.round().to_int() else panic("a distance on a ship fits in an Int"))
+fn nearest_millimeter(numerator: i128, denominator: i128) -> Meters {
+  millimeters = numerator.div_round(denominator, :half_up) else panic("it's over a positive number")
+  Meters.units(Int(millimeters))
 }

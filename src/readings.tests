@@ -105,7 +105,7 @@ test "one liter out of place makes both wide tanks slosh" {
 
 test "a ship with no stability has no lean or trim" {
   var state = bothnia().stability()
-  stiffness = each(0, -1)
+  stiffness = each(stability.max_rounding, 1, 0, -1)
   if each(true, false) {
     state.stiffness_across = stiffness
   } else {
@@ -143,14 +143,15 @@ test "the largest ship has a freeboard, even with next to no stability" {
   }
 
   // She draws 400 m, and has a third of a millimeter of GM.
-  expect replies.balance(ship).ends_with(" freeboard=-187499900.002 least_draft=-187499600.002")
+  expect replies.balance(ship).ends_with(" freeboard=-187499900.000 least_draft=-187499600.000")
   ship.hull.center_of_gravity.up_m = 252.084
   expect replies.balance(ship).ends_with(" freeboard=unstable least_draft=unstable")
 
   var state = ship.stability()
-  state.stiffness_across = 1
-  state.stiffness_along = 1
-  expect freeboard(state) == 100_000 - 250_000 * state.weight.starboard
+  least = i128(stability.max_rounding + 1)
+  state.stiffness_across = least
+  state.stiffness_along = least
+  expect freeboard(state) == 100_000 + (-250_000 * state.weight.starboard).floor_div(least)
 }
 
 test "a reading is past its limit exactly when the ship is" {
@@ -166,7 +167,7 @@ test "a reading is past its limit exactly when the ship is" {
   }
 
   state.weight.starboard = 0
-  state.stiffness_across = 500 * 10_560_000
+  state.stiffness_across = 500 * 10_560_000 * 1_005
   expect gm(state) == 0.5 and limits.broken_by(state) is none
   state.stiffness_across -= 1
   expect gm(state) == 0.499 and limits.broken_by(state) == :stability
@@ -198,7 +199,7 @@ test "a trim of more than her length is past her freeboard limit, however high h
   limits = bothnia().limits
   var state = bothnia().stability()
   state.hull.height_m = 500
-  state.displacement = 440_000_000  // She draws 250 m.
+  state.displacement = 440_000_000 * 1_005  // She draws 250 m.
   state.stiffness_across = state.stiffness_along
   state.weight.forward = state.stiffness_along
   expect limits.broken_by(state) is none

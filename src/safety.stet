@@ -30,11 +30,11 @@ pub fn first_breach(order: Order, start: Ship, from_second: Size = 0) -> Breach?
   }
 
   displacement = start.displacement()
-  ballast = start.ballast_moments()
+  others = moments_of_other_tanks(start, order.route)
   for second in from_second..order.seconds() + 1 {
     invariant every earlier in from_second..second { is_safe_at(order, start, earlier) }
 
-    shifted = moments_while_pumping(start, ballast, order.route, order.shift_at(second))
+    shifted = moments_while_pumping(start, others, order.route, order.shift_at(second))
     state = Stability.of(start.hull, displacement, shifted)
     if start.limits.broken_by(state) is some(limit) { return Breach { limit, second, state } }
   }
@@ -43,13 +43,19 @@ pub fn first_breach(order: Order, start: Ship, from_second: Size = 0) -> Breach?
 }
 
 // Only two tanks change, so a step needn't copy the ship or add up the others again.
-pub fn moments_while_pumping(start: Ship, ballast: Moments, route: Route, shift: Int) -> Moments {
-  proved require can_shift(start, route, shift), ballast == start.ballast_moments()
+pub fn moments_of_other_tanks(start: Ship, route: Route) -> Moments {
+  proved require route.from < start.tanks.size, route.to < start.tanks.size
+
+  from = start.tanks[route.from].moments(start.density())
+  to = start.tanks[route.to].moments(start.density())
+  start.ballast_moments().minus(from.plus(to))
+}
+
+pub fn moments_while_pumping(start: Ship, others: Moments, route: Route, shift: Int) -> Moments {
+  proved require can_shift(start, route, shift), others == moments_of_other_tanks(start, route)
   claim result == start.shifted(route, shift, :running).ballast_moments()
 
-  from = start.tanks[route.from]
-  to = start.tanks[route.to]
-  ballast.minus(from.moments().plus(to.moments()))
-    .plus(from.after_gaining(-shift, :running).moments())
-    .plus(to.after_gaining(shift, :running).moments())
+  from = start.tanks[route.from].after_gaining(-shift, :running)
+  to = start.tanks[route.to].after_gaining(shift, :running)
+  others.plus(from.moments(start.density())).plus(to.moments(start.density()))
 }

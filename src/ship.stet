@@ -1,7 +1,7 @@
 // The hull, tanks and pumps at one instant.
 must only panic explicitly
 
-import ./geometry { Displacement }
+import ./geometry { Density, Displacement }
 import ./hull { Hull }
 import ./moments { Moments, are_within, is_calmer }
 import ./pump { Pump }
@@ -22,27 +22,30 @@ pub data Route { from: Size, to: Size } where from != to
 
 pub fn Ship.ballast_liters(self) -> Int { @tanks.sum(tank => tank.liters) }
 
-// The liters of water that the ship displaces.
-pub fn Ship.displacement(self) -> Displacement { @hull.weight_in_liters() + @ballast_liters() }
+pub fn Ship.density(self) -> Density { @hull.water_kg_per_m3 }
 
-pub spec fn add_up_to(tanks: [Tank], total: Moments) -> Bool {
-  total.forward == tanks.sum(tank => tank.moments().forward)
-    and total.starboard == tanks.sum(tank => tank.moments().starboard)
-    and total.up == tanks.sum(tank => tank.moments().up)
-    and total.slosh_across == tanks.sum(tank => tank.moments().slosh_across)
-    and total.slosh_along == tanks.sum(tank => tank.moments().slosh_along)
+// The weight of the water that the ship displaces, which is her own.
+pub fn Ship.displacement(self) -> Displacement { @hull.grams() + @ballast_liters() * @density() }
+
+pub spec fn add_up_to(tanks: [Tank], density: Density, total: Moments) -> Bool {
+  total.forward == tanks.sum(tank => tank.moments(density).forward)
+    and total.starboard == tanks.sum(tank => tank.moments(density).starboard)
+    and total.up == tanks.sum(tank => tank.moments(density).up)
+    and total.slosh_across == tanks.sum(tank => tank.moments(density).slosh_across)
+    and total.slosh_along == tanks.sum(tank => tank.moments(density).slosh_along)
 }
 
 pub fn Ship.ballast_moments(self) -> Moments {
-  claim add_up_to(@tanks, result)
+  claim add_up_to(@tanks, @density(), result)
   claim are_within(result, max_tanks * moments.max_for_one_mass)
   claim never panics
 
   var total = Moments { forward: 0, starboard: 0, up: 0 }
   for at, tank in @tanks {
-    invariant add_up_to(@tanks[..at], total), are_within(total, at * moments.max_for_one_mass)
+    invariant add_up_to(@tanks[..at], @density(), total)
+    invariant are_within(total, at * moments.max_for_one_mass)
 
-    total = total.plus(tank.moments())
+    total = total.plus(tank.moments(@density()))
   }
 
   total
@@ -50,15 +53,22 @@ pub fn Ship.ballast_moments(self) -> Moments {
 
 pub fn Ship.stability(self) -> Stability {
   claim result.hull == @hull.size and result.displacement == @displacement()
+  claim result.density == @density()
+  claim never panics
 
   // Whatever each tank loses to sloshing comes off her stiffness in full, on both axes.
-  spec solid = @hull.size.water_moment(@displacement())
+  spec density = @density()
+  spec solid = @hull.buoyancy_moment(@displacement())
     - @hull.moments().up
-    - @tanks.sum(tank => tank.moments().up)
+    - @tanks.sum(tank => tank.moments(density).up)
   claim result.stiffness_across
-    == solid + @hull.size.surface_across() - @tanks.sum(tank => tank.moments().slosh_across)
+    == solid
+      + @hull.size.surface_across(density, :ceiling)
+      - @tanks.sum(tank => tank.moments(density).slosh_across)
   claim result.stiffness_along
-    == solid + @hull.size.surface_along() - @tanks.sum(tank => tank.moments().slosh_along)
+    == solid
+      + @hull.size.surface_along(density, :ceiling)
+      - @tanks.sum(tank => tank.moments(density).slosh_along)
 
   Stability.of(@hull, @displacement(), @ballast_moments())
 }
@@ -179,35 +189,38 @@ pub proof fn repair_is_as_safe(ship: Ship, at: Size) {
 }
 
 // The same water is in each tank, and sloshes no more in `calm` than in `rough`.
-pub spec fn are_calmer(calm: [Tank], rough: [Tank]) -> Bool {
+pub spec fn are_calmer(calm: [Tank], rough: [Tank], density: Density) -> Bool {
   calm.size == rough.size and every at in 0..calm.size {
-    calm[at].liters == rough[at].liters and is_calmer(calm[at].moments(), rough[at].moments())
+    calm[at].liters == rough[at].liters
+      and is_calmer(calm[at].moments(density), rough[at].moments(density))
   }
 }
 
 // Less sloshing never breaks a limit.
 pub proof fn calmer_is_as_safe(calm: Ship, rough: Ship) {
-  require calm.hull == rough.hull, are_calmer(calm.tanks, rough.tanks)
+  require calm.hull == rough.hull, are_calmer(calm.tanks, rough.tanks, rough.density())
   claim looks_no_safer(rough.stability(), calm.stability())
   claim keeps_no_more(rough.limits, rough.stability(), calm.stability())
   claim if is_safe(rough.limits, rough.stability()) { is_safe(rough.limits, calm.stability()) }
 
-  calmer_in_total(calm.tanks, rough.tanks)
+  calmer_in_total(calm.tanks, rough.tanks, rough.density())
   stability.calmer_keeps_each_limit(rough.limits, calm.stability(), rough.stability())
 }
 
-proof fn calmer_in_total(calm: [Tank], rough: [Tank]) {
-  require are_calmer(calm, rough)
+proof fn calmer_in_total(calm: [Tank], rough: [Tank], density: Density) {
+  require are_calmer(calm, rough, density)
   claim calm.sum(tank => tank.liters) == rough.sum(tank => tank.liters)
-  claim calm.sum(tank => tank.moments().forward) == rough.sum(tank => tank.moments().forward)
-  claim calm.sum(tank => tank.moments().starboard) == rough.sum(tank => tank.moments().starboard)
-  claim calm.sum(tank => tank.moments().up) == rough.sum(tank => tank.moments().up)
-  claim calm.sum(tank => tank.moments().slosh_across)
-    <= rough.sum(tank => tank.moments().slosh_across)
-  claim calm.sum(tank => tank.moments().slosh_along)
-    <= rough.sum(tank => tank.moments().slosh_along)
+  claim calm.sum(tank => tank.moments(density).forward)
+    == rough.sum(tank => tank.moments(density).forward)
+  claim calm.sum(tank => tank.moments(density).starboard)
+    == rough.sum(tank => tank.moments(density).starboard)
+  claim calm.sum(tank => tank.moments(density).up) == rough.sum(tank => tank.moments(density).up)
+  claim calm.sum(tank => tank.moments(density).slosh_across)
+    <= rough.sum(tank => tank.moments(density).slosh_across)
+  claim calm.sum(tank => tank.moments(density).slosh_along)
+    <= rough.sum(tank => tank.moments(density).slosh_along)
 
   if calm.size > 0 {
-    calmer_in_total(calm[..calm.size - 1], rough[..rough.size - 1])
+    calmer_in_total(calm[..calm.size - 1], rough[..rough.size - 1], density)
   }
 }

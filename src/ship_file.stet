@@ -94,7 +94,7 @@ pub fn ShipFile.to_ship(self) -> Ship {
   limits = Limits(@limits.min_gm_m, @limits.max_lean_deg)
   loaded = Ship { hull: @hull, limits, tanks: build_tanks(@hull, @tanks), pumps: Frozen.of(@pumps) }
   check_pumps(@pumps, @tanks)
-  if loaded.displacement() >= @hull.size.capacity() { fail Flaw.sinks }
+  if not loaded.stability().floats() { fail Flaw.sinks }
   check_center_of_gravity(@hull)
 
   // Every order would be refused at its first step.

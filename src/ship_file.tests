@@ -10,7 +10,7 @@ fn load_with(change: fn(edit ShipFile)) -> Ship {
 
 test "the sample loads, though her tanks touch each other and the hull" {
   expect bothnia().ballast_liters() == 1_320_000
-  expect bothnia().displacement() == 10_560_000
+  expect bothnia().displacement() == 10_560_000 * 1_005
 }
 
 test "a tank can't stick out of the hull by a millimeter" {
@@ -33,6 +33,19 @@ test "a tank can't start with more than it holds" {
 
 test "a ship whose deck would be awash is rejected" {
   expect load_with(file => file.hull.weight_kg = 19_899_000) fails :sinks
+}
+
+test "a ship floats if her deck is above the water by less than a liter's worth" {
+  var file = samples.leaning_file(5)
+  file.hull.size.length_m = 100.001
+  file.hull.size.width_m = 20.001
+  file.hull.center_of_gravity.starboard_m = 0
+
+  // The hull encloses 10,000,600.005 liters.
+  file.hull.weight_kg = 10_000_600
+  _ = file.to_ship()
+  file.hull.weight_kg += 1
+  expect file.to_ship() fails :sinks
 }
 
 test "a ship has at most 64 tanks and 64 pumps" {

@@ -1,6 +1,6 @@
 // How the ship floats with one distribution of water, and the limits that she has to keep to.
 import ./fractions { sum_is_at_most }
-import ./geometry { Block, Displacement, Meters, cubic_mm_per_liter }
+import ./geometry { Block, Density, Displacement, Meters, cubic_mm_per_liter }
 import ./hull { Hull }
 import ./moments { Moments, are_within, is_calmer }
 
@@ -11,8 +11,13 @@ pub const slope_scale = 1_000_000
 // displacement. It's the moment with which she resists being tilted.
 pub type Stiffness = i128 where -100 * moments.max_total <= it <= 100 * moments.max_total
 
+// A stiffness is rounded in her favor, so that a ship that's exactly at a limit is within it. Each
+// of its terms gains less than a gram-millimeter, and the hull and each of 64 tanks have two.
+pub const max_rounding = 130
+
 pub data Stability {
   hull: Block,
+  density: Density,
   displacement: Displacement,
   weight: Moments,  // of the hull and the ballast together
   stiffness_across: Stiffness,
@@ -23,15 +28,30 @@ pub fn Stability.of(hull: Hull, displacement: Displacement, ballast: Moments) ->
   proved require are_within(ballast, moments.max_total)
 
   weight = hull.moments().plus(ballast)
-  buoyancy_over_weight = hull.size.water_moment(displacement) - weight.up
+  buoyancy_over_weight = hull.buoyancy_moment(displacement) - weight.up
+  (size, density) = (hull.size, hull.water_kg_per_m3)
   Stability {
-    hull: hull.size,
+    hull: size,
+    density,
     displacement,
     weight,
-    stiffness_across: buoyancy_over_weight + hull.size.surface_across() - weight.slosh_across,
-    stiffness_along: buoyancy_over_weight + hull.size.surface_along() - weight.slosh_along,
+    stiffness_across: buoyancy_over_weight
+      + size.surface_across(density, :ceiling)
+      - weight.slosh_across,
+    stiffness_along: buoyancy_over_weight
+      + size.surface_along(density, :ceiling)
+      - weight.slosh_along,
   }
 }
+
+// Her draft is a whole number of *parts*, of which this many make a millimeter.
+pub fn Stability.parts_per_mm(self) -> i128 { @hull.area() * @density }
+
+// Her draft amidships, and the height of her hull, in parts.
+pub fn Stability.draft(self) -> i128 { i128(@displacement) * cubic_mm_per_liter }
+fn Stability.height(self) -> i128 { @parts_per_mm() * @hull.height_m.units }
+
+pub fn Stability.floats(self) -> Bool { @draft() < @height() }
 
 // The stiffness about her weaker axis. On any ordinary hull, that's the one across.
 pub fn Stability.stiffness(self) -> i128 { min(@stiffness_across, @stiffness_along) }
@@ -42,54 +62,46 @@ pub fn Stability.slosh_loss(self) -> i128 {
   frozen - @stiffness()
 }
 
+// Her GM is positive, and not just by rounding.
+pub fn Stability.rights_herself(self) -> Bool { @stiffness() > max_rounding }
+
 // She has a steady lean and trim: she has some stability, and trims by no more than her length.
 pub fn Stability.is_steady(self) -> Bool {
-  @stiffness() > 0 and @weight.forward.abs() <= @stiffness_along
+  @rights_herself() and @weight.forward.abs() <= @stiffness_along
 }
 
 // How far the lowest corner of her deck is above the water, and the highest corner of her bottom is
-// under it. Each is in millimeters times the hull's area, rounded down, which makes her draft a
-// whole number.
+// under it. Each is in parts, rounded down.
 pub data Clearances { freeboard: i128, least_draft: i128 }
 
 // There are none if she has no steady lean and trim.
 pub fn Stability.clearances(self) -> Clearances? {
   claim every millimeters: Int {
     has_freeboard(self, millimeters)
-      == (result is some(found) and found.freeboard >= millimeters * @hull.area())
+      == (result is some(found) and found.freeboard >= millimeters * @parts_per_mm())
   }
 
   claim every millimeters: Int {
     has_least_draft(self, millimeters)
-      == (result is some(found) and found.least_draft >= millimeters * @hull.area())
+      == (result is some(found) and found.least_draft >= millimeters * @parts_per_mm())
   }
 
   if not @is_steady() { return none }
 
-  height = i128(@hull.height_m.units) * @hull.area()
-  draft = i128(@displacement) * cubic_mm_per_liter
   dip = @dip()
-  Clearances { freeboard: height - draft - dip, least_draft: draft - dip }
+  Clearances { freeboard: @height() - @draft() - dip, least_draft: @draft() - dip }
 }
 
-// Half her trim, plus half her width times the tangent of her lean. It's in millimeters times the
-// hull's area, rounded up.
+// Half her trim, plus half her width times the tangent of her lean. It's in parts, rounded up.
 fn Stability.dip(self) -> i128 {
   proved require @is_steady()
   claim dips_at_most(self, result) and not dips_at_most(self, result - 1)
 
-  (across, along) = (@stiffness_across, @stiffness_along)
-  trimming = @weight.forward.abs() * @hull.length_m.units * @hull.area()
-  heeling = @weight.starboard.abs() * @hull.width_m.units * @hull.area()
-
-  // Twice the dip is trimming / along + heeling / across. Rounding each up could overstate it, so
-  // what's left of the first is put over the second's denominator, where rounding does no harm.
-  // Dividing first keeps that product within 128 bits, past which mul_div is slow.
-  left = (trimming % along).mul_div(across, along, :ceiling) else panic("it's at most `across`")
-  dip = (trimming / along * across + left + heeling).div_round(2 * across, :ceiling) else never
-  proof fractions.one_denominator_is_exact(trimming, along, heeling, across, left, 2 * dip)
-  proof fractions.one_denominator_is_exact(trimming, along, heeling, across, left, 2 * (dip - 1))
-  dip
+  trimming = @weight.forward.abs() * @hull.length_m.units
+  heeling = @weight.starboard.abs() * @hull.width_m.units
+  twice =
+    fractions.scaled_sum(trimming, @stiffness_along, heeling, @stiffness_across, @parts_per_mm())
+  (twice + 1) / 2
 }
 
 pub type MinGm = Meters where 0.001 <= it <= 500
@@ -131,22 +143,23 @@ pub spec fn is_upright(limits: Limits, state: Stability) -> Bool {
     and -state.weight.starboard * slope_scale <= limits.max_slope * state.stiffness_across
 }
 
-// Over her stiffness fore and aft, this is her trim, in millimeters times the hull's area.
+// Over her stiffness fore and aft, this is her trim, in parts.
 spec fn trimming_term(state: Stability) -> Int {
   (length, width) = (state.hull.length_m.units, state.hull.width_m.units)
-  state.weight.forward.abs() * length * (length * width)
+  state.weight.forward.abs() * length * (length * width * state.density)
 }
 
 // Over her stiffness across, this is her width times the tangent of her lean, in the same unit.
 spec fn heeling_term(state: Stability) -> Int {
   (length, width) = (state.hull.length_m.units, state.hull.width_m.units)
-  state.weight.starboard.abs() * width * (length * width)
+  state.weight.starboard.abs() * width * (length * width * state.density)
 }
 
 // Her lean and trim are steady, and her exact dip is at most `room`, which is in that unit too.
 spec fn dips_at_most(state: Stability, room: Int) -> Bool {
   (across, along) = (state.stiffness_across, state.stiffness_along)
-  state.weight.forward.abs() <= along
+  min(across, along) > max_rounding
+    and state.weight.forward.abs() <= along
     and sum_is_at_most(trimming_term(state), along, heeling_term(state), across, 2 * room)
 }
 
@@ -169,17 +182,17 @@ proof fn calmer_dips_no_more(calm: Stability, rough: Stability, room: Int) {
 
 // The hull's height, less her draft and her dip, is at least this many millimeters.
 pub spec fn has_freeboard(state: Stability, millimeters: Int) -> Bool {
-  area = state.hull.length_m.units * state.hull.width_m.units
+  parts = state.hull.length_m.units * state.hull.width_m.units * state.density
   dips_at_most(
     state,
-    (state.hull.height_m.units - millimeters) * area - state.displacement * 1_000_000,
+    (state.hull.height_m.units - millimeters) * parts - state.displacement * 1_000_000,
   )
 }
 
 // Her draft less her dip is at least this many millimeters.
 pub spec fn has_least_draft(state: Stability, millimeters: Int) -> Bool {
-  area = state.hull.length_m.units * state.hull.width_m.units
-  dips_at_most(state, state.displacement * 1_000_000 - millimeters * area)
+  parts = state.hull.length_m.units * state.hull.width_m.units * state.density
+  dips_at_most(state, state.displacement * 1_000_000 - millimeters * parts)
 }
 
 pub spec fn is_safe(limits: Limits, state: Stability) -> Bool {
@@ -192,6 +205,7 @@ pub spec fn is_safe(limits: Limits, state: Stability) -> Bool {
 // The same weight is in the same place, and `rough` resists it no better.
 pub spec fn looks_no_safer(rough: Stability, calm: Stability) -> Bool {
   rough.hull == calm.hull
+    and rough.density == calm.density
     and rough.displacement == calm.displacement
     and is_calmer(calm.weight, rough.weight)
     and rough.stiffness_across <= calm.stiffness_across
@@ -211,7 +225,7 @@ pub proof fn calmer_keeps_each_limit(limits: Limits, calm: Stability, rough: Sta
   claim keeps_no_more(limits, rough, calm)
 
   draft = rough.displacement * 1_000_000
-  calmer_dips_no_more(calm, rough, rough.hull.height_m.units * rough.hull.area() - draft)
+  calmer_dips_no_more(calm, rough, rough.hull.height_m.units * rough.parts_per_mm() - draft)
 
   // That was the room under her deck, and this is the room over her bottom.
   calmer_dips_no_more(calm, rough, draft)
@@ -222,10 +236,11 @@ pub proof fn calmer_keeps_each_limit(limits: Limits, calm: Stability, rough: Sta
 spec fn is_waterline_on_corner(state: Stability, bow: Int, side: Int) -> Bool {
   (across, along) = (state.stiffness_across, state.stiffness_along)
   (length, width) = (state.hull.length_m.units, state.hull.width_m.units)
-  scale = 2 * length * width * across * along
+  parts = length * width * state.density
+  scale = 2 * parts * across * along
   depth = 2 * state.displacement * 1_000_000 * across * along
-    + bow * state.weight.forward * length * (length * width) * across
-    + side * state.weight.starboard * width * (length * width) * along
+    + bow * state.weight.forward * length * parts * across
+    + side * state.weight.starboard * width * parts * along
   scale > 0 and 0 <= depth <= state.hull.height_m.units * scale
 }
 

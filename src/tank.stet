@@ -1,7 +1,7 @@
 // One ballast tank.
 must not panic
 
-import ./geometry { Block, Liters, Point }
+import ./geometry { Block, Density, Liters, Point }
 import ./moments { Moments, are_within }
 
 // A name is one word of the protocol.
@@ -54,26 +54,27 @@ pub fn Tank.sloshes(self) -> Bool {
   0 < @liters < @size.capacity() or @pumping is :running or @sensor is :failed
 }
 
-pub spec fn has_free_surface(size: Block, moments: Moments) -> Bool {
-  moments.slosh_across == size.surface_across() and moments.slosh_along == size.surface_along()
+pub spec fn has_free_surface(size: Block, density: Density, moments: Moments) -> Bool {
+  moments.slosh_across == size.surface_across(density, :floor)
+    and moments.slosh_along == size.surface_along(density, :floor)
 }
 
-pub fn Tank.moments(self) -> Moments {
+pub fn Tank.moments(self, density: Density) -> Moments {
   claim are_within(result, moments.max_for_one_mass)
 
   // A failed sensor or a running pump costs all the stability that a partly full tank does,
   // whatever the real level. No other tank costs any.
   claim if @sensor is :failed or @pumping is :running or 0 < @liters < @size.capacity() {
-    has_free_surface(@size, result)
+    has_free_surface(@size, density, result)
   } else {
     result.slosh_across == 0 and result.slosh_along == 0
   }
 
-  on_floor = @floor_center.moments(@liters)
+  on_floor = @floor_center.moments(@liters * density)
   Moments {
     ..on_floor,
-    up: on_floor.up + @size.water_moment(@liters),
-    slosh_across: if @sloshes() { @size.surface_across() } else { 0 },
-    slosh_along: if @sloshes() { @size.surface_along() } else { 0 },
+    up: on_floor.up + @size.water_moment(@liters, density),
+    slosh_across: if @sloshes() { @size.surface_across(density, :floor) } else { 0 },
+    slosh_along: if @sloshes() { @size.surface_along(density, :floor) } else { 0 },
   }
 }
