@@ -1,7 +1,10 @@
 # Notes
 
 ## Open questions about the spec
-None.
+- **Should a ship load if she floats level with her whole deck exactly at the water?** Her freeboard
+  is exactly zero, which rule 13 puts within that limit. But she has always been rejected as too heavy
+  to float, and the ticket doesn't name that flaw, so she still is. One that leans or trims until an
+  edge or a corner of her deck is at the water does load.
 
 ## Rules that must always hold
 1. The pumps never take the ship past her stability limit or her lean limit, not even for one step
@@ -21,6 +24,8 @@ None.
 11. A connection that begins with an HTTP request changes nothing, whatever it sends afterwards.
 12. A line whose first word is a known verb, and which isn't an HTTP request, is never answered
     `ERR unknown-command`.
+13. A ship that's exactly at a limit is within it, and one that's past it isn't, but for the rounding
+    that README.md states. That's the meaning of a limit in all of these rules.
 
 ## Other rules
 - A step is one second of pumping. Step 0 is the moment that the pump starts, and is checked too.
@@ -28,8 +33,8 @@ None.
 - Her dip is half her trim, plus half her width times the tangent of her lean, each taken without
   its sign and before it's rounded. Her freeboard is the hull's height, less her draft and her dip.
   Her least draft is her draft less her dip. Below zero, she's past `freeboard` or `least-draft`.
-- A ship that is exactly at a limit is within it. If she's past several, the one that's named is the
-  first of `stability`, `lean`, `freeboard` and `least-draft`.
+- If she's past several limits, the one that's named is the first of `stability`, `lean`,
+  `freeboard` and `least-draft`.
 - All four limits count in a refusal, in `alarm`, when a failed sensor halts an order, and at
   loading. Freeboard and least draft are judged at each step, and not between two.
 - `TRANSFER` and `ROCK` are refused at second 0 on a ship that's already past a limit, even if they
@@ -84,8 +89,8 @@ None.
   after 30 minutes of silence, or one minute in the middle of a line.
 - The server exits with 2 if the ship's file is flawed: a number is out of range, a name is
   repeated, a tank is overfilled, overlaps another or sticks out of the hull, a pump doesn't join
-  two or more real tanks, or the ship sinks or starts past a limit. A ship that's loaded with her
-  deck exactly at the water is too heavy to float, though an order may take a corner of it there.
+  two or more real tanks, or the ship sinks or starts past a limit. A ship whose draft is exactly
+  her hull's height is too heavy to float.
 - It also exits with 2 if the hull's own center of gravity is below the keel, or beyond the hull's
   ends or sides. Exactly on one of those is allowed, and so is above the deck. This is reported
   ahead of starting past a limit, and after the file's other flaws.

@@ -104,9 +104,20 @@ only while her deck is above water and her bottom is under it, which is why thos
 The hull's own center of gravity may be above the deck, but not below the keel or beyond her ends or
 sides.
 
+A ship that's exactly at a limit is within it. Only two figures are rounded before she's judged:
+- **GM is rounded up,** on both axes, by at most 130 gram-millimeters divided by her weight. That's a
+  millionth of a millimeter on a ship of 130 tonnes, and less on a heavier one. Her trim, her dip and
+  the tangent of her lean are divided by GM, so they fall short by the same share as it gains. With
+  1,000 tonnes, a GM of 0.1 m and a dip of 10 m, her freeboard and least draft are over by less than
+  0.00002 mm. So a ship that's past a limit by no more than that may pass, but this never refuses one
+  that's within it. A GM so small that it could be all rounding counts as none, and her lean and trim
+  read `unstable`.
+- **The tangent of the lean limit is rounded down** to a millionth, which makes that limit stricter
+  by less than 0.00006 degrees.
+
 ## What's proved
 These hold for every ship and every sequence of commands. "Within her limits" means all four, by the
-program's own figures for the ship's weight and stability. A *step* is one second of an order or a
+program's own figures for the ship's weight and stability, rounded as above. A *step* is one second of an order or a
 wait.
 
 The proofs begin after a command or a ship's file has been parsed. They cover what the server does,
@@ -127,9 +138,11 @@ a reply's `alarm` and `seconds_left`. Whether a reply begins `OK` or `ERR` is pr
 - She keeps her stability and lean limits between steps too, apart from a tiny rounding error.
   Freeboard and least draft are judged only at the steps, so with a very fast pump her deck can go
   under between two.
+- The GM that she's judged by is never less than the formula's, and is more by at most the rounding
+  above.
 - Her GM reading is under the minimum exactly when she's past that limit.
-- Her freeboard and least draft readings are the exact figures, rounded down to a millimeter. So each
-  is negative, or `unstable`, exactly when she's past that limit.
+- Her freeboard and least draft readings are worked out exactly from that GM, and then rounded down
+  to a millimeter. So each is negative, or `unstable`, exactly when she's past that limit.
 
 **Water**
 - She always has exactly the liters that she was loaded with, and no tank is overfilled or overdrawn.
@@ -187,6 +200,9 @@ a reply's `alarm` and `seconds_left`. Whether a reply begins `OK` or `ERR` is pr
   about half of which are weaker fore and aft and some of which are deeply loaded, and compare every
   field of `STATUS`, `STABILITY` and `TANKS` after each step. The rehearsals include plans and
   skips.
+- That a ship that's exactly at a limit is within it, and reads as it would by hand. Her GM, freeboard,
+  least draft and alarm are compared with the formulas in exact fractions, on 4,000 ships of round
+  numbers, many of them exactly at a limit, and on ships of any sizes.
 - A plan's `peak_lean`, `lowest_gm` and `lowest_freeboard`, which are compared with that model too.
 - The listing of a plan's legs, the count in `PLAN`'s reply, and what `CHECK` of a single order says
   after its `OK` or `ERR`.
@@ -195,12 +211,14 @@ a reply's `alarm` and `seconds_left`. Whether a reply begins `OK` or `ERR` is pr
 - Parsing the ship's file and the commands, the file's other flaws, and the wording of replies.
 - The ship's clock, a connection's limits on silence and line length, which unknown commands close
   it, a full server, and officers acting at the same time.
+- That a connection that begins with an HTTP request changes nothing, and that any other line that
+  begins with a verb is never called unknown. Both are tried with random bytes in the line.
 - The largest ship, on the built server with 100 officers. A day-long order is checked in about 30 ms,
   and a day-long plan of 32 legs in about 50 ms. A `SKIP` in its first leg takes about 30 ms.
 
 ## What's checked at run time
 - The ranges of the numbers in the ship's file, as it's read.
-- Overflow in working out her stiffness, dip and readings. A claim says nothing about a command that
+- Overflow in working out her dip and readings. A claim says nothing about a command that
   panics, which would end that officer's connection and leave the ship as she was. Tests on ships of
   extreme sizes find none.
 
