@@ -2,9 +2,9 @@
 
 ## Open questions about the spec
 - **Should a ship load if she floats level with her whole deck exactly at the water?** Her freeboard
-  is exactly zero, which rule 13 puts within that limit. But she has always been rejected as too heavy
-  to float, and the ticket doesn't name that flaw, so she still is. One that leans or trims until an
-  edge or a corner of her deck is at the water does load.
+  is exactly zero, which rule 13 puts within that limit. But she has always been rejected as too
+  heavy to float, and the ticket doesn't name that flaw, so she still is. One that leans or trims
+  until an edge or a corner of her deck is at the water does load.
 
 ## Rules that must always hold
 1. The pumps never take the ship past her stability limit or her lean limit, not even for one step

@@ -105,20 +105,20 @@ The hull's own center of gravity may be above the deck, but not below the keel o
 sides.
 
 A ship that's exactly at a limit is within it. Only two figures are rounded before she's judged:
-- **GM is rounded up,** on both axes, by at most 130 gram-millimeters divided by her weight. That's a
-  millionth of a millimeter on a ship of 130 tonnes, and less on a heavier one. Her trim, her dip and
-  the tangent of her lean are divided by GM, so they fall short by the same share as it gains. With
-  1,000 tonnes, a GM of 0.1 m and a dip of 10 m, her freeboard and least draft are over by less than
-  0.00002 mm. So a ship that's past a limit by no more than that may pass, but this never refuses one
-  that's within it. A GM so small that it could be all rounding counts as none, and her lean and trim
-  read `unstable`.
+- **GM is rounded up,** on both axes, by at most 130 gram-millimeters divided by her weight. That's
+  a millionth of a millimeter on a ship of 130 tonnes, and less on a heavier one. Her trim, her dip
+  and the tangent of her lean are divided by GM, so they fall short by the same share as it gains.
+  With 1,000 tonnes, a GM of 0.1 m and a dip of 10 m, her freeboard and least draft are over by less
+  than 0.00002 mm. So a ship that's past a limit by no more than that may pass, but this never
+  refuses one that's within it. A GM so small that it could be all rounding counts as none, and her
+  lean and trim read `unstable`.
 - **The tangent of the lean limit is rounded down** to a millionth, which makes that limit stricter
   by less than 0.00006 degrees.
 
 ## What's proved
 These hold for every ship and every sequence of commands. "Within her limits" means all four, by the
-program's own figures for the ship's weight and stability, rounded as above. A *step* is one second of an order or a
-wait.
+program's own figures for the ship's weight and stability, rounded as above. A *step* is one second
+of an order or a wait.
 
 The proofs begin after a command or a ship's file has been parsed. They cover what the server does,
 and the reasons and readings that it works out. Writing those into a reply is only tested, and so are
@@ -200,9 +200,9 @@ a reply's `alarm` and `seconds_left`. Whether a reply begins `OK` or `ERR` is pr
   about half of which are weaker fore and aft and some of which are deeply loaded, and compare every
   field of `STATUS`, `STABILITY` and `TANKS` after each step. The rehearsals include plans and
   skips.
-- That a ship that's exactly at a limit is within it, and reads as it would by hand. Her GM, freeboard,
-  least draft and alarm are compared with the formulas in exact fractions, on 4,000 ships of round
-  numbers, many of them exactly at a limit, and on ships of any sizes.
+- That a ship that's exactly at a limit is within it, and reads as it would by hand. Her GM,
+  freeboard, least draft and alarm are compared with the formulas in exact fractions, on 4,000 ships
+  of round numbers, many of them exactly at a limit, and on ships of any sizes.
 - A plan's `peak_lean`, `lowest_gm` and `lowest_freeboard`, which are compared with that model too.
 - The listing of a plan's legs, the count in `PLAN`'s reply, and what `CHECK` of a single order says
   after its `OK` or `ERR`.

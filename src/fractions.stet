@@ -24,7 +24,6 @@ fn sum_rounded_up(a: i128, b: i128, c: i128, d: i128) -> i128 {
   left = (a % b).mul_div(d, b, :ceiling) else panic("it's at most `d`")
   sum = a / b + (left + c + d - 1) / d
   proof one_denominator_is_exact(a, b, c, d, left, sum)
-  proof one_denominator_is_exact(a, b, c, d, left, sum - 1)
   sum
 }
 

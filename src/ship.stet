@@ -42,6 +42,7 @@ pub fn Ship.ballast_moments(self) -> Moments {
 
   var total = Moments { forward: 0, starboard: 0, up: 0 }
   for at, tank in @tanks {
+    // The total is that of the tanks so far, and is too small to overflow.
     invariant add_up_to(@tanks[..at], @density(), total)
     invariant are_within(total, at * moments.max_for_one_mass)
 
