@@ -134,7 +134,7 @@ a reply's `alarm` and `seconds_left`. Whether a reply begins `OK` or `ERR` is pr
   out of it.
 - She's within her limits at every step of an order or a plan, and when it finishes or an officer
   stops it. A failed sensor can put her past one, but then nothing is left running.
-- Both tanks of an order count as sloshing while it runs.
+- Both tanks of an order count as sloshing while it runs, even when they're full or empty.
 - She keeps her stability and lean limits between steps too, apart from a tiny rounding error.
   Freeboard and least draft are judged only at the steps, so with a very fast pump her deck can go
   under between two.
