@@ -6,38 +6,8 @@ import server/scenarios { Checkpoint, checkpoint, close, send_sigterm, wait, wri
 import ./geometry { Point }
 import ./protocol { Verb }
 import ./samples { bothnia_file, bothnia_json, deep_file, leaning_file, light_file, round_file }
-
-const arguments: [Str; 4] = ["--listen", "127.0.0.1:8090", "--ship", "ship.json"]
-
-fn with_server(scenario: fn()) {
-  scenarios.run(main, settings: arguments, files: [("ship.json", bothnia_json)], scenario)
-}
-
-fn with_ship(file: ShipFile, scenario: fn()) {
-  text = json.encode(file)
-  scenarios.run(main, settings: arguments, files: [("ship.json", text.bytes)], scenario)
-}
-
-// The server exits with 2 as it starts, and its message has these words.
-fn expect_rejected(file: ShipFile, words: Str) {
-  text = json.encode(file)
-  scenarios.run(
-    main,
-    autostart: false,
-    settings: arguments,
-    files: [("ship.json", text.bytes)],
-    () => {
-      since = checkpoint()
-      scenarios.start([])
-      expect since.exit_codes() == [2]
-      expect since.was_logged(words)
-    },
-  )
-}
-
-// Sends one line on the named connection, and returns the reply without its last line break.
-fn ask(officer: Str, line: Str) -> Text {
-  write_bytes(officer, "{line}\n", 1s).bytes().utf8_lossy().trim_suffix("\n")
+import ./scenes/console {
+  ask, expect_rejected, free_extremes, wait_until, with_server, with_ship, write_free, write_plan,
 }
 
 test "TANKS lists the tanks from the ship's file" with scenarios {
@@ -271,7 +241,7 @@ test "a ship may be loaded with the edge of her deck exactly at the water" with 
 }
 
 test "a ship that's loaded with it a millimeter under stops the server" with scenarios {
-  expect_rejected(leaning_file(5.599), "starts past her freeboard limit")
+  expect_rejected(json.encode(leaning_file(5.599)), "starts past her freeboard limit")
 }
 
 // The order is safe only with the sensor working, so it's either refused or halted.
@@ -313,22 +283,6 @@ test "polls, refusals and sensors from many officers don't disturb an order" wit
     expect ask("mate", "STATUS").ends_with(" pumps=done")
     expect ask("mate", "TANKS") == before
   })
-}
-
-fn write_plan(name: Str, legs: [Str]) {
-  for at, leg in legs {
-    expect ask("mate", "PLAN {name} {at + 1} {leg}") == "OK legs={at + 1}"
-  }
-}
-
-// Trims her, rocks her by this many liters, waits, and puts her back.
-fn write_free(liters: Int) {
-  write_plan("free", [
-    "TRANSFER bow stern 100000",
-    "ROCK port starboard {liters} 2",
-    "WAIT 30",
-    "TRANSFER stern bow 100000",
-  ])
 }
 
 test "one officer replaces a leg of another's plan, and RESET keeps it" with scenarios {
@@ -390,7 +344,6 @@ test "there may be 16 plans of 32 legs, and they're listed oldest first" with sc
 }
 
 const as_loaded = "OK lean=0.00 trim=0.000 draft=6.000 gm=1.763 alarm=none pumps=idle"
-const free_extremes = "peak_lean=5.36 lowest_gm=1.728 lowest_freeboard=4.641"
 
 test "CHECK gives a plan's or an order's worst readings, and starts nothing" with scenarios {
   with_server(() => {
@@ -444,11 +397,6 @@ test "a plan with an unsafe leg is refused before anything moves" with scenarios
     expect ask("mate", "FORGET free") == "OK"
     expect ask("mate", "RUN free") == "ERR no-such-plan plan=free"
   })
-}
-
-// Each reply takes a tenth of a second, so a series of plain waits would drift.
-fn wait_until(start: Checkpoint, time: Duration) {
-  wait(time - Duration.from_ms(checkpoint().at - start.at))
 }
 
 test "a plan runs to its end as it was when it began" with scenarios {
@@ -579,12 +527,7 @@ test "officers who run, change and forget a plan at once start at most one run" 
 
 // Runs a drill that allows for ten cycles of rocking, and returns when it began.
 fn run_long_drill() -> Checkpoint {
-  write_plan("free", [
-    "TRANSFER bow stern 100000",
-    "ROCK port starboard 90000 10",
-    "WAIT 600",
-    "TRANSFER stern bow 100000",
-  ])
+  write_free(90_000, cycles: 10, wait_seconds: 600)
   start = checkpoint()
   expect ask("mate", "RUN free") == "OK legs=4 seconds=1620 {free_extremes}"
   start
@@ -778,8 +721,7 @@ test "HELP lists the commands for plans" with scenarios {
 }
 
 test "--speed runs the ship's clock faster" with scenarios {
-  settings = arguments[..] + ["--speed", "60"]
-  scenarios.run(main, settings: settings, files: [("ship.json", bothnia_json)], () => {
+  with_server(options: ["--speed", "60"], () => {
     expect ask("mate", "TRANSFER bottom-fore stern 150000") == "OK pump=service seconds=300"
     wait(4s)
     expect ask("mate", "STATUS").contains("pumps=running")
@@ -789,21 +731,12 @@ test "--speed runs the ship's clock faster" with scenarios {
 }
 
 test "a misused command keeps the connection, and an unknown first line ends it" with scenarios {
+  (line, last_reply) =
+    each(("ahoy", unknown_command), ("QUIT", "OK bye"), ("x".repeat(257), "ERR line-too-long"))
   with_server(() => {
     expect ask("mate", "\r\ntanks please\r") == "ERR usage TANKS"
     expect ask("mate", "help").contains("\nQUIT - close the connection")
-
-    for (line, last_reply) in [
-      ("ahoy", "ERR unknown-command try HELP\n"),
-      ("GET / HTTP/1.1", "ERR unknown-command try HELP\n"),
-      ("STOP / HTTP/1.1", "ERR unknown-command try HELP\n"),
-      ("QUIT", "OK bye\n"),
-      ("x".repeat(257), "ERR line-too-long\n"),
-    ] {
-      reply = write_bytes(line, "{line}\nTANKS\n", 1s)
-      expect reply.bytes() == last_reply
-      expect reply.is_closed()
-    }
+    expect_turned_away("{line}\nTANKS", last_reply)
   })
 }
 
@@ -815,15 +748,6 @@ test "a typo keeps the connection of an officer who has sent a known verb" with 
       expect ask("mate", "PLNA day") == "ERR unknown-command try HELP"
     }
 
-    expect ask("mate", "STATUS").ends_with(" pumps=idle")
-  })
-}
-
-test "a web page can't send commands in the body of a request" with scenarios {
-  method = each("POST", "STOP")
-  with_server(() => {
-    request = "{method} / HTTP/1.1\r\nHost: ship\r\n\r\nTRANSFER bow stern 1\n"
-    expect write_bytes("browser", request, 1s).is_closed()
     expect ask("mate", "STATUS").ends_with(" pumps=idle")
   })
 }
@@ -840,26 +764,35 @@ fn expect_still_waiting() {
   expect ask("mate", "PLANS") == "OK 1\nday legs=1"
 }
 
-// A new connection that sends this is told that it's unknown, and nothing more, and is closed.
-fn expect_turned_away(sent: [u8]) {
-  reply = write_bytes("stranger", sent, 1s)
-  expect reply.bytes() == "{unknown_command}\n"
+// A new connection that sends these lines gets this one reply, and is closed.
+fn expect_turned_away(lines: [u8], last_reply: Str = unknown_command) {
+  reply = write_bytes("stranger", concat([lines, "\n"]), 1s)
+  expect reply.bytes() == "{last_reply}\n"
   expect reply.is_closed()
+}
+
+// `head` is an HTTP request's first line and any headers. Its body would end a run and lose a plan.
+fn expect_body_ignored(head: [u8]) {
+  with_server(() => {
+    run_long_wait()
+    expect_turned_away(concat([head, "\r\n\r\nSTATUS\nRESET\nFORGET day\nTRANSFER bow stern 1"]))
+    expect_still_waiting()
+  })
 }
 
 test "an HTTP request of any version is turned away, and its body isn't obeyed" with scenarios {
   request_line = each(
-    concat(["STOP / HTTP/1.0"]),
-    concat(["STOP / HTTP/0.9"]),
-    concat(["reset * http/2.0"]),
-    concat(["CHECK /a b HTTP/1.1"]),
-    concat(["STOP /", [0xff], " HTTP/1.0"]),
+    "GET / HTTP/1.1",
+    "POST / HTTP/1.1",
+    "STOP / HTTP/1.1",
+    "STOP / HTTP/1.0",
+    "STOP / HTTP/0.9",
+    "reset * http/2.0",
+    "CHECK /a b HTTP/1.1",
+    "STOP /ÿ HTTP/1.0",
   )
-  with_server(() => {
-    run_long_wait()
-    expect_turned_away(concat([request_line, "\r\nContent-Length: 17\r\n\r\nRESET\nFORGET day\n"]))
-    expect_still_waiting()
-  })
+  header = each("", "\r\nHost: ship", "\r\nContent-Length: 45")
+  expect_body_ignored(latin_1(request_line + header))
 }
 
 // These are short, so that a line of them is never too long.
@@ -882,12 +815,7 @@ test "a connection that begins with an HTTP request changes nothing" (
   version: AnyWord,
 ) with scenarios {
   name = each("HTTP/", "http/", "hTtP/")
-  request_line = concat([method.name, " ", target, gap.text(), name, version])
-  with_server(() => {
-    run_long_wait()
-    expect_turned_away(concat([request_line, "\r\n\r\nSTATUS\nRESET\nFORGET day\n"]))
-    expect_still_waiting()
-  })
+  expect_body_ignored(concat([method.name, " ", target, gap.text(), name, version]))
 }
 
 test "an HTTP request keeps an officer's connection, and so does half of one" with scenarios {
@@ -902,16 +830,12 @@ test "an HTTP request keeps an officer's connection, and so does half of one" wi
 }
 
 // The line is sent as a terminal that's set to Latin-1 would send it.
-fn latin_1(line: Str) -> List<u8> { "{line}\n".char_list().map(letter => u8(Int(letter))) }
-
-fn ask_in_latin_1(officer: Str, line: Str) -> Text {
-  write_bytes(officer, latin_1(line), 1s).bytes().utf8_lossy().trim_suffix("\n")
-}
+fn latin_1(line: Str) -> List<u8> { line.char_list().map(letter => u8(Int(letter))) }
 
 test "a name in Latin-1 gets its verb's usage, and keeps the connection" with scenarios {
   with_server(() => {
-    expect ask_in_latin_1("mate", "SENSOR böw FAIL") == "ERR usage SENSOR tank FAIL|REPAIR"
-    expect ask_in_latin_1("mate", "PLAN kör 1 WAIT 1") == "ERR usage PLAN name [n leg]"
+    expect ask("mate", latin_1("SENSOR böw FAIL")) == "ERR usage SENSOR tank FAIL|REPAIR"
+    expect ask("mate", latin_1("PLAN kör 1 WAIT 1")) == "ERR usage PLAN name [n leg]"
     expect ask("mate", "PLNA") == unknown_command
     expect ask("mate", "PLANS") == "OK 0"
   })
@@ -921,7 +845,7 @@ test "a stray byte after STOP or inside it doesn't stop the pump" with scenarios
   misspelled = each("STÖP", "STOPÿ")
   with_server(() => {
     expect ask("mate", "TRANSFER bow stern 100000") == "OK pump=trimming seconds=50"
-    expect ask_in_latin_1("mate", "STOP ÿ") == "ERR usage STOP"
+    expect ask("mate", latin_1("STOP ÿ")) == "ERR usage STOP"
     expect_turned_away(latin_1(misspelled))
     expect ask("mate", "STATUS").contains(" pumps=running ")
   })
@@ -943,7 +867,7 @@ test "only its first word makes a line unknown, unless it's an HTTP request" (
       expect not reply.bytes().is_empty() and not reply.bytes().starts_with(unknown_command)
       expect reply.is_closed() == (reply.bytes() == "OK bye\n")
     } else {
-      expect_turned_away(concat([line, "\n"]))
+      expect_turned_away(line)
     }
   })
 }
@@ -951,12 +875,9 @@ test "only its first word makes a line unknown, unless it's an HTTP request" (
 test "a line may have 256 bytes, and a stray byte alone is no command" with scenarios {
   with_server(() => {
     expect ask("mate", "STOP".pad_end(256)) == "OK"
-    expect write_bytes("mate", [0xff, '\n'], 1s).bytes() == "ERR unknown-command try HELP\n"
+    expect ask("mate", [0xff]) == unknown_command
     expect ask("mate", "STOP") == "OK"
-
-    reply = write_bytes("stranger", [0xff, '\n'], 1s)
-    expect reply.bytes() == "ERR unknown-command try HELP\n"
-    expect reply.is_closed()
+    expect_turned_away([0xff])
   })
 }
 
@@ -972,26 +893,15 @@ test "an officer is cut off after 30 minutes of silence, or a minute in mid-line
 }
 
 test "a flawed ship file stops the server from starting" with scenarios {
-  (sound, flawed) = each(
-    (`"liters": 0`, `"liters": 360001`),
-    (`"liters": 0`, `"liter": 0`),
-    (`"liters": 0`, `"liters": -1`),
-    (`"min_gm_m": 0.5`, `"min_gm_m": 0`),
-    (`"max_lean_deg": 6`, `"max_lean_deg": 30.01`),
-    (`"liters_per_second": 500`, `"liters_per_second": 0`),
+  (sound, flawed, words) = each(
+    (`"liters": 0`, `"liters": 360001`, "bottom-aft"),
+    (`"liters": 0`, `"liter": 0`, "liter"),
+    (`"liters": 0`, `"liters": -1`, "liters"),
+    (`"min_gm_m": 0.5`, `"min_gm_m": 0`, "min_gm_m"),
+    (`"max_lean_deg": 6`, `"max_lean_deg": 30.01`, "max_lean_deg"),
+    (`"liters_per_second": 500`, `"liters_per_second": 0`, "liters_per_second"),
   )
-  text = bothnia_json.utf8_lossy().replace(sound, flawed)
-  scenarios.run(
-    main,
-    autostart: false,
-    settings: arguments,
-    files: [("ship.json", text.bytes)],
-    () => {
-      since = checkpoint()
-      scenarios.start([])
-      expect since.exit_codes() == [2]
-    },
-  )
+  expect_rejected(bothnia_json.replace(sound, flawed), words)
 }
 
 test "a ship that starts with her deck wet or her bottom dry stops the server" with scenarios {
@@ -999,7 +909,7 @@ test "a ship that starts with her deck wet or her bottom dry stops the server" w
     each((deep_file(), 1_000, "freeboard"), (light_file(), 35_000, "least-draft"))
   var file = sound
   file.hull.center_of_gravity.forward_m = geometry.Meters.units(forward)
-  expect_rejected(file, "starts past her {limit} limit")
+  expect_rejected(json.encode(file), "starts past her {limit} limit")
 }
 
 // With the last two she would also start past a limit.
@@ -1011,7 +921,7 @@ test "an impossible center of gravity stops the server from starting" with scena
     Point { forward_m: 60, starboard_m: 0, up_m: 8.6 },
     Point { forward_m: 0, starboard_m: -11.001, up_m: 8.6 },
   )
-  expect_rejected(file, "center of gravity")
+  expect_rejected(json.encode(file), "center of gravity")
 }
 
 test "her center of gravity may be on the keel" with scenarios {
