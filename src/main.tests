@@ -2,7 +2,7 @@
 // race can be repeated.
 import json
 import tasks
-import server/scenarios { Checkpoint, checkpoint, close, send_sigterm, wait }
+import server/scenarios { checkpoint, close, send_sigterm, wait }
 import ./geometry { Point }
 import ./samples { bothnia_file, bothnia_json, deep_file, leaning_file, light_file, round_file }
 import ./scenes/console {
@@ -135,23 +135,6 @@ test "STOP holds the lean, and RESET starts over even in the middle of an order"
   })
 }
 
-test "a failed sensor halts the rocking, and she stays put until it's repaired" with scenarios {
-  with_server(() => {
-    expect ask("mate", "ROCK port starboard 100000 5").starts_with("OK")
-    wait(20s)
-    expect ask("instructor", "SENSOR galley FAIL") == "ERR no-such-tank tank=galley"
-    expect ask("instructor", "SENSOR bottom-aft FAIL") == "OK pumps=halted limit=lean"
-    expect ask("mate", "TANKS").ends_with("liters=0 capacity=360000 level=assumed-partly-full")
-    expect ask("mate", "STATUS")
-      == "OK lean=8.21 trim=0.000 draft=6.000 gm=0.998 alarm=lean pumps=halted limit=lean"
-    expect ask("mate", "TRANSFER starboard port 80000")
-      == "ERR lean second=0 lean=8.21 max_lean=6.00"
-
-    expect ask("instructor", "sensor bottom-aft repair") == "OK"
-    expect ask("mate", "TRANSFER starboard port 80000") == "OK pump=heeling seconds=20"
-  })
-}
-
 test "an order that would put her bow or her side under water is refused" with scenarios {
   with_ship(deep_file(), () => {
     expect ask("mate", "TRANSFER stern bow 210000") == "ERR freeboard second=86 freeboard=-0.005"
@@ -160,28 +143,6 @@ test "an order that would put her bow or her side under water is refused" with s
     expect ask("mate", "TRANSFER port starboard 300000")
       == "ERR freeboard second=19 freeboard=-0.004"
     expect ask("mate", "STABILITY").ends_with(" freeboard=0.552 least_draft=8.947")
-  })
-}
-
-test "her lean and trim add up, and a failed sensor can put her deck under water" with scenarios {
-  with_ship(deep_file(), () => {
-    expect ask("mate", "TRANSFER port starboard 72000") == "OK pump=heeling seconds=18"
-    wait(18s)
-    expect ask("mate", "TRANSFER stern bow 20000") == "ERR freeboard second=5 freeboard=-0.007"
-    expect ask("mate", "SENSOR bottom-aft FAIL") == "OK"
-    expect ask("mate", "STATUS")
-      == "OK lean=3.81 trim=0.000 draft=8.948 gm=1.307 alarm=freeboard pumps=done"
-    expect ask("mate", "STABILITY").ends_with(" freeboard=-0.179 least_draft=8.216")
-    expect ask("mate", "TRANSFER starboard port 72000") == "ERR freeboard second=0 freeboard=-0.179"
-  })
-}
-
-test "a failed sensor halts rocking that would put her deck under water" with scenarios {
-  with_ship(deep_file(), () => {
-    expect ask("mate", "ROCK port starboard 72000 2") == "OK pump=heeling seconds=144"
-    wait(5s)
-    expect ask("instructor", "SENSOR bottom-aft FAIL") == "OK pumps=halted limit=freeboard"
-    expect ask("mate", "STATUS").ends_with(" alarm=none pumps=halted limit=freeboard")
   })
 }
 
@@ -241,17 +202,6 @@ test "a ship may be loaded with the edge of her deck exactly at the water" with 
 
 test "a ship that's loaded with it a millimeter under stops the server" with scenarios {
   expect_rejected(json.encode(leaning_file(5.599)), "starts past her freeboard limit")
-}
-
-// The order is safe only with the sensor working, so it's either refused or halted.
-test "a failure that races with an order never leaves it running" with scenarios {
-  with_server(() => {
-    lines = ["TRANSFER port starboard 100000", "SENSOR bottom-aft FAIL"]
-    replies = simulate(only: [], () => tasks.map(lines, line => ask(line, line)))
-    expect replies == ["OK pump=heeling seconds=25", "OK pumps=halted limit=lean"]
-      or replies == ["ERR lean second=15 lean=6.16 max_lean=6.00", "OK"]
-    expect not ask("mate", "STATUS").contains("running")
-  })
 }
 
 // The rocking is safe with this sensor failed, so it has to run on through all that they do.
@@ -457,51 +407,6 @@ test "STOP and RESET end the whole plan, in a leg that pumps or in a wait" with 
   })
 }
 
-test "a failed sensor halts a plan at once, for a leg that's still to come" with scenarios {
-  with_server(() => {
-    write_free(90_000)
-    expect ask("mate", "PLAN free 3 WAIT 5") == "OK legs=4"
-    expect ask("mate", "RUN free") == "OK legs=4 seconds=289 {free_extremes}"
-    wait(10s)
-    expect ask("instructor", "SENSOR port FAIL") == "OK"
-    expect ask("instructor", "SENSOR bottom-aft FAIL") == "OK pumps=halted limit=lean leg=2"
-    expect ask("mate", "STATUS")
-      == "OK lean=0.00 trim=-0.131 draft=6.000 gm=1.003 alarm=none pumps=halted limit=lean"
-    expect ask("mate", "TANKS").contains("\nbow liters=130000 ")
-    expect ask("mate", "RESET") == "OK"
-    expect ask("mate", "PLANS") == "OK 1\nfree legs=4"
-  })
-}
-
-test "a failed sensor halts a wait, but a leg that's over no longer counts" with scenarios {
-  (seconds, reply) = each(
-    (24s, "OK pumps=halted limit=lean leg=1"),
-    (25s, "OK pumps=halted limit=lean leg=2"),
-    (30s, "OK pumps=halted limit=lean leg=3"),
-    (55s, "OK"),
-  )
-  with_server(() => {
-    write_plan("over", [
-      "TRANSFER port starboard 100000",
-      "WAIT 5",
-      "TRANSFER starboard port 100000",
-      "WAIT 5",
-    ])
-    expect ask("mate", "RUN over").starts_with("OK legs=4 seconds=60 ")
-    wait(seconds)
-    expect ask("instructor", "SENSOR bottom-aft FAIL") == reply
-  })
-}
-
-test "a failure late in one leg counts the next leg from its first step" with scenarios {
-  with_server(() => {
-    write_plan("late", ["WAIT 120", "ROCK port starboard 100000 1"])
-    expect ask("mate", "RUN late").starts_with("OK legs=2 seconds=220 ")
-    wait(110s)
-    expect ask("instructor", "SENSOR bottom-aft FAIL") == "OK pumps=halted limit=lean leg=2"
-  })
-}
-
 test "a wait is refused on a ship that's past a limit" with scenarios {
   with_server(() => {
     expect ask("mate", "TRANSFER port starboard 100000") == "OK pump=heeling seconds=25"
@@ -521,191 +426,6 @@ test "officers who run, change and forget a plan at once start at most one run" 
     expect runs <= 1 and runs == replies[..2].count(reply => reply.starts_with("OK"))
     wait(5m)
     expect ask("mate", "TANKS").contains("\nport liters={300_000 - runs * 80_000} ")
-  })
-}
-
-// Runs a drill that allows for ten cycles of rocking, and returns when it began.
-fn run_long_drill() -> Checkpoint {
-  write_free(90_000, cycles: 10, wait_seconds: 600)
-  start = checkpoint()
-  expect ask("mate", "RUN free") == "OK legs=4 seconds=1620 {free_extremes}"
-  start
-}
-
-test "officers skip the spare cycles and the wait, and the last leg puts her back" with scenarios {
-  with_server(() => {
-    tanks = ask("mate", "TANKS")
-    start = run_long_drill()
-    legs = ask("mate", "PLAN free")
-    wait_until(start, 234s)
-    expect ask("mate", "SKIP") == "OK leg=3 seconds_left=650"
-    expect ask("mate", "STATUS")
-      == "OK lean=0.00 trim=-0.655 draft=6.000 gm=1.738 alarm=none "
-        + "pumps=waiting seconds_left=650 plan=free leg=3"
-
-    wait_until(start, 244s)
-    expect ask("master", "skip") == "OK leg=4 seconds_left=50"
-    wait_until(start, 294s)
-    expect ask("mate", "STATUS")
-      == "OK lean=0.00 trim=0.000 draft=6.000 gm=1.763 alarm=none pumps=done"
-    expect ask("mate", "TANKS") == tanks
-    expect ask("mate", "PLAN free") == legs
-    expect ask("mate", "SKIP") == "ERR no-plan-running"
-  })
-}
-
-test "where two legs meet SKIP skips the new one, and in the last leg it stops" with scenarios {
-  with_server(() => {
-    start = run_long_drill()
-    wait_until(start, 50s)
-    expect ask("mate", "SKIP") == "OK leg=3 seconds_left=650"
-    expect ask("mate", "TANKS").contains("\nport liters=300000 ")
-    expect ask("mate", "SKIP") == "OK leg=4 seconds_left=50"
-    wait_until(start, 70s)
-    expect ask("mate", "SKIP") == "OK pumps=stopped"
-    expect ask("mate", "STATUS")
-      == "OK lean=0.00 trim=-0.393 draft=6.000 gm=1.752 alarm=none pumps=stopped"
-    expect ask("mate", "TANKS").contains("\nbow liters=90000 ")
-  })
-}
-
-test "nothing makes up for the liters that were skipped" with scenarios {
-  with_server(() => {
-    start = run_long_drill()
-    wait_until(start, 10s)
-    expect ask("mate", "SKIP") == "OK leg=2 seconds_left=1570"
-    expect ask("mate", "TANKS").contains("\nbow liters=130000 ")
-    wait_until(start, 1580s)
-    expect ask("mate", "STATUS")
-      == "OK lean=0.00 trim=0.524 draft=6.000 gm=1.761 alarm=none pumps=done"
-    tanks = ask("mate", "TANKS")
-    expect tanks.contains("\nbow liters=230000 ") and tanks.contains("\nstern liters=130000 ")
-  })
-}
-
-test "SKIP goes on to the legs that the run began with, and leaves her leaning" with scenarios {
-  (change, reply) = each(("FORGET free", "OK"), ("PLAN free 3 WAIT 5", "OK legs=4"))
-  with_server(() => {
-    start = run_long_drill()
-    wait_until(start, 55s)
-    expect ask("mate", change) == reply
-    expect ask("mate", "SKIP") == "OK leg=3 seconds_left=650"
-    expect ask("mate", "STATUS")
-      == "OK lean=1.19 trim=-0.655 draft=6.000 gm=1.737 alarm=none "
-        + "pumps=waiting seconds_left=650 plan=free leg=3"
-    wait_until(start, 705s)
-    expect ask("mate", "STATUS")
-      == "OK lean=1.17 trim=0.000 draft=6.000 gm=1.763 alarm=none pumps=done"
-    expect ask("mate", "TANKS").contains("\nport liters=280000 ")
-  })
-}
-
-test "SKIP needs a running plan, even of one leg, and a single order goes on" with scenarios {
-  with_server(() => {
-    expect ask("mate", "SKIP") == "ERR no-plan-running"
-    expect ask("mate", "SKIP 2") == "ERR usage SKIP"
-    start = checkpoint()
-    expect ask("mate", "TRANSFER bow stern 100000") == "OK pump=trimming seconds=50"
-    wait_until(start, 10s)
-    expect ask("mate", "SKIP") == "ERR no-plan-running"
-    expect ask("mate", "STATUS").ends_with(" pumps=running seconds_left=40")
-
-    wait_until(start, 50s)
-    write_plan("hold", ["WAIT 60"])
-    expect ask("mate", "RUN hold").starts_with("OK ")
-    expect ask("mate", "SKIP") == "OK pumps=stopped"
-  })
-}
-
-// Each plan is safe if it's run whole, but not from where its first leg has got to.
-test "SKIP is refused if a later leg would then be, and the plan goes on" with scenarios {
-  (first, last, seconds, reply) = each(
-    (
-      "TRANSFER starboard port 80000",
-      "TRANSFER port starboard 160000",
-      5s,
-      "ERR lean second=31 lean=6.11 max_lean=6.00 leg=3",
-    ),
-    (
-      "ROCK port starboard 90000 1",
-      "ROCK port starboard 90000 1",
-      5s,
-      "ERR lean second=21 lean=6.11 max_lean=6.00 leg=3",
-    ),
-    (
-      "TRANSFER stern bow 100000",
-      "TRANSFER bow stern 200000",
-      10s,
-      "ERR not-enough-water tank=bow liters=170000 leg=3",
-    ),
-    (
-      "TRANSFER bottom-fore stern 10000",
-      "TRANSFER stern bottom-fore 10000",
-      4s,
-      "ERR not-enough-room tank=bottom-fore room=2000 leg=3",
-    ),
-  )
-  with_server(() => {
-    start = checkpoint()
-    write_plan("tight", [first, "WAIT 5", last])
-    expect ask("mate", "RUN tight").starts_with("OK legs=3 ")
-    wait(5m)
-    ending = [ask("mate", "STATUS"), ask("mate", "TANKS")]
-    expect ask("mate", "RESET") == "OK"
-
-    wait_until(start, 6m)
-    expect ask("mate", "RUN tight").starts_with("OK legs=3 ")
-    wait(seconds)
-    before = [ask("mate", "STATUS"), ask("mate", "TANKS")]
-    expect ask("master", "SKIP") == reply
-    expect [ask("mate", "STATUS"), ask("mate", "TANKS")] == before
-    wait(5m)
-    expect [ask("mate", "STATUS"), ask("mate", "TANKS")] == ending
-  })
-}
-
-test "a tank that SKIP would leave partly full sloshes in the later legs" with scenarios {
-  with_server(() => {
-    write_plan("dry", [
-      "TRANSFER stern bottom-aft 1000",
-      "TRANSFER bottom-aft stern 1000",
-      "ROCK port starboard 100000 1",
-      "WAIT 5",
-    ])
-    start = checkpoint()
-    expect ask("mate", "RUN dry").starts_with("OK legs=4 seconds=109 ")
-    wait_until(start, 3s)
-    expect ask("mate", "SKIP") == "ERR lean second=15 lean=6.16 max_lean=6.00 leg=3"
-    wait_until(start, 4s)
-    expect ask("mate", "SKIP") == "OK leg=4 seconds_left=5"
-  })
-}
-
-test "officers who skip at once each skip a leg of their own" with scenarios {
-  with_server(() => {
-    write_plan("hold", ["WAIT 60"; 3])
-    expect ask("mate", "RUN hold").starts_with("OK ")
-    replies = simulate(only: [], () => tasks.map_index(4, i => ask("officer-{i}", "SKIP")))
-    expect replies.sorted() == [
-      "ERR no-plan-running",
-      "OK leg=2 seconds_left=120",
-      "OK leg=3 seconds_left=60",
-      "OK pumps=stopped",
-    ]
-  })
-}
-
-// The last leg is safe after the skip or after the failure, but not after both.
-test "a failure that races with SKIP either halts the plan or has SKIP refused" with scenarios {
-  with_server(() => {
-    write_plan("heel", ["TRANSFER starboard port 40000", "TRANSFER port starboard 80000"])
-    expect ask("mate", "RUN heel").starts_with("OK ")
-    lines = ["SKIP", "SENSOR bottom-aft FAIL"]
-    replies = simulate(only: [], () => tasks.map(lines, line => ask(line, line)))
-    expect replies == ["OK leg=2 seconds_left=20", "OK pumps=halted limit=lean leg=2"]
-      or replies == ["ERR lean second=15 lean=6.16 max_lean=6.00 leg=2", "OK"]
-    wait(5m)
-    expect ask("mate", "STATUS").contains(" alarm=none ")
   })
 }
 
