@@ -1,6 +1,7 @@
 // The server's options and its shutdown. scenes/ has the other tests of the whole server.
 import server/scenarios { checkpoint, send_sigterm, wait }
-import ./scenes/console { ask, with_server }
+import ./samples { bothnia_json }
+import ./scenes/console { arguments, ask, expect_rejected, with_server }
 
 test "--speed runs the ship's clock faster" with scenarios {
   with_server(options: ["--speed", "60"], () => {
@@ -9,6 +10,18 @@ test "--speed runs the ship's clock faster" with scenarios {
     expect ask("mate", "STATUS").contains("pumps=running")
     wait(1s)
     expect ask("mate", "STATUS").ends_with("pumps=done")
+  })
+}
+
+test "a speed that's out of range stops the server from starting" with scenarios {
+  speed = each("0", "3601")
+  expect_rejected(bothnia_json, "--speed must be 1 to 3600", options: ["--speed", speed])
+}
+
+test "a second server on the same port exits with 1, and the first goes on" with scenarios {
+  with_server(() => {
+    expect scenarios.run_command(arguments.join(" ")).exit_code == 1
+    expect ask("mate", "STATUS").ends_with(" pumps=idle")
   })
 }
 

@@ -47,13 +47,28 @@ table Gap.text(self) -> Str {
   :several => " \t\r "
 }
 
-test "HELP lists the commands for plans" with scenarios {
+test "HELP lists every command" with scenarios {
   with_server(() => {
-    help = ask("mate", "HELP")
-    expect help.starts_with("OK 17\n")
-    for start in ["PLAN name ", "PLANS ", "FORGET name ", "CHECK name", "RUN name ", "SKIP "] {
-      expect help.contains("\n{start}")
-    }
+    expect ask("mate", "HELP") == """
+      OK 17
+      STATUS - show the lean, trim, draft and what the pumps are doing
+      STABILITY - show the center of gravity, the loss to sloshing and the limits
+      TANKS - list each tank's level
+      PUMPS - list each pump's rate and tanks
+      TRANSFER from to liters - pump water from one tank to another
+      ROCK from to liters cycles - swing that much water to each side and back
+      PLAN name [n leg] - list a plan, or set its leg n to a TRANSFER, a ROCK or WAIT seconds
+      PLANS - list the plans
+      FORGET name - remove a plan
+      CHECK name|order - try a plan, a TRANSFER or a ROCK without starting it
+      RUN name - check a whole plan, and start it
+      SKIP - end a running plan's leg now, and begin the next
+      STOP - stop the pumps
+      SENSOR tank FAIL|REPAIR - fail or repair a tank's level sensor
+      RESET - start again with the ship as she was loaded
+      HELP - list the commands
+      QUIT - close the connection
+      """
   })
 }
 

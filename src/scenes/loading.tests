@@ -17,6 +17,43 @@ test "a flawed ship file stops the server from starting" with scenarios {
   expect_rejected(bothnia_json.replace(sound, flawed), words)
 }
 
+test "the server names the tank or the pump that's flawed" with scenarios {
+  (sound, flawed, words) = each(
+    (
+      `"bottom-aft","size":{"length_m":12.000`,
+      `"bottom-aft","size":{"length_m":12.001`,
+      "tanks bottom-fore and bottom-aft overlap",
+    ),
+    (
+      `"port","size":{"length_m":25.000,"width_m":3.000`,
+      `"port","size":{"length_m":25.000,"width_m":3.001`,
+      "tank port isn't inside the hull",
+    ),
+    (`"liters":360000`, `"liters":360001`, "tank bottom-fore has more water than it can hold"),
+    (`"name":"stern"`, `"name":"bow"`, "the name bow is used twice"),
+    (`["port","starboard"]`, `["port","sea"]`, "pump heeling is piped to sea, which isn't a tank"),
+    (`["port","starboard"]`, `["port"]`, "pump heeling has to list two or more tanks, each once"),
+  )
+  expect_rejected(json.encode(bothnia_file()).replace(sound, flawed), words)
+}
+
+test "a ship that floats level with her whole deck at the water is too heavy" with scenarios {
+  var file = bothnia_file()
+  file.hull.weight_kg = 19_899_000
+  expect_rejected(json.encode(file), "the ship is too heavy to float")
+}
+
+test "a ship that's a kilogram lighter loads, but can't lean" with scenarios {
+  var file = bothnia_file()
+  file.hull.weight_kg = 19_898_999
+  with_ship(file, () => {
+    expect ask("mate", "STATUS")
+      == "OK lean=0.00 trim=0.000 draft=12.000 gm=1.081 alarm=none pumps=idle"
+    expect ask("mate", "STABILITY").ends_with(" freeboard=0.000 least_draft=11.999")
+    expect ask("mate", "TRANSFER port starboard 1") == "ERR freeboard second=1 freeboard=-0.001"
+  })
+}
+
 test "a ship that starts with her deck wet or her bottom dry stops the server" with scenarios {
   (sound, forward, limit) =
     each((deep_file(), 1_000, "freeboard"), (light_file(), 35_000, "least-draft"))

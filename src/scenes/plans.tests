@@ -81,6 +81,37 @@ test "CHECK gives a plan's or an order's worst readings, and starts nothing" wit
   })
 }
 
+test "CHECK refuses an order as it would be refused, but as leg 1" with scenarios {
+  with_server(() => {
+    for (order, reply) in [
+      ("ROCK port starboard 4000 21601", "ERR too-long seconds=86404 max_seconds=86400"),
+      ("TRANSFER bow bow 1", "ERR same-tank"),
+      ("TRANSFER bow port 1", "ERR no-pump"),
+      ("ROCK bottom-fore stern 1 1", "ERR not-enough-room tank=bottom-fore room=0"),
+    ] {
+      expect ask("mate", order) == reply
+      expect ask("mate", "CHECK {order}") == "{reply} leg=1"
+    }
+
+    expect ask("mate", "CHECK ROCK port starboard 4000 21600")
+      == "OK legs=1 seconds=86400 peak_lean=0.24 lowest_gm=1.763 lowest_freeboard=5.955"
+  })
+}
+
+test "a plan may be named for an order, and runs on after its officer quits" with scenarios {
+  with_server(() => {
+    write_plan("rock", ["WAIT 600"])
+    expect ask("mate", "CHECK rock")
+      == "OK legs=1 seconds=600 peak_lean=0.00 lowest_gm=1.763 lowest_freeboard=6.000"
+    expect ask("mate", "CHECK transfer") == "ERR no-such-plan plan=transfer"
+    expect ask("mate", "CHECK ROCK port") == "ERR usage CHECK name|order"
+    expect ask("mate", "RUN rock").starts_with("OK ")
+    expect ask("mate", "QUIT") == "OK bye"
+    status = ask("master", "STATUS")
+    expect status.contains(" pumps=waiting ") and status.ends_with(" plan=rock leg=1")
+  })
+}
+
 test "a liter that an earlier leg leaves behind sloshes in a later one" with scenarios {
   with_server(() => {
     write_plan("dry", [

@@ -98,3 +98,20 @@ test "a failure late in one leg counts the next leg from its first step" with sc
     expect ask("instructor", "SENSOR bottom-aft FAIL") == "OK pumps=halted limit=lean leg=2"
   })
 }
+
+test "a plan that's halted for her stability can't be skipped or run until RESET" with scenarios {
+  with_server(() => {
+    write_plan("hold", ["WAIT 600"])
+    expect ask("mate", "RUN hold").starts_with("OK ")
+    expect ask("instructor", "SENSOR bottom-fore FAIL") == "OK"
+    expect ask("instructor", "SENSOR bottom-aft FAIL") == "OK pumps=halted limit=stability leg=1"
+    expect ask("mate", "SKIP") == "ERR no-plan-running"
+    expect ask("mate", "STOP") == "OK"
+    expect ask("mate", "STATUS")
+      == "OK lean=0.00 trim=0.000 draft=6.000 gm=0.248 alarm=stability pumps=halted limit=stability"
+    expect ask("mate", "RUN hold") == "ERR stability second=0 gm=0.248 min_gm=0.500 leg=1"
+
+    expect ask("mate", "RESET") == "OK"
+    expect ask("mate", "RUN hold").contains(" lowest_gm=1.763 ")
+  })
+}
