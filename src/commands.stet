@@ -27,16 +27,16 @@ spec fn has_answered_order(
   reply: Text,
 ) -> Bool {
   if can_start(before, request) {
-    after.pumps is :running(job)
+    after.activity is :running(job)
       and job.leg() is :order(order)
-      and has_just_begun(after.pumps, order)
+      and has_just_begun(after.activity, order)
       and planning.is_order_for(order, before.at_rest, request)
       and after.at_rest == before.at_rest
       and reply == replies.started(order)
   } else {
     after == before and any why: Refusal {
       is_true_refusal(before, request, why)
-        and reply == replies.refusal(why, before.as_loaded.limits)
+        and reply == replies.refused(why, before.as_loaded.limits)
     }
   }
 }
@@ -50,11 +50,11 @@ spec fn has_answered_sensor(
 ) -> Bool {
   if not before.at_rest.tanks.any(tank => tank.name == name) {
     return after == before
-      and reply == replies.refusal(:no_such_tank(name), before.as_loaded.limits)
+      and reply == replies.refused(:no_such_tank(name), before.as_loaded.limits)
   }
 
   at = planning.find_tank(before.at_rest, name) catch _ { return false }
-  if before.pumps is :running(_) and after.pumps is :halted(_) {
+  if before.activity is :running(_) and after.activity is :halted(_) {
     any halt: Halt {
       has_set_sensor(after, before, at, sensor, halt) and reply == replies.halted(halt)
     }
@@ -66,14 +66,14 @@ spec fn has_answered_sensor(
 // The leg has been skipped if it may be. If it may not, the reply gives a true reason.
 spec fn has_answered_skip(after: Rehearsal, before: Rehearsal, reply: Text) -> Bool {
   if can_skip(before) {
-    return has_skipped(after, before) and reply == replies.skipped(after.pumps)
+    return has_skipped(after, before) and reply == replies.skipped(after.activity)
   }
 
   after == before
     and if is_running_plan(before) {
       any refused: LegRefusal {
         is_true_skip_refusal(before, refused)
-          and reply == replies.leg_refusal(refused, before.as_loaded.limits)
+          and reply == replies.refused_leg(refused, before.as_loaded.limits)
       }
     } else {
       reply == "ERR no-plan-running"
@@ -88,8 +88,8 @@ pub fn carry_out(edit rehearsal: Rehearsal, command: Command, now: Size) -> Text
   // Every command acts on the ship as she is at this second. A poll shows her, and leaves her
   // alone.
   claim match command {
-    :status => rehearsal == before and result == replies.status(before.ship(), before.pumps)
-    :stability => rehearsal == before and result == replies.balance(before.ship())
+    :status => rehearsal == before and result == replies.status(before.ship(), before.activity)
+    :stability => rehearsal == before and result == replies.stability(before.ship())
     :tanks => rehearsal == before and result == replies.tanks(before.ship())
     :pumps => rehearsal == before and result == replies.pumps(before.ship())
     :plans => rehearsal == before and result == replies.plans(before.book.plans)
@@ -97,7 +97,7 @@ pub fn carry_out(edit rehearsal: Rehearsal, command: Command, now: Size) -> Text
     :write_leg(name, number, request) => if write_refusal(
       before.book, name, number, request, before.as_loaded,
     ) is some(why) {
-      rehearsal == before and result == replies.refusal(why, before.as_loaded.limits)
+      rehearsal == before and result == replies.refused(why, before.as_loaded.limits)
     } else {
       has_left_ship_alone(rehearsal, before)
         and has_written(rehearsal.book, before.book, name, number, request, before.as_loaded)
@@ -117,7 +117,8 @@ pub fn carry_out(edit rehearsal: Rehearsal, command: Command, now: Size) -> Text
     :skip => has_answered_skip(rehearsal, before, result)
     :stop => has_stopped(rehearsal, before) and result == "OK"
     :sensor(name, sensor) => has_answered_sensor(rehearsal, before, name, sensor, result)
-    :reset => rehearsal.ship() == before.as_loaded and rehearsal.pumps == :idle and result == "OK"
+    :reset =>
+      rehearsal.ship() == before.as_loaded and rehearsal.activity == :idle and result == "OK"
   }
 
   // CHECK and RUN give the same reply, which is worded from what check_plan finds.
@@ -125,10 +126,10 @@ pub fn carry_out(edit rehearsal: Rehearsal, command: Command, now: Size) -> Text
     if before.check_plan(name) returns plan {
       result == replies.accepted(plan.legs.value, before.at_rest)
     } else if before.check_plan(name) fails LegRefusal(refused) {
-      result == replies.leg_refusal(refused, before.as_loaded.limits)
+      result == replies.refused_leg(refused, before.as_loaded.limits)
     } else {
       before.check_plan(name) fails Refusal(why)
-        and result == replies.refusal(why, before.as_loaded.limits)
+        and result == replies.refused(why, before.as_loaded.limits)
     }
   }
 
@@ -153,16 +154,16 @@ pub fn carry_out(edit rehearsal: Rehearsal, command: Command, now: Size) -> Text
   rehearsal.advance_to(now)
   obey(edit rehearsal, command) catch failure {
     match failure {
-      Refusal(why) => replies.refusal(why, rehearsal.at_rest.limits)
-      LegRefusal(refused) => replies.leg_refusal(refused, rehearsal.at_rest.limits)
+      Refusal(why) => replies.refused(why, rehearsal.at_rest.limits)
+      LegRefusal(refused) => replies.refused_leg(refused, rehearsal.at_rest.limits)
     }
   }
 }
 
 fn obey(edit rehearsal: Rehearsal, command: Command) -> Text fails Refusal | LegRefusal {
   match command {
-    :status => replies.status(rehearsal.ship(), rehearsal.pumps)
-    :stability => replies.balance(rehearsal.ship())
+    :status => replies.status(rehearsal.ship(), rehearsal.activity)
+    :stability => replies.stability(rehearsal.ship())
     :tanks => replies.tanks(rehearsal.ship())
     :pumps => replies.pumps(rehearsal.ship())
     :order(request) => replies.started(rehearsal.start(request))
@@ -181,7 +182,7 @@ fn obey(edit rehearsal: Rehearsal, command: Command) -> Text fails Refusal | Leg
     }
     :skip => {
       rehearsal.skip()
-      replies.skipped(rehearsal.pumps)
+      replies.skipped(rehearsal.activity)
     }
     :stop => {
       rehearsal.stop()

@@ -57,7 +57,7 @@ test "a barge that's weaker fore and aft still leans by her stiffness across" {
   barge = file.to_ship()
   expect replies.status(barge, :idle)
     == "OK lean=1.96 trim=0.462 draft=2.000 gm=2.166 alarm=none pumps=idle"
-  expect replies.balance(barge)
+  expect replies.stability(barge)
     .starts_with("OK cg_forward=0.100 cg_starboard=0.500 cg_up=3.000 slosh_loss=0.000 gm=2.166 ")
 }
 
@@ -83,8 +83,8 @@ test "the loss to sloshing is what comes off her GM, though she's weaker fore an
   // She displaces 800 m3. The full tank's free surface would be 3 * 18 * 18 * 18 / 12, or 1,458 m4,
   // fore and aft, and only 40.5 m4 across.
   barge = file.to_ship()
-  expect replies.balance(barge).contains(" slosh_loss=0.000 gm=9.928 ")
-  expect replies.balance(barge.with_sensor(0, :failed)).contains(" slosh_loss=1.823 gm=8.105 ")
+  expect replies.stability(barge).contains(" slosh_loss=0.000 gm=9.928 ")
+  expect replies.stability(barge.with_sensor(0, :failed)).contains(" slosh_loss=1.823 gm=8.105 ")
 }
 
 test "a trim is shown up to her length, by the bow or by the stern" {
@@ -143,9 +143,9 @@ test "the largest ship has a freeboard, even with next to no stability" {
   }
 
   // She draws 400 m, and has a third of a millimeter of GM.
-  expect replies.balance(ship).ends_with(" freeboard=-187499900.000 least_draft=-187499600.000")
+  expect replies.stability(ship).ends_with(" freeboard=-187499900.000 least_draft=-187499600.000")
   ship.hull.center_of_gravity.up_m = 252.084
-  expect replies.balance(ship).ends_with(" freeboard=unstable least_draft=unstable")
+  expect replies.stability(ship).ends_with(" freeboard=unstable least_draft=unstable")
 
   var state = ship.stability()
   least = i128(stability.max_rounding + 1)
@@ -206,11 +206,11 @@ test "a trim of more than her length is past her freeboard limit, however high h
 
   state.weight.forward += 1
   expect limits.broken_by(state) == :freeboard
-  expect replies.refusal(:unsafe(Breach { limit: :freeboard, second: 3, state }), limits)
+  expect replies.refused(:unsafe(Breach { limit: :freeboard, second: 3, state }), limits)
     == "ERR freeboard second=3 freeboard=unstable"
 }
 
 test "any ship has readings, however strange her sizes" (ship: Ship) {
   expect replies.status(ship, :idle).starts_with("OK lean=")
-  expect replies.balance(ship).starts_with("OK cg_forward=")
+  expect replies.stability(ship).starts_with("OK cg_forward=")
 }

@@ -16,12 +16,12 @@ import ./tank { Name, Sensor }
 
 // Every case but `running` is a way for the pumps to be at rest. A plan is running in its waits
 // too.
-pub type Pumps = idle | running(Job) | done | stopped | halted(Limit)
+pub type Activity = idle | running(Job) | done | stopped | halted(Limit)
 
 pub type Rehearsal {
   pub readonly as_loaded: Ship,
   pub readonly at_rest: Ship,  // The ship as she was when the current leg began, if there is one.
-  pub readonly pumps: Pumps = :idle,
+  pub readonly activity: Activity = :idle,
   pub readonly clock: Size = 0,  // in the ship's seconds
   pub readonly book: PlanBook,
 }
@@ -41,11 +41,13 @@ pub type Rehearsal {
   claim is_written_for(@book, @as_loaded)
 
   // While a job runs, this step and all those to come, in every leg, are within the limits.
-  claim if @pumps is :running(job) { is_safe_to_the_end(job, @at_rest) }
-  claim if @pumps is :running(job) { seconds_between(job.legs.value, 0, job.legs.size) <= 86_400 }
+  claim if @activity is :running(job) { is_safe_to_the_end(job, @at_rest) }
+  claim if @activity is :running(job) {
+    seconds_between(job.legs.value, 0, job.legs.size) <= 86_400
+  }
 
 pub fn Rehearsal.new(ship: Ship) -> Rehearsal {
-  claim result.as_loaded == ship and result.at_rest == ship and result.pumps == :idle
+  claim result.as_loaded == ship and result.at_rest == ship and result.activity == :idle
 
   Rehearsal { as_loaded: ship, at_rest: ship, book: PlanBook() }
 }
@@ -54,27 +56,27 @@ pub fn Rehearsal.new(ship: Ship) -> Rehearsal {
 pub fn Rehearsal.ship(self) -> Ship {
   // The harms: officers never see water appear or vanish, or a pump running past a limit.
   claim result.ballast_liters() == @as_loaded.ballast_liters()
-  claim if @pumps is :running(_) { is_safe(@as_loaded.limits, result.stability()) }
+  claim if @activity is :running(_) { is_safe(@as_loaded.limits, result.stability()) }
 
   // She's where the job has got to.
-  claim if @pumps is :running(job) {
+  claim if @activity is :running(job) {
     result == ship_during(job.leg(), @at_rest, job.second, :running)
       and if job.leg() is :order(order) { both_slosh(result, order.route) } else { true }
   } else {
     result == @at_rest
   }
 
-  proof if @pumps is :running(job) {
+  proof if @activity is :running(job) {
     is_safe_now(job, @at_rest)
     stays_safe(job.leg(), @at_rest, job.second, job.second)
   }
 
-  if @pumps is :running(job) { job.leg().ship_at(@at_rest, job.second) } else { @at_rest }
+  if @activity is :running(job) { job.leg().ship_at(@at_rest, job.second) } else { @at_rest }
 }
 
 // The order is all that she's carrying out, and it's at its first step.
-pub spec fn has_just_begun(pumps: Pumps, order: Order) -> Bool {
-  pumps is :running(job)
+pub spec fn has_just_begun(activity: Activity, order: Order) -> Bool {
+  activity is :running(job)
     and job.plan is none
     and job.legs.size == 1
     and job.leg() == :order(order)
@@ -83,13 +85,13 @@ pub spec fn has_just_begun(pumps: Pumps, order: Order) -> Bool {
 
 // The pumps are at rest, and the request names two tanks that share a pump and keeps every limit.
 pub spec fn can_start(rehearsal: Rehearsal, request: Request) -> Bool {
-  rehearsal.pumps is not :running(_)
+  rehearsal.activity is not :running(_)
     and planning.order_for(rehearsal.at_rest, request) returns order
     and is_allowed(order, rehearsal.at_rest)
 }
 
 pub spec fn is_true_refusal(rehearsal: Rehearsal, request: Request, why: Refusal) -> Bool {
-  if rehearsal.pumps is :running(_) { return why == :busy }
+  if rehearsal.activity is :running(_) { return why == :busy }
   if planning.order_for(rehearsal.at_rest, request) returns order {
     planning.would_break(order, rehearsal.at_rest, 0, why)
   } else {
@@ -102,11 +104,11 @@ pub fn Rehearsal.start(edit self, request: Request) -> Order fails Refusal {
   claim if fails Refusal(why) { is_true_refusal(old self, request, why) }
 
   // It passes on the very refusal that was found.
-  claim if old @pumps is not :running(_) {
+  claim if old @activity is not :running(_) {
     if planning.order_for(old @at_rest, request) fails found { fails found }
   }
 
-  claim if old @pumps is not :running(_) {
+  claim if old @activity is not :running(_) {
     if planning.order_for(old @at_rest, request) returns order
         and planning.refusal(order, old @at_rest) is some(found) {
       fails found
@@ -115,17 +117,17 @@ pub fn Rehearsal.start(edit self, request: Request) -> Order fails Refusal {
 
   claim if succeeds {
     planning.is_order_for(result, @at_rest, request)
-      and has_just_begun(@pumps, result)
+      and has_just_begun(@activity, result)
       and @at_rest == old @at_rest
   }
 
   claim if fails { self == old self }
 
-  if @pumps is :running(_) { fail Refusal.busy }
+  if @activity is :running(_) { fail Refusal.busy }
   order = planning.order_for(@at_rest, request)
   if planning.refusal(order, @at_rest) is some(why) { fail why }
   legs: Legs = [:order(order)]
-  @pumps = :running(Job { plan: none, legs: Frozen.of(legs) })
+  @activity = :running(Job { plan: none, legs: Frozen.of(legs) })
   order
 }
 
@@ -136,37 +138,37 @@ pub fn Rehearsal.advance_to(edit self, now: Size) {
 
   // A job takes one step for each second, and ends when its last is taken and no sooner. Each leg
   // that's over has moved all that was asked, and the last leaves her within her limits.
-  claim if old @pumps is :running(job) {
+  claim if old @activity is :running(job) {
     if passed < job.seconds_left() {
-      @pumps is :running(later)
+      @activity is :running(later)
         and later.plan == job.plan
         and later.legs == job.legs
         and later.at >= job.at
         and later.seconds_left() == job.seconds_left() - passed
         and @at_rest == ship_before(job.legs.value, job.at, old @at_rest, later.at)
     } else {
-      @pumps == :done
+      @activity == :done
         and @at_rest == ship_before(job.legs.value, job.at, old @at_rest, job.legs.size)
         and is_safe(@as_loaded.limits, @at_rest.stability())
     }
   } else {
-    @pumps == old @pumps and @at_rest == old @at_rest
+    @activity == old @activity and @at_rest == old @at_rest
   }
 
   if now <= @clock { return }
   elapsed = now - @clock
   @clock = now
 
-  :running(job) = @pumps else return
+  :running(job) = @activity else return
   (later, ship) = job.after(@at_rest, elapsed)
   @at_rest = ship
-  @pumps = if later is some(going) { :running(going) } else { :done }
+  @activity = if later is some(going) { :running(going) } else { :done }
 }
 
 // A running job has stopped where it had got to, within the limits. Otherwise nothing changed.
 pub spec fn has_stopped(after: Rehearsal, before: Rehearsal) -> Bool {
-  :running(job) = before.pumps else return after == before
-  after.pumps == :stopped
+  :running(job) = before.activity else return after == before
+  after.activity == :stopped
     and after.at_rest == ship_during(job.leg(), before.at_rest, job.second, :stopped)
     and is_safe(after.as_loaded.limits, after.at_rest.stability())
 }
@@ -175,11 +177,11 @@ pub spec fn has_stopped(after: Rehearsal, before: Rehearsal) -> Bool {
 pub fn Rehearsal.stop(edit self) {
   claim has_stopped(self, old self)
 
-  :running(job) = @pumps else return
+  :running(job) = @activity else return
   proof is_safe_now(job, @at_rest)
   proof stays_safe(job.leg(), @at_rest, job.second, job.second)
   @at_rest = job.leg().ship_stopped_at(@at_rest, job.second)
-  @pumps = :stopped
+  @activity = :stopped
 }
 
 // The named tank has this sensor, no other sensor has changed, and no water has moved. A job
@@ -197,13 +199,13 @@ pub spec fn has_set_sensor(
   changed = before.at_rest.with_sensor(at, sensor)
   ship.has_one_sensor_set(after.ship(), before.ship(), at, sensor)
     and ship.has_same_water(after.ship(), before.ship())
-    and if before.pumps is :running(job) and not is_safe_to_the_end(job, changed) {
+    and if before.activity is :running(job) and not is_safe_to_the_end(job, changed) {
       halted_by is some(halt)
-        and after.pumps == :halted(halt.limit)
+        and after.activity == :halted(halt.limit)
         and has_water_to_the_end(job, changed)
         and job.first_breach(changed) == halt
     } else {
-      halted_by is none and after.pumps == before.pumps and after.at_rest == changed
+      halted_by is none and after.activity == before.activity and after.at_rest == changed
     }
 }
 
@@ -219,19 +221,19 @@ pub fn Rehearsal.set_sensor(edit self, name: Name, sensor: Sensor) -> Halt? fail
   claim if fails Refusal(why) { why == :no_such_tank(name) and self == old self }
 
   // The harm: mending a sensor stops an order or a plan.
-  claim if sensor is :working { @pumps == old @pumps }
+  claim if sensor is :working { @activity == old @activity }
 
   at = planning.find_tank(@at_rest, name)
   changed = @at_rest.with_sensor(at, sensor)
-  proof if @pumps is :running(job) {
+  proof if @activity is :running(job) {
     effect_of_sensor(job, @at_rest, at, sensor)
     sensor_survives_step(job.leg(), @at_rest, job.second, at, sensor, :running)
     sensor_survives_step(job.leg(), @at_rest, job.second, at, sensor, :stopped)
   }
 
-  if @pumps is :running(job) and job.first_breach(changed) is some(halt) {
+  if @activity is :running(job) and job.first_breach(changed) is some(halt) {
     @at_rest = job.leg().ship_stopped_at(changed, job.second)
-    @pumps = :halted(halt.limit)
+    @activity = :halted(halt.limit)
     prove @at_rest.ballast_liters() == changed.ballast_liters()
     prove @at_rest.tanks[at].name == name and @at_rest.tanks[at].sensor == sensor
     return halt
@@ -242,15 +244,15 @@ pub fn Rehearsal.set_sensor(edit self, name: Name, sensor: Sensor) -> Halt? fail
 }
 
 pub fn Rehearsal.reset(edit self) {
-  claim @at_rest == @as_loaded and @pumps == :idle
+  claim @at_rest == @as_loaded and @activity == :idle
 
   @at_rest = @as_loaded
-  @pumps = :idle
+  @activity = :idle
 }
 
 // The ship, and whatever her pumps are doing, are as they were.
 pub spec fn has_left_ship_alone(after: Rehearsal, before: Rehearsal) -> Bool {
-  after.at_rest == before.at_rest and after.pumps == before.pumps
+  after.at_rest == before.at_rest and after.activity == before.activity
 }
 
 // Returns how many legs the plan then has.
@@ -285,19 +287,19 @@ pub fn Rehearsal.forget(edit self, name: Name) fails Refusal {
 // There's such a plan, the pumps are at rest, and all its legs are allowed from where she is.
 pub spec fn can_run(rehearsal: Rehearsal, name: Name) -> Bool {
   rehearsal.book.find(name) returns plan
-    and rehearsal.pumps is not :running(_)
+    and rehearsal.activity is not :running(_)
     and are_allowed(plan.legs.value, 0, rehearsal.at_rest, plan.legs.size)
 }
 
 // An unknown name is reported ahead of busy pumps.
 spec fn is_unknown_or_busy(rehearsal: Rehearsal, name: Name, why: Refusal) -> Bool {
   if rehearsal.book.position(name) is none { return why == :no_such_plan(name) }
-  rehearsal.pumps is :running(_) and why == :busy
+  rehearsal.activity is :running(_) and why == :busy
 }
 
 spec fn is_true_leg_refusal(rehearsal: Rehearsal, name: Name, refused: LegRefusal) -> Bool {
   rehearsal.book.find(name) returns plan
-    and rehearsal.pumps is not :running(_)
+    and rehearsal.activity is not :running(_)
     and is_first_refusal(plan.legs.value, 0, rehearsal.at_rest, refused)
 }
 
@@ -309,7 +311,7 @@ pub fn Rehearsal.check_plan(self, name: Name) -> Plan fails Refusal | LegRefusal
   claim if fails LegRefusal(refused) { is_true_leg_refusal(self, name, refused) }
 
   plan = @book.find(name)
-  if @pumps is :running(_) { fail Refusal.busy }
+  if @activity is :running(_) { fail Refusal.busy }
   if drill.refusal(plan.legs.value, @at_rest) is some(refused) { fail refused }
   plan
 }
@@ -319,7 +321,7 @@ pub fn Rehearsal.check_order(self, request: Request) -> Legs fails Refusal | Leg
   claim succeeds == can_start(self, request)
   claim if succeeds { are_allowed(result, 0, @at_rest, result.size) }
 
-  if @pumps is :running(_) { fail Refusal.busy }
+  if @activity is :running(_) { fail Refusal.busy }
   order = planning.order_for(@at_rest, request) catch why { fail LegRefusal { leg: 1, why } }
   legs: Legs = [:order(order)]
   if drill.refusal(legs, @at_rest) is some(refused) { fail refused }
@@ -328,7 +330,7 @@ pub fn Rehearsal.check_order(self, request: Request) -> Legs fails Refusal | Leg
 
 // The plan is at its first step, and no water has moved yet.
 pub spec fn has_begun_plan(after: Rehearsal, before: Rehearsal, plan: Plan) -> Bool {
-  after.pumps == :running(Job { plan: plan.name, legs: plan.legs })
+  after.activity == :running(Job { plan: plan.name, legs: plan.legs })
     and after.at_rest == before.at_rest
 }
 
@@ -343,33 +345,33 @@ pub fn Rehearsal.run(edit self, name: Name) -> Plan fails Refusal | LegRefusal {
   claim if fails { self == old self }
 
   plan = @check_plan(name)
-  @pumps = :running(Job { plan: plan.name, legs: plan.legs })
+  @activity = :running(Job { plan: plan.name, legs: plan.legs })
   plan
 }
 
 // A single order isn't a plan.
 pub spec fn is_running_plan(rehearsal: Rehearsal) -> Bool {
-  rehearsal.pumps is :running(job) and job.plan is not none
+  rehearsal.activity is :running(job) and job.plan is not none
 }
 
 // A plan is running, and each of its later legs is allowed if this one ends where it has got to.
 pub spec fn can_skip(rehearsal: Rehearsal) -> Bool {
-  :running(job) = rehearsal.pumps else return false
+  :running(job) = rehearsal.activity else return false
   here = ship_during(job.leg(), rehearsal.at_rest, job.second, :stopped)
   job.plan is not none and are_allowed(job.legs.value, job.at + 1, here, job.legs.size)
 }
 
 pub spec fn is_true_skip_refusal(rehearsal: Rehearsal, refused: LegRefusal) -> Bool {
-  :running(job) = rehearsal.pumps else return false
+  :running(job) = rehearsal.activity else return false
   here = ship_during(job.leg(), rehearsal.at_rest, job.second, :stopped)
   job.plan is not none and is_first_refusal(job.legs.value, job.at + 1, here, refused)
 }
 
 // The same run is at the first step of its next leg, or has stopped if there's none.
 pub spec fn has_skipped(after: Rehearsal, before: Rehearsal) -> Bool {
-  :running(job) = before.pumps else return false
+  :running(job) = before.activity else return false
   if job.at + 1 == job.legs.size { return has_stopped(after, before) }
-  after.pumps == :running(Job { plan: job.plan, legs: job.legs, at: job.at + 1, second: 0 })
+  after.activity == :running(Job { plan: job.plan, legs: job.legs, at: job.at + 1, second: 0 })
     and after.at_rest == ship_during(job.leg(), before.at_rest, job.second, :stopped)
 }
 
@@ -386,7 +388,7 @@ pub fn Rehearsal.skip(edit self) fails Refusal | LegRefusal {
   claim ship.has_same_water(@ship(), (old self).ship())
   claim if fails LegRefusal(refused) { refused.why is not :too_long(_) }
 
-  :running(job) = @pumps else fail Refusal.no_plan_running
+  :running(job) = @activity else fail Refusal.no_plan_running
   if job.plan is none { fail Refusal.no_plan_running }
   next = job.at + 1
   proof handover_moves_no_water(job.leg(), @at_rest, job.second, job.legs.get(next) else job.leg())
@@ -394,6 +396,6 @@ pub fn Rehearsal.skip(edit self) fails Refusal | LegRefusal {
 
   here = job.leg().ship_stopped_at(@at_rest, job.second)
   if drill.refusal(job.legs.value, here, first: next) is some(refused) { fail refused }
-  @pumps = :running(Job { ..job, at: next, second: 0 })
+  @activity = :running(Job { ..job, at: next, second: 0 })
   @at_rest = here
 }

@@ -15,7 +15,7 @@ test "a transfer moves water a second at a time, from when it's ordered" {
   expect rehearsal.levels()[..2] == [292_000, 308_000]
   rehearsal.advance_to(each(103, 1 << 56))
   expect rehearsal.levels() == [290_000, 310_000, 150_000, 210_000, 360_000, 0]
-  expect rehearsal.pumps == :done
+  expect rehearsal.activity == :done
 }
 
 test "one order runs at a time" {
@@ -46,7 +46,7 @@ test "a stop leaves the water where it is, and the next order starts from there"
   rehearsal.advance_to(60)
   rehearsal.stop()
   expect rehearsal.levels()[..2] == [286_000, 314_000]
-  expect rehearsal.pumps == :done
+  expect rehearsal.activity == :done
 }
 
 test "a failed sensor makes a full or empty tank slosh, until it's repaired" {
@@ -73,7 +73,7 @@ test "a failure halts an order whose later steps are no longer safe" {
   rehearsal.advance_to(2)
   expect rehearsal.set_sensor("bottom-aft", :failed)?.limit == :lean
   rehearsal.advance_to(100)
-  expect rehearsal.pumps == :halted(:lean)
+  expect rehearsal.activity == :halted(:lean)
   expect rehearsal.levels()[..2] == [292_000, 308_000]
 }
 
@@ -83,7 +83,7 @@ test "a failure lets an order go on if only its past steps would now be unsafe" 
   rehearsal.advance_to(95)
   expect rehearsal.set_sensor("bottom-aft", :failed) is none
   rehearsal.advance_to(100)
-  expect rehearsal.pumps == :done
+  expect rehearsal.activity == :done
   expect rehearsal.ship().tanks[5].sensor == :failed
 }
 

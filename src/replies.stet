@@ -8,7 +8,7 @@ import ./plan_book { Plan }
 import ./planning { Refusal }
 import ./protocol { BadLine, Verb }
 import ./readings { arm }
-import ./rehearsal { Pumps }
+import ./rehearsal { Activity }
 import ./safety { Breach }
 import ./ship { Ship }
 import ./stability { Limits, Stability }
@@ -21,7 +21,7 @@ fn listing(lines: [Text]) -> Text {
   reply
 }
 
-pub fn status(ship: Ship, doing: Pumps) -> Text {
+pub fn status(ship: Ship, doing: Activity) -> Text {
   state = ship.stability()
   [
     "OK lean={lean(state)}",
@@ -33,7 +33,7 @@ pub fn status(ship: Ship, doing: Pumps) -> Text {
   ].join(" ")
 }
 
-fn activity(doing: Pumps) -> Text {
+fn activity(doing: Activity) -> Text {
   match doing {
     :idle => "idle"
     :running(job) => progress(job)
@@ -57,7 +57,7 @@ fn clearance(millimeters: i128?) -> Text {
   "{sign}{signed.abs() / 1_000}.{Int(signed.abs() % 1_000).zero_pad(3)}"
 }
 
-pub fn balance(ship: Ship) -> Text {
+pub fn stability(ship: Ship) -> Text {
   state = ship.stability()
   [
     "OK cg_forward={arm(state, state.weight.forward)}",
@@ -120,7 +120,7 @@ pub fn accepted(legs: Legs, start: Ship) -> Text {
     + " lowest_gm={worst.lowest_gm} lowest_freeboard={clearance(worst.lowest_freeboard)}"
 }
 
-pub fn skipped(doing: Pumps) -> Text {
+pub fn skipped(doing: Activity) -> Text {
   :running(job) = doing else return "OK pumps={activity(doing)}"
   "OK leg={job.at + 1} seconds_left={job.seconds_left()}"
 }
@@ -130,7 +130,7 @@ pub fn halted(halt: Halt) -> Text {
   "OK pumps={activity(:halted(halt.limit))}{place}"
 }
 
-pub fn refusal(why: Refusal, limits: Limits) -> Text {
+pub fn refused(why: Refusal, limits: Limits) -> Text {
   claim result.starts_with("ERR ")
 
   match why {
@@ -149,10 +149,10 @@ pub fn refusal(why: Refusal, limits: Limits) -> Text {
   }
 }
 
-pub fn leg_refusal(refused: LegRefusal, limits: Limits) -> Text {
+pub fn refused_leg(refusal: LegRefusal, limits: Limits) -> Text {
   claim result.starts_with("ERR ")
 
-  "{refusal(refused.why, limits)} leg={refused.leg}"
+  "{refused(refusal.why, limits)} leg={refusal.leg}"
 }
 
 fn broken_limit(breach: Breach, limits: Limits) -> Text {
