@@ -1,14 +1,14 @@
 // Carries out one command on the rehearsal. Nothing here waits.
-import ./drill { LegRefusal }
 import ./job { Halt }
 import ./plan_book { has_written, write_refusal }
-import ./planning { Refusal, Request }
 import ./protocol { Command }
+import ./refusals { LegRefusal, Refusal }
 import ./rehearsal {
   Rehearsal, can_run, can_skip, can_start, has_begun_plan, has_just_begun, has_left_ship_alone,
   has_set_sensor, has_skipped, has_stopped, is_running_plan, is_true_refusal, is_true_skip_refusal,
 }
 import ./replies
+import ./requests { Request }
 import ./ship
 import ./tank { Name, Sensor }
 
@@ -30,7 +30,7 @@ spec fn has_answered_order(
     after.activity is :running(job)
       and job.leg() is :order(order)
       and has_just_begun(after.activity, order)
-      and planning.is_order_for(order, before.at_rest, request)
+      and requests.is_order_for(order, before.at_rest, request)
       and after.at_rest == before.at_rest
       and reply == replies.started(order)
   } else {
@@ -53,7 +53,7 @@ spec fn has_answered_sensor(
       and reply == replies.refused(:no_such_tank(name), before.as_loaded.limits)
   }
 
-  at = planning.find_tank(before.at_rest, name) catch _ { return false }
+  at = requests.find_tank(before.at_rest, name) catch _ { return false }
   if before.activity is :running(_) and after.activity is :halted(_) {
     any halt: Halt {
       has_set_sensor(after, before, at, sensor, halt) and reply == replies.halted(halt)

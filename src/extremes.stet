@@ -1,6 +1,6 @@
 // The worst readings at any step of a plan that's allowed. Each is rounded as a poll would show it.
-import ./drill { are_allowed }
 import ./geometry { Meters }
+import ./judging { are_allowed }
 import ./leg { Leg, Legs, has_water_for, ship_before }
 import ./readings
 import ./safety

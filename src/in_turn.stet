@@ -1,9 +1,9 @@
 // Proves that a plan of orders is the same as those orders typed one after another. The plan's
 // tanks and pumps were chosen when it was written, and a typed order's are chosen as it starts.
-import ./drill { are_allowed }
+import ./judging { are_allowed, is_allowed, is_leg_allowed }
 import ./leg { Leg, seconds_between, ship_after, ship_before }
 import ./order { net_liters }
-import ./planning { Request, is_allowed, is_leg_allowed, order_for }
+import ./requests { Request, order_for }
 import ./ship { Ship, is_same_ship }
 
 // Where the first `count` requests leave her, or none if one is refused. Each is accepted on the

@@ -3,7 +3,8 @@
 must only panic explicitly
 
 import ./leg { Leg, LegNumber, Legs, is_aboard }
-import ./planning { LegRequest, Refusal }
+import ./refusals { Refusal }
+import ./requests { LegRequest }
 import ./ship { Ship }
 import ./tank { Name }
 
@@ -63,7 +64,7 @@ pub spec fn write_refusal(
 ) -> Refusal? {
   if number > leg_count(book, name) + 1 { return :no_such_leg }
   if book.position(name) is none and book.plans.size == 16 { return :too_many_plans }
-  if planning.leg_for(ship, request) fails why { why } else { none }
+  if requests.leg_for(ship, request) fails why { why } else { none }
 }
 
 // The plan has that leg, and its other legs and every other plan are as they were.
@@ -81,7 +82,7 @@ pub spec fn has_written(
   plan.name == name
     and plan.legs.size == max(old_size, number)
     and number <= old_size + 1
-    and planning.leg_for(ship, request) returns leg
+    and requests.leg_for(ship, request) returns leg
     and plan.legs.value[number - 1] == leg
     and every other in 0..old_size {
       other == number - 1 or plan.legs.value[other] == before.plans[at].legs.value[other]
@@ -107,14 +108,14 @@ pub fn PlanBook.write(
   at = @position(name) else {
     if number > 1 { fail Refusal.no_such_leg }
     if @plans.size >= max_plans { fail Refusal.too_many_plans }
-    legs: Legs = [planning.leg_for(ship, request)]
+    legs: Legs = [requests.leg_for(ship, request)]
     @plans.push(Plan { name, legs: Frozen.of(legs) })
     return 1
   }
 
   var legs: List<Leg> = copy @plans[at].legs.value
   if number > legs.size + 1 { fail Refusal.no_such_leg }
-  leg = planning.leg_for(ship, request)
+  leg = requests.leg_for(ship, request)
   if number > legs.size { legs.push(leg) } else { legs[number - 1] = leg }
   @plans[at] = Plan { name, legs: Frozen.of(legs) }
   @plans[at].legs.size

@@ -1,7 +1,7 @@
 // Reads a line from an officer as a command.
 import ./leg { LegNumber, WaitSeconds }
 import ./order { Amount, Cycles, Motion }
-import ./planning { LegRequest, Request }
+import ./requests { LegRequest, Request }
 import ./tank { Name, Sensor }
 
 pub type Command =

@@ -1,15 +1,16 @@
 // The one ship that all officers share, their plans, and the job that her pumps are carrying out.
 must only panic explicitly
 
-import ./drill { LegRefusal, are_allowed, is_first_refusal }
 import ./job { Halt, Job, effect_of_sensor, has_water_to_the_end, is_safe_now, is_safe_to_the_end }
+import ./judging { are_allowed, is_allowed, is_first_refusal }
 import ./leg {
   LegNumber, Legs, handover_moves_no_water, seconds_between, sensor_survives_step, ship_before,
   ship_during, stays_safe,
 }
 import ./order { Order, both_slosh }
 import ./plan_book { Plan, PlanBook, has_written, is_written_for, write_refusal }
-import ./planning { LegRequest, Refusal, Request, is_allowed }
+import ./refusals { LegRefusal, Refusal }
+import ./requests { LegRequest, Request }
 import ./ship { Ship, is_at_rest, is_same_ship }
 import ./stability { Limit, is_safe }
 import ./tank { Name, Sensor }
@@ -86,16 +87,16 @@ pub spec fn has_just_begun(activity: Activity, order: Order) -> Bool {
 // The pumps are at rest, and the request names two tanks that share a pump and keeps every limit.
 pub spec fn can_start(rehearsal: Rehearsal, request: Request) -> Bool {
   rehearsal.activity is not :running(_)
-    and planning.order_for(rehearsal.at_rest, request) returns order
+    and requests.order_for(rehearsal.at_rest, request) returns order
     and is_allowed(order, rehearsal.at_rest)
 }
 
 pub spec fn is_true_refusal(rehearsal: Rehearsal, request: Request, why: Refusal) -> Bool {
   if rehearsal.activity is :running(_) { return why == :busy }
-  if planning.order_for(rehearsal.at_rest, request) returns order {
-    planning.would_break(order, rehearsal.at_rest, 0, why)
+  if requests.order_for(rehearsal.at_rest, request) returns order {
+    judging.would_break(order, rehearsal.at_rest, 0, why)
   } else {
-    planning.is_misdirected(request, rehearsal.at_rest, why)
+    requests.is_misdirected(request, rehearsal.at_rest, why)
   }
 }
 
@@ -105,18 +106,18 @@ pub fn Rehearsal.start(edit self, request: Request) -> Order fails Refusal {
 
   // It passes on the very refusal that was found.
   claim if old @activity is not :running(_) {
-    if planning.order_for(old @at_rest, request) fails found { fails found }
+    if requests.order_for(old @at_rest, request) fails found { fails found }
   }
 
   claim if old @activity is not :running(_) {
-    if planning.order_for(old @at_rest, request) returns order
-        and planning.refusal(order, old @at_rest) is some(found) {
+    if requests.order_for(old @at_rest, request) returns order
+        and judging.why_refuse_order(order, old @at_rest) is some(found) {
       fails found
     }
   }
 
   claim if succeeds {
-    planning.is_order_for(result, @at_rest, request)
+    requests.is_order_for(result, @at_rest, request)
       and has_just_begun(@activity, result)
       and @at_rest == old @at_rest
   }
@@ -124,8 +125,8 @@ pub fn Rehearsal.start(edit self, request: Request) -> Order fails Refusal {
   claim if fails { self == old self }
 
   if @activity is :running(_) { fail Refusal.busy }
-  order = planning.order_for(@at_rest, request)
-  if planning.refusal(order, @at_rest) is some(why) { fail why }
+  order = requests.order_for(@at_rest, request)
+  if judging.why_refuse_order(order, @at_rest) is some(why) { fail why }
   legs: Legs = [:order(order)]
   @activity = :running(Job { plan: none, legs: Frozen.of(legs) })
   order
@@ -215,7 +216,7 @@ pub fn Rehearsal.set_sensor(edit self, name: Name, sensor: Sensor) -> Halt? fail
   claim succeeds == (old @at_rest).tanks.any(tank => tank.name == name)
   claim if succeeds {
     @at_rest.tanks.any(tank => tank.name == name and tank.sensor == sensor)
-      and has_set_sensor(self, old self, planning.find_tank(old @at_rest, name), sensor, result)
+      and has_set_sensor(self, old self, requests.find_tank(old @at_rest, name), sensor, result)
   }
 
   claim if fails Refusal(why) { why == :no_such_tank(name) and self == old self }
@@ -223,7 +224,7 @@ pub fn Rehearsal.set_sensor(edit self, name: Name, sensor: Sensor) -> Halt? fail
   // The harm: mending a sensor stops an order or a plan.
   claim if sensor is :working { @activity == old @activity }
 
-  at = planning.find_tank(@at_rest, name)
+  at = requests.find_tank(@at_rest, name)
   changed = @at_rest.with_sensor(at, sensor)
   proof if @activity is :running(job) {
     effect_of_sensor(job, @at_rest, at, sensor)
@@ -312,7 +313,7 @@ pub fn Rehearsal.check_plan(self, name: Name) -> Plan fails Refusal | LegRefusal
 
   plan = @book.find(name)
   if @activity is :running(_) { fail Refusal.busy }
-  if drill.refusal(plan.legs.value, @at_rest) is some(refused) { fail refused }
+  if judging.first_refused_leg(plan.legs.value, @at_rest) is some(refused) { fail refused }
   plan
 }
 
@@ -322,9 +323,9 @@ pub fn Rehearsal.check_order(self, request: Request) -> Legs fails Refusal | Leg
   claim if succeeds { are_allowed(result, 0, @at_rest, result.size) }
 
   if @activity is :running(_) { fail Refusal.busy }
-  order = planning.order_for(@at_rest, request) catch why { fail LegRefusal { leg: 1, why } }
+  order = requests.order_for(@at_rest, request) catch why { fail LegRefusal { leg: 1, why } }
   legs: Legs = [:order(order)]
-  if drill.refusal(legs, @at_rest) is some(refused) { fail refused }
+  if judging.first_refused_leg(legs, @at_rest) is some(refused) { fail refused }
   legs
 }
 
@@ -395,7 +396,7 @@ pub fn Rehearsal.skip(edit self) fails Refusal | LegRefusal {
   if next == job.legs.size { return @stop() }
 
   here = job.leg().ship_stopped_at(@at_rest, job.second)
-  if drill.refusal(job.legs.value, here, first: next) is some(refused) { fail refused }
+  if judging.first_refused_leg(job.legs.value, here, first: next) is some(refused) { fail refused }
   @activity = :running(Job { ..job, at: next, second: 0 })
   @at_rest = here
 }

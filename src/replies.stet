@@ -1,13 +1,13 @@
 // The wording of each reply, without its final line break.
-import ./drill { LegRefusal, are_allowed }
 import ./extremes { Extremes }
 import ./job { Halt, Job }
+import ./judging { are_allowed }
 import ./leg { Leg, Legs, seconds_from }
 import ./order { Order }
 import ./plan_book { Plan }
-import ./planning { Refusal }
 import ./protocol { BadLine, Verb }
 import ./readings { arm }
+import ./refusals { LegRefusal, Refusal }
 import ./rehearsal { Activity }
 import ./safety { Breach }
 import ./ship { Ship }
@@ -140,7 +140,7 @@ pub fn refused(why: Refusal, limits: Limits) -> Text {
     :no_pump => "ERR no-pump"
     :not_enough_water(name, liters) => "ERR not-enough-water tank={name} liters={liters}"
     :not_enough_room(name, room) => "ERR not-enough-room tank={name} room={room}"
-    :too_long(seconds) => "ERR too-long seconds={seconds} max_seconds={planning.max_seconds}"
+    :too_long(seconds) => "ERR too-long seconds={seconds} max_seconds={judging.max_seconds}"
     :unsafe(breach) => "ERR {broken_limit(breach, limits)}"
     :no_such_plan(name) => "ERR no-such-plan plan={name}"
     :no_such_leg => "ERR no-such-leg"
