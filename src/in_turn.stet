@@ -1,6 +1,6 @@
 // Proves that a plan of orders is the same as those orders typed one after another. The plan's
 // tanks and pumps were chosen when it was written, and a typed order's are chosen as it starts.
-import ./judging { are_allowed, is_allowed, is_leg_allowed }
+import ./judging { are_allowed, is_allowed, is_leg_allowed, is_over_a_day }
 import ./leg { Leg, seconds_between, ship_after, ship_before }
 import ./order { net_liters }
 import ./requests { Request, order_for }
@@ -31,7 +31,7 @@ pub proof fn plan_is_as_typed(legs: [Leg], requests: [Request], as_loaded: Ship,
 
   spec typed = typed_in_turn(requests, start, requests.size)
   claim are_allowed(legs, 0, start, legs.size)
-    == (typed is not none and seconds_between(legs, 0, legs.size) <= 86_400)
+    == (typed is not none and not is_over_a_day(seconds_between(legs, 0, legs.size)))
   claim if typed is some(ship) { ship == ship_before(legs, 0, start, legs.size) }
 
   first_legs_are_as_typed(legs, requests, as_loaded, start, legs.size)

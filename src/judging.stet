@@ -16,7 +16,7 @@ import ./tank { Name, Tank }
 pub const max_seconds = 24 * 60 * 60
 
 // This doesn't use max_seconds, so that a slip in that can't change the claims too.
-spec fn is_over_a_day(seconds: Int) -> Bool { seconds > 86_400 }
+pub spec fn is_over_a_day(seconds: Int) -> Bool { seconds > 86_400 }
 
 // The seconds that a plan's earlier legs take. For a single order, there are none.
 type Elapsed = Int where 0 <= it <= max_seconds
@@ -117,7 +117,7 @@ pub spec fn are_allowed(legs: [Leg], first: Size, start: Ship, end: Int) -> Bool
   opaque
 
   first <= end <= legs.size
-    and seconds_between(legs, first, end) <= 86_400
+    and not is_over_a_day(seconds_between(legs, first, end))
     and every at in first..end {
       is_leg_allowed(legs[at], ship_before(legs, first, start, at))
     }
@@ -142,7 +142,7 @@ pub fn first_refused_leg(legs: Legs, start: Ship, first: Size = 0) -> LegRefusal
   claim (result is none) == are_allowed(legs, first, start, legs.size)
   claim if result is some(refused) { is_first_refusal(legs, first, start, refused) }
   claim if result is some(refused) and refused.why is :too_long(_) {
-    seconds_between(legs, 0, legs.size) > 86_400
+    is_over_a_day(seconds_between(legs, 0, legs.size))
   }
 
   var ship = start, elapsed = 0

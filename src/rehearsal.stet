@@ -2,7 +2,7 @@
 must only panic explicitly
 
 import ./job { Halt, Job, effect_of_sensor, has_water_to_the_end, is_safe_now, is_safe_to_the_end }
-import ./judging { are_allowed, is_allowed, is_first_refusal }
+import ./judging { are_allowed, is_allowed, is_first_refusal, is_over_a_day }
 import ./leg {
   LegNumber, Legs, handover_moves_no_water, seconds_between, sensor_survives_step, ship_before,
   ship_during, stays_safe,
@@ -44,7 +44,7 @@ pub type Rehearsal {
   // While a job runs, this step and all those to come, in every leg, are within the limits.
   claim if @activity is :running(job) { is_safe_to_the_end(job, @at_rest) }
   claim if @activity is :running(job) {
-    seconds_between(job.legs.value, 0, job.legs.size) <= 86_400
+    not is_over_a_day(seconds_between(job.legs.value, 0, job.legs.size))
   }
 
 pub fn Rehearsal.new(ship: Ship) -> Rehearsal {
