@@ -100,6 +100,14 @@ pub spec fn is_true_refusal(rehearsal: Rehearsal, request: Request, why: Refusal
   }
 }
 
+// Returns the order if it could start now. Starting an order and checking one both ask this.
+fn Rehearsal.allowed_order(self, request: Request) -> Order fails Refusal {
+  if @activity is :running(_) { fail Refusal.busy }
+  order = requests.order_for(@at_rest, request)
+  if judging.why_refuse_order(order, @at_rest) is some(why) { fail why }
+  order
+}
+
 pub fn Rehearsal.start(edit self, request: Request) -> Order fails Refusal {
   claim succeeds == can_start(old self, request)
   claim if fails Refusal(why) { is_true_refusal(old self, request, why) }
@@ -124,9 +132,7 @@ pub fn Rehearsal.start(edit self, request: Request) -> Order fails Refusal {
 
   claim if fails { self == old self }
 
-  if @activity is :running(_) { fail Refusal.busy }
-  order = requests.order_for(@at_rest, request)
-  if judging.why_refuse_order(order, @at_rest) is some(why) { fail why }
+  order = @allowed_order(request)
   legs: Legs = [:order(order)]
   @activity = :running(Job { plan: none, legs: Frozen.of(legs) })
   order
@@ -322,11 +328,12 @@ pub fn Rehearsal.check_order(self, request: Request) -> Legs fails Refusal | Leg
   claim succeeds == can_start(self, request)
   claim if succeeds { are_allowed(result, 0, @at_rest, result.size) }
 
-  if @activity is :running(_) { fail Refusal.busy }
-  order = requests.order_for(@at_rest, request) catch why { fail LegRefusal { leg: 1, why } }
-  legs: Legs = [:order(order)]
-  if judging.first_refused_leg(legs, @at_rest) is some(refused) { fail refused }
-  legs
+  order = @allowed_order(request) catch why {
+    if why is :busy { fail why }
+    fail LegRefusal { leg: 1, why }
+  }
+
+  [:order(order)]
 }
 
 // The plan is at its first step, and no water has moved yet.
