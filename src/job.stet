@@ -13,7 +13,7 @@ import ./tank { Name, Sensor }
 
 // A single order is a job of one leg, with no plan. `second` counts from the current leg's start.
 pub data Job { plan: Name?, legs: Frozen<Legs>, at: Size = 0, second: Size = 0 }
-  where at < legs.size
+  where at < legs.size and (plan is not none or legs.size == 1)
 
 pub fn Job.leg(self) -> read Leg { @legs.value[@at] }
 
@@ -86,21 +86,22 @@ pub fn Job.after(self, start: Ship, seconds: Size) -> (Job?, Ship) {
   (none, ship)
 }
 
-// The limit that a job would break first, and the leg in which it would.
-pub data Halt { limit: Limit, leg: LegNumber, is_of_plan: Bool }
+// The limit that a job would break first, and the leg in which it would. Only a plan's legs have
+// numbers.
+pub data Halt { limit: Limit, leg: LegNumber? }
 
 pub fn Job.first_breach(self, start: Ship) -> Halt? {
   proved require has_water_to_the_end(self, start)
   claim (result is none) == is_safe_before(self, start, @legs.size)
   claim if result is some(halt) {
-    at = halt.leg - 1
+    at = (halt.leg else 1) - 1
     @at <= at < @legs.size
       and is_safe_before(self, start, at)
       and @legs.value[at].first_breach(
         ship_before(@legs.value, @at, start, at),
         @first_step_left(at),
       )?.limit == halt.limit
-      and halt.is_of_plan == (@plan is not none)
+      and (halt.leg is none) == (@plan is none)
   }
 
   var ship = start
@@ -109,7 +110,7 @@ pub fn Job.first_breach(self, start: Ship) -> Halt? {
 
     leg = @legs.value[at]
     if leg.first_breach(ship, @first_step_left(at)) is some(breach) {
-      return Halt { limit: breach.limit, leg: at + 1, is_of_plan: @plan is not none }
+      return Halt { limit: breach.limit, leg: if @plan is none { none } else { at + 1 } }
     }
 
     ship = leg.ship_at_end(ship)

@@ -126,7 +126,7 @@ pub fn skipped(doing: Activity) -> Text {
 }
 
 pub fn halted(halt: Halt) -> Text {
-  place = if halt.is_of_plan { " leg={halt.leg}" } else { "" }
+  place = if halt.leg is some(number) { " leg={number}" } else { "" }
   "OK pumps={activity(:halted(halt.limit))}{place}"
 }
 
