@@ -1,10 +1,10 @@
 // Proves that a plan of orders is the same as those orders typed one after another. The plan's
 // tanks and pumps were chosen when it was written, and a typed order's are chosen as it starts.
-import ./judging { are_allowed, is_allowed, is_leg_allowed, is_over_a_day }
-import ./leg { Leg, seconds_between, ship_after, ship_before }
-import ./order { net_liters }
-import ./requests { Request, order_for }
-import ./ship { Ship, is_same_ship }
+import ../judging { are_allowed, is_allowed, is_leg_allowed, is_over_a_day }
+import ../leg { Leg, seconds_between, ship_after, ship_before }
+import ../order { net_liters }
+import ../requests { Request, order_for }
+import ../ship { Ship, is_same_ship }
 
 // Where the first `count` requests leave her, or none if one is refused. Each is accepted on the
 // terms of rehearsal.can_start.

@@ -1,11 +1,11 @@
 // Her stiffness is rounded before it's judged. This proves which way, and by how much. The exact
 // figure is a sum of fractions, so it's worked out here in a unit that's `fine` times smaller. The
 // proof is for any `fine`, and a multiple of all the denominators leaves nothing rounded.
-import ./geometry { Block, Density, Displacement }
-import ./hull { Hull }
-import ./ship { Ship }
-import ./stability { max_rounding }
-import ./tank { Tank }
+import ../geometry { Block, Density, Displacement }
+import ../hull { Hull }
+import ../ship { Ship }
+import ../stability { max_rounding }
+import ../tank { Tank }
 
 // The weight of a block of water, times half its depth.
 spec fn water_moment(grams: Int, size: Block, density: Density, fine: Int) -> Int {

@@ -2,10 +2,10 @@
 // stability and lean limits aren't broken between two steps. Both tanks slosh throughout, so the
 // heeling moment changes evenly, and the stiffness is least at one end or the other. Her freeboard
 // and least draft are judged only at the steps.
-import ./geometry { Block, Density, Liters }
-import ./ship { Route, Ship, can_shift }
-import ./stability { Limits, Stability, is_stable, is_upright, slope_scale }
-import ./tank { Tank }
+import ../geometry { Block, Density, Liters }
+import ../ship { Route, Ship, can_shift }
+import ../stability { Limits, Stability, is_stable, is_upright, slope_scale }
+import ../tank { Tank }
 
 // Each of the two tanks' moments is rounded down to a whole gram-millimeter. On the sample ship,
 // this much stiffness is a five-billionth of a millimeter of GM.
