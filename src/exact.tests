@@ -4,9 +4,9 @@ import big { Integer }
 import random { Rng }
 import ./geometry { Block, Meters, Point }
 import ./hull { Hull }
+import ./limits { Limits }
 import ./readings
 import ./ship { Ship }
-import ./stability { Limits }
 import ./tank { Tank }
 
 type Fraction { top: Integer, bottom: Integer }

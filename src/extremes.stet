@@ -2,10 +2,11 @@
 import ./geometry { Meters }
 import ./judging { are_allowed }
 import ./leg { Leg, Legs, has_water_for, ship_before }
+import ./limits { Degrees }
 import ./readings
 import ./safety
 import ./ship { Ship }
-import ./stability { Degrees, Stability }
+import ./stability { Stability }
 
 // The lean has no sign, and the freeboard is in millimeters.
 pub data Extremes { peak_lean: Degrees, lowest_gm: Meters, lowest_freeboard: i128 }

@@ -7,8 +7,9 @@ import ./leg {
   resumes_anywhere, seconds_add_up, seconds_from, sensor_survives_leg, sensor_survives_legs,
   ship_before,
 }
+import ./limits { Limit }
+import ./proofs/within_limits { is_safe }
 import ./ship { Ship }
-import ./stability { Limit, is_safe }
 import ./tank { Name, Sensor }
 
 // A single order is a job of one leg, with no plan. `second` counts from the current leg's start.

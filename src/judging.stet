@@ -6,10 +6,10 @@ import ./leg {
   Leg, Legs, has_water_for, is_aboard, is_safe_from, seconds_add_up, seconds_between, ship_before,
 }
 import ./order { Amount, Order, fits }
+import ./proofs/within_limits { is_safe }
 import ./refusals { LegRefusal, Refusal }
 import ./safety { is_safe_at }
 import ./ship { Ship, is_same_ship }
-import ./stability { is_safe }
 import ./tank { Name, Tank }
 
 // Every second of an order is simulated before it starts, so this bounds the work for one request.

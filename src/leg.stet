@@ -2,9 +2,10 @@
 must only panic explicitly
 
 import ./order { Order, both_slosh, fits, net_liters }
+import ./proofs/calmer { repair_is_as_safe }
+import ./proofs/within_limits { is_safe }
 import ./safety { Breach, is_safe_at }
 import ./ship { Ship, is_at_rest, is_same_ship }
-import ./stability { is_safe }
 import ./tank { Pumping, Sensor }
 
 pub const max_legs = 32
@@ -245,7 +246,7 @@ pub proof fn repair_keeps_leg_safe(leg: Leg, start: Ship, first: Size, tank: Siz
     prove every second in first..=order.seconds() { is_safe_at(order, repaired, second) } by {
       prove is_safe_at(order, start, second)
       ship.sensor_commutes(start, tank, :working, order.route, order.shift_at(second), :running)
-      ship.repair_is_as_safe(order.ship_at(start, second), tank)
+      repair_is_as_safe(order.ship_at(start, second), tank)
     }
   }
 }

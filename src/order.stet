@@ -2,9 +2,10 @@
 must only panic explicitly
 
 import ./geometry { Liters }
+import ./proofs/calmer { calmer_is_as_safe }
+import ./proofs/within_limits { is_safe }
 import ./pump { Rate }
 import ./ship { Route, Ship, can_shift }
-import ./stability { is_safe }
 import ./tank { Name, has_free_surface }
 
 pub type Amount = Liters where it >= 1
@@ -129,6 +130,6 @@ pub fn Order.ship_stopped_at(self, start: Ship, second: Size) -> Ship {
   }
 
   stopped = start.shifted(@route, @shift_at(second), :stopped)
-  proof ship.calmer_is_as_safe(stopped, @ship_at(start, second))
+  proof calmer_is_as_safe(stopped, @ship_at(start, second))
   stopped
 }

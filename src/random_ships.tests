@@ -2,10 +2,10 @@
 import random { Rng }
 import ./geometry { Block, Meters, Point }
 import ./hull { Hull }
+import ./limits { Degrees }
 import ./model { Model, Place, meters }
 import ./pump { Pump }
 import ./ship_file { LimitsEntry, ShipFile, TankEntry }
-import ./stability
 
 pub fn random_ship(seed: u64) -> ShipFile {
   var rng = random.new(seed)
@@ -113,7 +113,7 @@ fn balance(edit rng: Rng, edit file: ShipFile) {
   lean = (Model(file).figures().lean().abs() * 100.0).ceil().to_int() else panic("it's an angle")
   file.limits = LimitsEntry {
     min_gm_m: nearest(gm * (0.1 + 0.8 * rng.float())),
-    max_lean_deg: stability.Degrees.units(lean + rng.between(1, 2_000)),
+    max_lean_deg: Degrees.units(lean + rng.between(1, 2_000)),
   }
 }
 

@@ -2,9 +2,9 @@
 // freeboard and least draft are rounded down, so a reading is past a limit exactly when the ship
 // is.
 import ./geometry { Meters }
-import ./stability {
-  Degrees, Limits, Stability, has_freeboard, has_least_draft, is_stable, slope_scale,
-}
+import ./limits { Degrees, Limits, slope_scale }
+import ./proofs/within_limits { has_freeboard, has_least_draft, is_stable }
+import ./stability { Stability }
 
 // A moment divided by the displacement is a distance, such as that of the center of gravity.
 pub fn arm(state: Stability, moment: i128) -> Meters {

@@ -1,11 +1,11 @@
 // The expected numbers were worked out separately, from the textbook formulas for a box.
 import ./hull { Hull }
+import ./limits { Limit }
 import ./replies
 import ./safety { Breach }
 import ./samples { bothnia, bothnia_file }
 import ./ship { Route, Ship }
 import ./ship_file
-import ./stability { Limit }
 
 // The sample ship, with other levels in her six tanks.
 fn loaded(liters: [Int; 6]) -> Stability {
@@ -157,7 +157,7 @@ test "the largest ship has a freeboard, even with next to no stability" {
 test "a reading is past its limit exactly when the ship is" {
   max_lean = Degrees.units(each(1..=3_000))  // every limit that a ship's file may have
   side = each(1, -1)
-  limits = stability.Limits(0.5, max_lean)
+  limits = Limits(0.5, max_lean)
   var state = bothnia().stability()
   at_limit = state.stiffness_across * limits.max_slope / slope_scale
   for (heeling, is_past) in [(at_limit, false), (at_limit + 1, true)] {

@@ -10,12 +10,13 @@ import ./leg {
   LegNumber, Legs, handover_moves_no_water, seconds_between, sensor_survives_step, ship_before,
   ship_during, stays_safe,
 }
+import ./limits { Limit }
 import ./order { Order, both_slosh }
 import ./plan_book { Plan, PlanBook, has_written, is_written_for, write_refusal }
+import ./proofs/within_limits { is_safe }
 import ./refusals { LegRefusal, Refusal }
 import ./requests { LegRequest, Request }
 import ./ship { Ship, is_at_rest, is_same_ship }
-import ./stability { Limit, is_safe }
 import ./tank { Name, Sensor }
 
 // Every case but `running` is a way for the pumps to be at rest. A plan is running in its waits

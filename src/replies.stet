@@ -3,6 +3,7 @@ import ./extremes { Extremes }
 import ./job { Halt, Job }
 import ./judging { are_allowed }
 import ./leg { Leg, Legs, seconds_from }
+import ./limits { Limits }
 import ./order { Order }
 import ./plan_book { Plan }
 import ./protocol { BadLine, Verb }
@@ -11,7 +12,7 @@ import ./refusals { LegRefusal, Refusal }
 import ./rehearsal { Activity }
 import ./safety { Breach }
 import ./ship { Ship }
-import ./stability { Limits, Stability }
+import ./stability { Stability }
 import ./tank { Tank }
 
 // The count comes first, so that a client knows how many lines follow.

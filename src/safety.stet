@@ -1,10 +1,12 @@
 // Simulates an order a second at a time, to find the first step that would break a limit.
 must only panic explicitly
 
+import ./limits { Limit }
 import ./moments { Moments }
 import ./order { Order, fits }
+import ./proofs/within_limits { is_safe }
 import ./ship { Route, Ship, can_shift }
-import ./stability { Limit, Stability, is_safe }
+import ./stability { Stability }
 
 pub data Breach { limit: Limit, second: Size, state: Stability }
 

@@ -3,9 +3,12 @@ must only panic explicitly
 
 import ./geometry { Density, Displacement }
 import ./hull { Hull }
-import ./moments { Moments, are_within, is_calmer }
+import ./limits { Limits }
+import ./moments { Moments, are_within }
+import ./proofs/calmer { calmer_is_as_safe, keeps_no_more, looks_no_safer }
+import ./proofs/within_limits { is_safe }
 import ./pump { Pump }
-import ./stability { Limits, Stability, is_safe, keeps_no_more, looks_no_safer }
+import ./stability { Stability }
 import ./tank { Pumping, Sensor, Tank, is_same_tank }
 
 pub const max_tanks = 64
@@ -180,48 +183,4 @@ pub proof fn sensor_commutes(
   require at < start.tanks.size, can_shift(start, route, shift)
   claim start.with_sensor(at, sensor).shifted(route, shift, pumping)
     == start.shifted(route, shift, pumping).with_sensor(at, sensor)
-}
-
-pub proof fn repair_is_as_safe(ship: Ship, at: Size) {
-  require at < ship.tanks.size, is_safe(ship.limits, ship.stability())
-  claim is_safe(ship.limits, ship.with_sensor(at, :working).stability())
-
-  calmer_is_as_safe(ship.with_sensor(at, :working), ship)
-}
-
-// The same water is in each tank, and sloshes no more in `calm` than in `rough`.
-pub spec fn are_calmer(calm: [Tank], rough: [Tank], density: Density) -> Bool {
-  calm.size == rough.size and every at in 0..calm.size {
-    calm[at].liters == rough[at].liters
-      and is_calmer(calm[at].moments(density), rough[at].moments(density))
-  }
-}
-
-// Less sloshing never breaks a limit.
-pub proof fn calmer_is_as_safe(calm: Ship, rough: Ship) {
-  require calm.hull == rough.hull, are_calmer(calm.tanks, rough.tanks, rough.density())
-  claim looks_no_safer(rough.stability(), calm.stability())
-  claim keeps_no_more(rough.limits, rough.stability(), calm.stability())
-  claim if is_safe(rough.limits, rough.stability()) { is_safe(rough.limits, calm.stability()) }
-
-  calmer_in_total(calm.tanks, rough.tanks, rough.density())
-  stability.calmer_keeps_each_limit(rough.limits, calm.stability(), rough.stability())
-}
-
-proof fn calmer_in_total(calm: [Tank], rough: [Tank], density: Density) {
-  require are_calmer(calm, rough, density)
-  claim calm.sum(tank => tank.liters) == rough.sum(tank => tank.liters)
-  claim calm.sum(tank => tank.moments(density).forward)
-    == rough.sum(tank => tank.moments(density).forward)
-  claim calm.sum(tank => tank.moments(density).starboard)
-    == rough.sum(tank => tank.moments(density).starboard)
-  claim calm.sum(tank => tank.moments(density).up) == rough.sum(tank => tank.moments(density).up)
-  claim calm.sum(tank => tank.moments(density).slosh_across)
-    <= rough.sum(tank => tank.moments(density).slosh_across)
-  claim calm.sum(tank => tank.moments(density).slosh_along)
-    <= rough.sum(tank => tank.moments(density).slosh_along)
-
-  if calm.size > 0 {
-    calmer_in_total(calm[..calm.size - 1], rough[..rough.size - 1], density)
-  }
 }

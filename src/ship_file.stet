@@ -2,9 +2,10 @@
 import json { Json }
 import ./geometry { Block, Liters, Point }
 import ./hull { Hull }
+import ./limits { Limit, Limits, MaxLean, MinGm }
+import ./proofs/within_limits { is_safe }
 import ./pump { Pump }
 import ./ship { Ship, Tanks }
-import ./stability { Limit, Limits, MaxLean, MinGm, is_safe }
 import ./tank { Name, Tank }
 
 pub data LimitsEntry { min_gm_m: MinGm, max_lean_deg: MaxLean }

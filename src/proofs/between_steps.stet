@@ -3,9 +3,11 @@
 // heeling moment changes evenly, and the stiffness is least at one end or the other. Her freeboard
 // and least draft are judged only at the steps.
 import ../geometry { Block, Density, Liters }
+import ../limits { Limits, slope_scale }
 import ../ship { Route, Ship, can_shift }
-import ../stability { Limits, Stability, is_stable, is_upright, slope_scale }
+import ../stability { Stability }
 import ../tank { Tank }
+import ./within_limits { is_stable, is_upright }
 
 // Each of the two tanks' moments is rounded down to a whole gram-millimeter. On the sample ship,
 // this much stiffness is a five-billionth of a millimeter of GM.
