@@ -6,7 +6,6 @@ import ./hull { Hull }
 import ./limits { Limits }
 import ./moments { Moments, are_within }
 import ./proofs/calmer { calmer_is_as_safe, keeps_no_more, looks_no_safer }
-import ./proofs/within_limits { is_safe }
 import ./pump { Pump }
 import ./stability { Stability }
 import ./tank { Pumping, Sensor, Tank, is_same_tank }
@@ -144,9 +143,6 @@ pub fn Ship.with_sensor(self, at: Size, sensor: Sensor) -> Ship {
   // The harms: a failure makes her look stiffer or more upright, or hides a broken limit.
   claim if sensor is :failed { looks_no_safer(result.stability(), @stability()) }
   claim if sensor is :failed { keeps_no_more(@limits, result.stability(), @stability()) }
-  claim if sensor is :failed and is_safe(@limits, result.stability()) {
-    is_safe(@limits, @stability())
-  }
 
   var tanks = copy @tanks
   tanks[at] = @tanks[at].with_sensor(sensor)

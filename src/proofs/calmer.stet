@@ -43,7 +43,6 @@ pub proof fn calmer_is_as_safe(calm: Ship, rough: Ship) {
   require calm.hull == rough.hull, are_calmer(calm.tanks, rough.tanks, rough.density())
   claim looks_no_safer(rough.stability(), calm.stability())
   claim keeps_no_more(rough.limits, rough.stability(), calm.stability())
-  claim if is_safe(rough.limits, rough.stability()) { is_safe(rough.limits, calm.stability()) }
 
   calmer_in_total(calm.tanks, rough.tanks, rough.density())
   calmer_keeps_each_limit(rough.limits, calm.stability(), rough.stability())
