@@ -1,5 +1,5 @@
 // The worst readings at any step of a plan that's allowed. Each is rounded as a poll would show it.
-import ./geometry { Meters }
+import ./geometry { Meters, Millimeters }
 import ./judging { are_allowed }
 import ./leg { Leg, Legs, has_water_for, ship_before }
 import ./limits { Degrees }
@@ -8,8 +8,8 @@ import ./safety
 import ./ship { Ship }
 import ./stability { Stability }
 
-// The lean has no sign, and the freeboard is in millimeters.
-pub data Extremes { peak_lean: Degrees, lowest_gm: Meters, lowest_freeboard: i128 }
+// The lean has no sign.
+pub data Extremes { peak_lean: Degrees, lowest_gm: Meters, lowest_freeboard: Millimeters }
 
 pub fn Extremes.of(legs: Legs, start: Ship) -> Extremes {
   proved require are_allowed(legs, 0, start, legs.size)

@@ -3,11 +3,14 @@
 must not panic
 
 import json { Json }
-import ./moments { Moments }
+import ./moments { GramMillimeters, Moments }
 
 pub type Meters = Decimal(3)
 pub type Extent = Meters where 0.1 <= it <= 500
 pub type Offset = Meters where -500 <= it <= 500
+
+// With next to no stability, she can dip by more than Meters holds.
+pub type Millimeters = i128
 
 // The upper bound is the volume of the largest block.
 pub type Liters = Int where 0 <= it <= 125_000_000_000
@@ -40,22 +43,27 @@ pub fn Block.capacity(self) -> Liters {
 
 // The moment about the floor of some water in the block: its weight times half its depth, rounded
 // down.
-pub fn Block.water_moment(self, liters: Liters, density: Density) -> i128 {
+pub fn Block.water_moment(self, liters: Liters, density: Density) -> GramMillimeters {
   i128(liters) * liters * (density * cubic_mm_per_liter) / (2 * @length_m.units * @width_m.units)
 }
 
 // The moment of inertia of a water surface in the block, when it tilts from side to side, times the
 // water's density. This is what steadies a floating hull, and what a sloshing tank takes away.
-pub fn Block.surface_across(self, density: Density, rounding: Rounding) -> i128 {
+pub fn Block.surface_across(self, density: Density, rounding: Rounding) -> GramMillimeters {
   surface_inertia(@length_m, @width_m, density, rounding)
 }
 
 // The same, when it tilts fore and aft.
-pub fn Block.surface_along(self, density: Density, rounding: Rounding) -> i128 {
+pub fn Block.surface_along(self, density: Density, rounding: Rounding) -> GramMillimeters {
   surface_inertia(@width_m, @length_m, density, rounding)
 }
 
-fn surface_inertia(axis: Extent, span: Extent, density: Density, rounding: Rounding) -> i128 {
+fn surface_inertia(
+  axis: Extent,
+  span: Extent,
+  density: Density,
+  rounding: Rounding,
+) -> GramMillimeters {
   // This runs many times in each step of an order, where div_round is much slower.
   exact = i128(axis.units) * span.units * span.units * span.units * density
   divisor = 12 * cubic_mm_per_liter

@@ -1,12 +1,14 @@
-// What a mass adds to the ship's balance. A moment is a whole number of gram-millimeters, so
-// moments add up exactly.
+// What a mass adds to the ship's balance.
 must not panic
 
-// These bounds are far above any real ship's. They show that the arithmetic can't overflow.
-pub const max_for_one_mass: i128 = 10_000_000_000_000_000_000_000_000_000
-pub const max_total: i128 = 100 * max_for_one_mass
+// A *moment* is a weight times a distance. It's a whole number of these, so moments add up exactly.
+pub type GramMillimeters = i128
 
-pub type Torque = i128 where -2 * max_total <= it <= 2 * max_total
+// These bounds are far above any real ship's. They show that the arithmetic can't overflow.
+pub const max_for_one_mass: GramMillimeters = 10_000_000_000_000_000_000_000_000_000
+pub const max_total: GramMillimeters = 100 * max_for_one_mass
+
+pub type Torque = GramMillimeters where -2 * max_total <= it <= 2 * max_total
 
 pub data Moments {
   forward: Torque,

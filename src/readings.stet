@@ -1,13 +1,14 @@
 // What the console shows of a Stability, in meters and degrees. The lean is rounded up, and GM,
 // freeboard and least draft are rounded down, so a reading is past a limit exactly when the ship
 // is.
-import ./geometry { Meters }
+import ./geometry { Meters, Millimeters }
 import ./limits { Degrees, Limits, slope_scale }
+import ./moments { GramMillimeters }
 import ./proofs/within_limits { has_freeboard, has_least_draft, is_stable }
 import ./stability { Stability }
 
 // A moment divided by the displacement is a distance, such as that of the center of gravity.
-pub fn arm(state: Stability, moment: i128) -> Meters {
+pub fn arm(state: Stability, moment: GramMillimeters) -> Meters {
   nearest_millimeter(moment, i128(state.displacement))
 }
 
@@ -40,8 +41,7 @@ pub fn trim(state: Stability) -> Meters? {
 // The draft amidships.
 pub fn draft(state: Stability) -> Meters { nearest_millimeter(state.draft(), state.parts_per_mm()) }
 
-// These two are in millimeters. With next to no stability, she can dip by more than Meters holds.
-pub fn freeboard(state: Stability) -> i128? {
+pub fn freeboard(state: Stability) -> Millimeters? {
   claim every millimeters: Int {
     (result is some(shown) and shown >= millimeters) == has_freeboard(state, millimeters)
   }
@@ -49,7 +49,7 @@ pub fn freeboard(state: Stability) -> i128? {
   (try state.clearances()).freeboard.floor_div(state.parts_per_mm())
 }
 
-pub fn least_draft(state: Stability) -> i128? {
+pub fn least_draft(state: Stability) -> Millimeters? {
   claim every millimeters: Int {
     (result is some(shown) and shown >= millimeters) == has_least_draft(state, millimeters)
   }

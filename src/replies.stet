@@ -1,5 +1,6 @@
 // The wording of each reply, without its final line break.
 import ./extremes { Extremes }
+import ./geometry { Millimeters }
 import ./job { Halt, Job }
 import ./judging { are_allowed }
 import ./leg { Leg, Legs, seconds_from }
@@ -52,8 +53,8 @@ fn progress(job: Job) -> Text {
 
 fn lean(state: Stability) -> Text { readings.lean(state)?.text() else "unstable" }
 
-fn clearance(millimeters: i128?) -> Text {
-  signed = millimeters else return "unstable"
+fn clearance(length: Millimeters?) -> Text {
+  signed = length else return "unstable"
   sign = if signed < 0 { "-" } else { "" }
   "{sign}{signed.abs() / 1_000}.{Int(signed.abs() % 1_000).zero_pad(3)}"
 }

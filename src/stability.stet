@@ -2,12 +2,12 @@
 import ./fractions
 import ./geometry { Block, Density, Displacement, cubic_mm_per_liter }
 import ./hull { Hull }
-import ./moments { Moments, are_within }
+import ./moments { GramMillimeters, Moments, are_within }
 import ./proofs/within_limits { dips_at_most, has_freeboard, has_least_draft }
 
 // A stiffness is the metacentric height (GM), after the loss to free surfaces, times the
 // displacement. It's the moment with which she resists being tilted.
-pub type Stiffness = i128 where -100 * moments.max_total <= it <= 100 * moments.max_total
+pub type Stiffness = GramMillimeters where -100 * moments.max_total <= it <= 100 * moments.max_total
 
 // A stiffness is rounded in her favor, so that a ship that's exactly at a limit is within it. Each
 // of its terms gains less than a gram-millimeter, and the hull and each of 64 tanks have two.
@@ -42,20 +42,28 @@ pub fn Stability.of(hull: Hull, displacement: Displacement, ballast: Moments) ->
   }
 }
 
-// Her draft is a whole number of *parts*, of which this many make a millimeter.
-pub fn Stability.parts_per_mm(self) -> i128 { @hull.area() * @density }
+// A *part* is a tiny length, which is different for each hull. It's chosen so that her draft is a
+// whole number of them, and needn't be rounded.
+//
+// She displaces `grams / density` liters of water, and her draft is that volume over her hull's
+// area. So in millimeters it's `grams * cubic_mm_per_liter / (area * density)`. With
+// `area * density` parts to the millimeter, the division drops out.
+pub type Parts = i128
 
-// Her draft amidships, and the height of her hull, in parts.
-pub fn Stability.draft(self) -> i128 { i128(@displacement) * cubic_mm_per_liter }
-fn Stability.height(self) -> i128 { @parts_per_mm() * @hull.height_m.units }
+pub fn Stability.parts_per_mm(self) -> Parts { @hull.area() * @density }
+
+// Her draft amidships.
+pub fn Stability.draft(self) -> Parts { i128(@displacement) * cubic_mm_per_liter }
+
+fn Stability.height(self) -> Parts { @parts_per_mm() * @hull.height_m.units }
 
 pub fn Stability.floats(self) -> Bool { @draft() < @height() }
 
 // The stiffness about her weaker axis. On any ordinary hull, that's the one across.
-pub fn Stability.stiffness(self) -> i128 { min(@stiffness_across, @stiffness_along) }
+pub fn Stability.stiffness(self) -> GramMillimeters { min(@stiffness_across, @stiffness_along) }
 
 // How much stiffer she would be if no water sloshed. Her weaker axis might then be the other one.
-pub fn Stability.slosh_loss(self) -> i128 {
+pub fn Stability.slosh_loss(self) -> GramMillimeters {
   frozen = min(@stiffness_across + @weight.slosh_across, @stiffness_along + @weight.slosh_along)
   frozen - @stiffness()
 }
@@ -69,8 +77,8 @@ pub fn Stability.is_steady(self) -> Bool {
 }
 
 // How far the lowest corner of her deck is above the water, and the highest corner of her bottom is
-// under it. Each is in parts, rounded down.
-pub data Clearances { freeboard: i128, least_draft: i128 }
+// under it. Each is rounded down.
+pub data Clearances { freeboard: Parts, least_draft: Parts }
 
 // There are none if she has no steady lean and trim.
 pub fn Stability.clearances(self) -> Clearances? {
@@ -90,8 +98,8 @@ pub fn Stability.clearances(self) -> Clearances? {
   Clearances { freeboard: @height() - @draft() - dip, least_draft: @draft() - dip }
 }
 
-// Half her trim, plus half her width times the tangent of her lean. It's in parts, rounded up.
-fn Stability.dip(self) -> i128 {
+// Half her trim, plus half her width times the tangent of her lean. It's rounded up.
+fn Stability.dip(self) -> Parts {
   proved require @is_steady()
   claim dips_at_most(self, result) and not dips_at_most(self, result - 1)
 
