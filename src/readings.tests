@@ -105,7 +105,7 @@ test "one liter out of place makes both wide tanks slosh" {
 
 test "a ship with no stability has no lean or trim" {
   var state = bothnia().stability()
-  stiffness = each(stability.max_rounding, 1, 0, -1)
+  stiffness = each(stability.max_overstatement, 1, 0, -1)
   if each(true, false) {
     state.stiffness_across = stiffness
   } else {
@@ -148,7 +148,7 @@ test "the largest ship has a freeboard, even with next to no stability" {
   expect replies.stability(ship).ends_with(" freeboard=unstable least_draft=unstable")
 
   var state = ship.stability()
-  least = i128(stability.max_rounding + 1)
+  least = i128(stability.max_overstatement + 1)
   state.stiffness_across = least
   state.stiffness_along = least
   expect freeboard(state) == 100_000 + (-250_000 * state.weight.starboard).floor_div(least)

@@ -9,9 +9,10 @@ import ./proofs/within_limits { dips_at_most, has_freeboard, has_least_draft }
 // displacement. It's the moment with which she resists being tilted.
 pub type Stiffness = GramMillimeters where -100 * moments.max_total <= it <= 100 * moments.max_total
 
-// A stiffness is rounded in her favor, so that a ship that's exactly at a limit is within it. Each
-// of its terms gains less than a gram-millimeter, and the hull and each of 64 tanks have two.
-pub const max_rounding = 130
+// The most by which a stiffness is over the exact figure. It's rounded in her favor, so that a ship
+// that's exactly at a limit is within it. Each of its terms gains less than a gram-millimeter, and
+// the hull and each of 64 tanks have two.
+pub const max_overstatement = 130
 
 pub data Stability {
   hull: Block,
@@ -69,7 +70,7 @@ pub fn Stability.slosh_loss(self) -> GramMillimeters {
 }
 
 // Her GM is positive, and not just by rounding.
-pub fn Stability.rights_herself(self) -> Bool { @stiffness() > max_rounding }
+pub fn Stability.rights_herself(self) -> Bool { @stiffness() > max_overstatement }
 
 // She has a steady lean and trim: she has some stability, and trims by no more than her length.
 pub fn Stability.is_steady(self) -> Bool {

@@ -9,17 +9,18 @@ import ../stability { Stability }
 import ../tank { Tank }
 import ./within_limits { is_stable, is_upright }
 
-// Each of the two tanks' moments is rounded down to a whole gram-millimeter. On the sample ship,
-// this much stiffness is a five-billionth of a millimeter of GM.
-const rounding = 2
+// The most by which her stiffness between two steps can fall short of a straight line between them,
+// since the moment of the water in each of the two tanks is rounded to a whole gram-millimeter. On
+// the sample ship, this much stiffness is a five-billionth of a millimeter of GM.
+const max_shortfall = 2
 
 pub spec fn is_stable_and_upright(limits: Limits, state: Stability) -> Bool {
   is_stable(limits, state) and is_upright(limits, state)
 }
 
 pub spec fn is_safe_but_for_rounding(limits: Limits, state: Stability) -> Bool {
-  across = state.stiffness_across + rounding
-  along = state.stiffness_along + rounding
+  across = state.stiffness_across + max_shortfall
+  along = state.stiffness_along + max_shortfall
   min(across, along) >= limits.min_gm.units * state.displacement
     and state.weight.starboard.abs() * slope_scale <= limits.max_slope * across
 }
@@ -184,9 +185,9 @@ proof fn limits_are_convex(
   require a > 0, b > 0, is_stable_and_upright(limits, low), is_stable_and_upright(limits, high)
   require low.displacement == middle.displacement, high.displacement == middle.displacement
   require (a + b) * middle.weight.starboard == a * low.weight.starboard + b * high.weight.starboard
-  require (a + b) * (middle.stiffness_across + rounding)
+  require (a + b) * (middle.stiffness_across + max_shortfall)
     >= a * low.stiffness_across + b * high.stiffness_across
-  require (a + b) * (middle.stiffness_along + rounding)
+  require (a + b) * (middle.stiffness_along + max_shortfall)
     >= a * low.stiffness_along + b * high.stiffness_along
   claim is_safe_but_for_rounding(limits, middle)
 
@@ -197,13 +198,13 @@ proof fn limits_are_convex(
   prove a * least <= a * low.stiffness_along and b * least <= b * high.stiffness_along
 
   // These are the most heeling moment that she may have, to either side.
-  most = limits.max_slope * (middle.stiffness_across + rounding)
+  most = limits.max_slope * (middle.stiffness_across + max_shortfall)
   most_low = limits.max_slope * low.stiffness_across
   most_high = limits.max_slope * high.stiffness_across
 
   // The average of the ends' bounds is no more than the middle's.
   prove limits.max_slope * (a * low.stiffness_across + b * high.stiffness_across)
-    <= limits.max_slope * ((a + b) * (middle.stiffness_across + rounding))
+    <= limits.max_slope * ((a + b) * (middle.stiffness_across + max_shortfall))
 
   // Each end is within its own bound, so their average is within the bound for the middle.
   prove -a * most_low <= a * (low.weight.starboard * slope_scale) <= a * most_low

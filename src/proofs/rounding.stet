@@ -4,7 +4,7 @@
 import ../geometry { Block, Density, Displacement }
 import ../hull { Hull }
 import ../ship { Ship }
-import ../stability { max_rounding }
+import ../stability { max_overstatement }
 import ../tank { Tank }
 
 // The weight of a block of water, times half its depth.
@@ -43,7 +43,7 @@ pub proof fn is_rounded_in_her_favor(ship: Ship, is_across: Bool, fine: Int) {
 
   spec state = ship.stability()
   spec judged = if is_across { state.stiffness_across } else { state.stiffness_along }
-  claim 0 <= judged * fine - stiffness(ship, is_across, fine) <= max_rounding * fine
+  claim 0 <= judged * fine - stiffness(ship, is_across, fine) <= max_overstatement * fine
 
   hull_is_rounded_up(ship.hull, ship.displacement(), is_across, fine)
   losses_are_rounded_down(ship.tanks, is_across, ship.density(), fine)

@@ -2,7 +2,7 @@
 // bottom wet. These work out her draft and her dip for themselves, so that they can check the code.
 import ../fractions { sum_is_at_most }
 import ../limits { Limits, slope_scale }
-import ../stability { Stability, max_rounding }
+import ../stability { Stability, max_overstatement }
 
 pub spec fn is_safe(limits: Limits, state: Stability) -> Bool {
   is_stable(limits, state)
@@ -54,7 +54,7 @@ internal spec fn heeling_term(state: Stability) -> Int {
 // Her lean and trim are steady, and her exact dip is at most `room`, which is in that unit too.
 pub spec fn dips_at_most(state: Stability, room: Int) -> Bool {
   (across, along) = (state.stiffness_across, state.stiffness_along)
-  min(across, along) > max_rounding
+  min(across, along) > max_overstatement
     and state.weight.forward.abs() <= along
     and sum_is_at_most(trimming_term(state), along, heeling_term(state), across, 2 * room)
 }
