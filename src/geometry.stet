@@ -24,7 +24,15 @@ pub type Displacement = Grams where it >= 1_000_000  // the lightest hull
 
 pub const cubic_mm_per_liter = 1_000_000
 
+// What steadies her is rounded up, and what she loses is rounded down, so both are in her favor.
 pub type Rounding = floor | ceiling
+
+// This runs many times in each step of an order, where div_round is much slower.
+fn Rounding.divide(self, dividend: i128, divisor: Int) -> i128 {
+  proved require divisor > 0, 0 <= dividend <= i128.max_value() - divisor
+
+  (if self is :ceiling { dividend + divisor - 1 } else { dividend }) / divisor
+}
 
 // A place on the ship, measured from the keel amidships.
 pub data Point { forward_m: Offset, starboard_m: Offset, up_m: Offset }
@@ -41,10 +49,14 @@ pub fn Block.capacity(self) -> Liters {
   @length_m.units * @width_m.units * @height_m.units / cubic_mm_per_liter
 }
 
-// The moment about the floor of some water in the block: its weight times half its depth, rounded
-// down.
-pub fn Block.water_moment(self, liters: Liters, density: Density) -> GramMillimeters {
-  i128(liters) * liters * (density * cubic_mm_per_liter) / (2 * @length_m.units * @width_m.units)
+// The moment about the floor of some water in the block: its weight times half its depth.
+pub fn Block.water_moment(
+  self,
+  grams: Grams,
+  density: Density,
+  rounding: Rounding,
+) -> GramMillimeters {
+  rounding.divide(i128(grams) * grams * cubic_mm_per_liter, 2 * @area() * density)
 }
 
 // The moment of inertia of a water surface in the block, when it tilts from side to side, times the
@@ -64,10 +76,8 @@ fn surface_inertia(
   density: Density,
   rounding: Rounding,
 ) -> GramMillimeters {
-  // This runs many times in each step of an order, where div_round is much slower.
-  exact = i128(axis.units) * span.units * span.units * span.units * density
-  divisor = 12 * cubic_mm_per_liter
-  (if rounding is :ceiling { exact + divisor - 1 } else { exact }) / divisor
+  product = i128(axis.units) * span.units * span.units * span.units * density
+  rounding.divide(product, 12 * cubic_mm_per_liter)
 }
 
 // The moments of a weight whose center is at this point.

@@ -2,7 +2,7 @@
 must not panic
 
 import json { Json }
-import ./geometry { Block, Density, Displacement, Point, cubic_mm_per_liter }
+import ./geometry { Block, Density, Displacement, Point }
 import ./moments { GramMillimeters, Moments, are_within }
 
 pub type Kilograms = Int where 1_000 <= it <= 100_000_000_000
@@ -24,9 +24,7 @@ pub fn Hull.moments(self) -> Moments {
   @center_of_gravity.moments(@grams())
 }
 
-// The moment about the keel of the water that she displaces: its weight times half her draft,
-// rounded up.
+// The moment about the keel of the water that she displaces.
 pub fn Hull.buoyancy_moment(self, displacement: Displacement) -> GramMillimeters {
-  divisor = 2 * @size.area() * @water_kg_per_m3
-  (i128(displacement) * displacement * cubic_mm_per_liter + divisor - 1) / divisor
+  @size.water_moment(displacement, @water_kg_per_m3, :ceiling)
 }

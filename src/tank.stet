@@ -70,10 +70,11 @@ pub fn Tank.moments(self, density: Density) -> Moments {
     result.slosh_across == 0 and result.slosh_along == 0
   }
 
-  on_floor = @floor_center.moments(@liters * density)
+  grams = @liters * density
+  on_floor = @floor_center.moments(grams)
   Moments {
     ..on_floor,
-    up: on_floor.up + @size.water_moment(@liters, density),
+    up: on_floor.up + @size.water_moment(grams, density, :floor),
     slosh_across: if @sloshes() { @size.surface_across(density, :floor) } else { 0 },
     slosh_along: if @sloshes() { @size.surface_along(density, :floor) } else { 0 },
   }

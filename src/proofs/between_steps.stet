@@ -61,14 +61,19 @@ pub proof fn is_safe_between(ship: Ship, route: Route, low: Int, shift: Int, hig
   )
 }
 
+// The moment about a tank's floor of this much water.
+spec fn moment_of_liters(size: Block, liters: Liters, density: Density) -> Int {
+  size.water_moment(liters * density, density, :floor)
+}
+
 // The moment about their floors of the water in both tanks.
 spec fn water_moments(ship: Ship, route: Route, shift: Int) -> Int {
   require can_shift(ship, route, shift)
 
   from = ship.tanks[route.from]
   to = ship.tanks[route.to]
-  from.size.water_moment(from.liters - shift, ship.density())
-    + to.size.water_moment(to.liters + shift, ship.density())
+  moment_of_liters(from.size, from.liters - shift, ship.density())
+    + moment_of_liters(to.size, to.liters + shift, ship.density())
 }
 
 // Her stiffness changes only by the water that's lifted, and never by more or less sloshing.
@@ -113,8 +118,8 @@ proof fn effect_on_tank(tank: Tank, density: Density, first: Int, second: Int) {
   spec before = tank.after_gaining(first, :running).moments(density)
   spec after = tank.after_gaining(second, :running).moments(density)
   claim after.slosh_across == before.slosh_across and after.slosh_along == before.slosh_along
-  spec water_before = tank.size.water_moment(tank.liters + first, density)
-  spec water_after = tank.size.water_moment(tank.liters + second, density)
+  spec water_before = moment_of_liters(tank.size, tank.liters + first, density)
+  spec water_after = moment_of_liters(tank.size, tank.liters + second, density)
   claim after.starboard - before.starboard
     == (second - first) * (density * tank.floor_center.starboard_m.units)
   claim after.up - before.up
@@ -130,7 +135,7 @@ proof fn effect_on_tank(tank: Tank, density: Density, first: Int, second: Int) {
 proof fn moment_up(tank: Tank, density: Density) {
   claim tank.moments(density).up
     == tank.liters * (density * tank.floor_center.up_m.units)
-      + tank.size.water_moment(tank.liters, density)
+      + moment_of_liters(tank.size, tank.liters, density)
 }
 
 proof fn water_moment_is_convex(
@@ -141,12 +146,12 @@ proof fn water_moment_is_convex(
   high: Liters,
 ) {
   require low < middle < high
-  claim (high - low) * (size.water_moment(middle, density) - 1)
-    <= (high - middle) * size.water_moment(low, density)
-      + (middle - low) * size.water_moment(high, density)
+  claim (high - low) * (moment_of_liters(size, middle, density) - 1)
+    <= (high - middle) * moment_of_liters(size, low, density)
+      + (middle - low) * moment_of_liters(size, high, density)
 
-  scale = density * geometry.cubic_mm_per_liter
-  squares_are_convex(scale, 2 * size.length_m.units * size.width_m.units, low, middle, high)
+  scale = density * density * geometry.cubic_mm_per_liter
+  squares_are_convex(scale, 2 * size.area() * density, low, middle, high)
 }
 
 spec fn square_over(liters: Int, scale: Int, divisor: Int) -> Int {

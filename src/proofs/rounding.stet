@@ -117,16 +117,10 @@ proof fn loss_is_rounded_down(tank: Tank, is_across: Bool, density: Density, fin
   grams = tank.liters * density
   lies_between(axis * span * span * span * density, 12_000_000, fine)
   lies_between(grams * grams * 1_000_000, 2 * length * width * density, fine)
-  cancels(tank.liters * tank.liters * (density * 1_000_000), 2 * length * width, density)
 }
 
 proof fn lies_between(a: Int, b: Int, fine: Int) {
   require a >= 0, b > 0, fine > 0
   claim 0 <= a * fine / b - a / b * fine <= fine
   claim 0 <= (a + b - 1) / b * fine - a * fine / b <= fine
-}
-
-proof fn cancels(a: Int, b: Int, factor: Int) {
-  require a >= 0, b > 0, factor > 0
-  claim a * factor / (b * factor) == a / b
 }
