@@ -4,9 +4,9 @@ import ./judging { are_allowed }
 import ./leg { Leg, Legs, has_water_for, ship_before }
 import ./limits { Degrees }
 import ./readings
-import ./safety
 import ./ship { Ship }
 import ./stability { Stability }
+import ./walk { Walk }
 
 // The lean has no sign.
 pub data Extremes { peak_lean: Degrees, lowest_gm: Meters, lowest_freeboard: Millimeters }
@@ -43,10 +43,6 @@ fn Extremes.include_leg(edit self, leg: Leg, start: Ship) {
   proved require has_water_for(leg, start)
 
   :order(order) = leg else return @include(start.stability())
-  displacement = start.displacement()
-  others = safety.moments_of_other_tanks(start, order.route)
-  for second in 0..=order.seconds() {
-    shifted = safety.moments_while_pumping(start, others, order.route, order.shift_at(second))
-    @include(Stability.of(start.hull, displacement, shifted))
-  }
+  walk = Walk(order, start)
+  for second in 0..=order.seconds() { @include(walk.stability_at(second)) }
 }

@@ -2,11 +2,11 @@
 must only panic explicitly
 
 import ./limits { Limit }
-import ./moments { Moments }
 import ./order { Order, fits }
 import ./proofs/within_limits { is_safe }
-import ./ship { Route, Ship, can_shift }
+import ./ship { Ship }
 import ./stability { Stability }
+import ./walk { Walk }
 
 pub data Breach { limit: Limit, second: Size, state: Stability }
 
@@ -31,33 +31,13 @@ pub fn first_breach(order: Order, start: Ship, from_second: Size = 0) -> Breach?
       and every second in from_second..breach.second { is_safe_at(order, start, second) }
   }
 
-  displacement = start.displacement()
-  others = moments_of_other_tanks(start, order.route)
+  walk = Walk(order, start)
   for second in from_second..order.seconds() + 1 {
     invariant every earlier in from_second..second { is_safe_at(order, start, earlier) }
 
-    shifted = moments_while_pumping(start, others, order.route, order.shift_at(second))
-    state = Stability.of(start.hull, displacement, shifted)
+    state = walk.stability_at(second)
     if start.limits.broken_by(state) is some(limit) { return Breach { limit, second, state } }
   }
 
   none
-}
-
-// Only two tanks change, so a step needn't copy the ship or add up the others again.
-pub fn moments_of_other_tanks(start: Ship, route: Route) -> Moments {
-  proved require route.from < start.tanks.size, route.to < start.tanks.size
-
-  from = start.tanks[route.from].moments(start.density())
-  to = start.tanks[route.to].moments(start.density())
-  start.ballast_moments().minus(from.plus(to))
-}
-
-pub fn moments_while_pumping(start: Ship, others: Moments, route: Route, shift: Int) -> Moments {
-  proved require can_shift(start, route, shift), others == moments_of_other_tanks(start, route)
-  claim result == start.shifted(route, shift, :running).ballast_moments()
-
-  from = start.tanks[route.from].after_gaining(-shift, :running)
-  to = start.tanks[route.to].after_gaining(shift, :running)
-  others.plus(from.moments(start.density())).plus(to.moments(start.density()))
 }

@@ -3,7 +3,7 @@ import ./pump { Rate }
 import ./samples { bothnia, bothnia_file }
 
 fn transfer(from: Size, to: Size, liters: Amount, liters_per_second: Rate) -> Order {
-  Order { route: Route { from, to }, liters, motion: :transfer, pump: "p", liters_per_second }
+  Order { route: ship.Route { from, to }, liters, motion: :transfer, pump: "p", liters_per_second }
 }
 
 test "a transfer is stopped by the lean limit on either side" {
