@@ -1,13 +1,11 @@
 #!/usr/bin/env python3
 """Gives the built server the largest ship and the longest orders and plans, while other officers poll."""
 import json
-import os
-import socket
-import subprocess
 import time
 from concurrent.futures import ThreadPoolExecutor
 
-PORT = int(os.environ["PORT"])
+from console import Officer, serving
+
 NAMES = [f"{i:032}" for i in range(64)]
 START_LITERS = 500_000_000
 
@@ -36,22 +34,6 @@ SHIP = {
     "tanks": [tank(i) for i in range(64)],
     "pumps": [{"name": name, "liters_per_second": 1000, "tanks": NAMES} for name in NAMES],
 }
-
-
-class Officer:
-    def __init__(self):
-        self.stream = socket.create_connection(("127.0.0.1", PORT), timeout=60).makefile("rw")
-
-    def ask(self, line):
-        print(line, file=self.stream, flush=True)
-        return self.stream.readline().strip()
-
-    def listing(self, line):
-        count = int(self.ask(line).removeprefix("OK "))
-        return [self.stream.readline().split() for _ in range(count)]
-
-    def total_liters(self):
-        return sum(int(words[1].removeprefix("liters=")) for words in self.listing("TANKS"))
 
 
 def poll(_):
@@ -126,11 +108,5 @@ def rehearse():
 
 with open("ship.json", "w") as file:
     json.dump(SHIP, file)
-options = ["--listen", f"127.0.0.1:{PORT}", "--ship", "ship.json", "--speed", "600"]
-server = subprocess.Popen([os.environ["PROGRAM"], *options], stdout=subprocess.PIPE)
-try:
-    assert server.stdout.readline().startswith(b"listening on ")
+with serving("ship.json", "--speed", "600"):
     rehearse()
-finally:
-    server.terminate()
-assert server.wait(timeout=10) == 0
