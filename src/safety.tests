@@ -1,9 +1,10 @@
 import ./order { Amount }
 import ./pump { Rate }
 import ./samples { bothnia, bothnia_file }
+import ./ship { Route }
 
 fn transfer(from: Size, to: Size, liters: Amount, liters_per_second: Rate) -> Order {
-  Order { route: ship.Route { from, to }, liters, motion: :transfer, pump: "p", liters_per_second }
+  Order { route: Route { from, to }, liters, motion: :transfer, pump: "p", liters_per_second }
 }
 
 test "a transfer is stopped by the lean limit on either side" {

@@ -17,7 +17,9 @@ pub fn Walk.new(order: Order, start: Ship) -> Walk {
   proved require fits(order, start)
   claim result.order == order and result.start == start
 
-  others = moments_of_other_tanks(start, order.route)
+  from = start.tanks[order.route.from].moments(start.density())
+  to = start.tanks[order.route.to].moments(start.density())
+  others = start.ballast_moments().minus(from.plus(to))
   Walk { order, start, displacement: start.displacement(), others }
 }
 
@@ -28,8 +30,8 @@ pub fn Walk.stability_at(self, second: Size) -> Stability {
   Stability.of(@start.hull, @displacement, ballast)
 }
 
-fn moments_of_other_tanks(start: Ship, route: Route) -> Moments {
-  proved require route.from < start.tanks.size, route.to < start.tanks.size
+spec fn moments_of_other_tanks(start: Ship, route: Route) -> Moments {
+  require route.from < start.tanks.size, route.to < start.tanks.size
 
   from = start.tanks[route.from].moments(start.density())
   to = start.tanks[route.to].moments(start.density())
