@@ -52,16 +52,16 @@ type FewCycles = Int where 0 <= it <= 2  // 0 is a transfer.
 
 type FewSeconds = Int where 1 <= it <= 20
 
-type Draft =
-  | order(from: Place, to: Place, Lots, FewCycles)
+// Every ship here has a pump that heels her, so that route is drawn as often as all the others.
+type DrawnOrder =
+  | between(from: Place, to: Place, Lots, FewCycles)
   | heel(to_port: Bool, Lots, FewCycles)
-  | wait(FewSeconds)
 
-type Drafts = List<Draft> where 1 <= it.size <= 6
+type Draft = order(DrawnOrder) | wait(FewSeconds)
+type Drafts = List<Draft> where 1 <= it.size <= 9
 
 type Step =
-  | order(from: Place, to: Place, Lots, FewCycles)
-  | heel(to_port: Bool, Lots, FewCycles)
+  | orders([DrawnOrder; 2])        // Two are tried, since most are refused.
   | drain(from: Place, to: Place)  // until one is empty or the other is full
   | sensor(Place, has_failed: Bool)
   | wait(u8)
@@ -90,8 +90,9 @@ fn Pair.line(self, leg: TypedLeg) -> Text {
   }
 }
 
-fn Pair.order(edit self, from: Place, to: Place, liters: Int, cycles: FewCycles) {
-  reply = @ask(@line(:order(from, to, liters, cycles)))
+fn Pair.order(edit self, typed: TypedLeg) {
+  :order(from, to, liters, cycles) = typed else panic("WAIT isn't a command")
+  reply = @ask(@line(typed))
   answer = @model.order(from, to, liters, cycles)
   @expect_answer(reply, answer)
 }
@@ -117,11 +118,20 @@ fn Pair.expect_answer(self, reply: Str, answer: Answer) {
   }
 }
 
+// `heeling_lot` takes the place of the pair's lot, if the order heels her.
+fn Pair.typed(self, order: DrawnOrder, heeling_lot: Size) -> TypedLeg {
+  match order {
+    :between(from, to, lots, cycles) => :order(from, to, lots * @lot, cycles)
+    :heel(true, lots, cycles) => :order(1, 0, lots * heeling_lot, cycles)
+    :heel(false, lots, cycles) => :order(0, 1, lots * heeling_lot, cycles)
+  }
+}
+
+// A plan runs only if all its legs are accepted, and heeling by whole lots is mostly refused. So a
+// leg heels her by quarter lots, which about twice as many random ships accept.
 fn Pair.leg(self, draft: Draft) -> TypedLeg {
   match draft {
-    :order(from, to, lots, cycles) => :order(from, to, lots * @lot, cycles)
-    :heel(true, lots, cycles) => :order(1, 0, lots * @lot / 4, cycles)
-    :heel(false, lots, cycles) => :order(0, 1, lots * @lot / 4, cycles)
+    :order(order) => @typed(order, @lot / 4)
     :wait(seconds) => :wait(seconds)
   }
 }
@@ -192,12 +202,12 @@ fn Pair.wait(edit self, seconds: Size) {
 
 fn Pair.play(edit self, step: Step) {
   match step {
-    :order(from, to, lots, cycles) => @order(from, to, lots * @lot, cycles)
-    :heel(true, lots, cycles) => @order(1, 0, lots * @lot, cycles)
-    :heel(false, lots, cycles) => @order(0, 1, lots * @lot, cycles)
+    :orders(orders) => {
+      for order in orders { @order(@typed(order, @lot)) }
+    }
     :drain(from, to) => {
       room = @model.capacity(to) - @model.levels[to]
-      @order(from, to, max(min(@model.levels[from], room), 1), 0)
+      @order(:order(from, to, max(min(@model.levels[from], room), 1), 0))
     }
     :sensor(place, has_failed) => {
       reply = @ask("SENSOR {@model.name(place)} {if has_failed { "FAIL" } else { "REPAIR" }}")
@@ -303,7 +313,7 @@ test "skips in a plan that heels her over and back agree with the model" {
   for seed in 0..200 {
     for lot in [2_000, 4_000, 8_000, 16_000, 32_000] {
       var pair = Pair(random_ship(u64(seed)), lot)
-      pair.rehearse([:run([:heel(true, 6, 0), :wait(2), :heel(false, 12, 0)])])
+      pair.rehearse([:run([:order(:heel(true, 6, 0)), :wait(2), :order(:heel(false, 12, 0))])])
       for _ in 0..4 {
         if pair.skip().words().list() is ["ERR", why, ..] { refusals.push(why) }
         pair.rehearse([:wait(2)])
