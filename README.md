@@ -1,41 +1,67 @@
 # Icebreaker Ballast Console
-A TCP server on which officers rehearse rocking an icebreaker by pumping ballast water between her
-tanks. It simulates each order a second at a time before the pump starts, and refuses it if any
-step would break her stability limit or her lean limit, put her deck under water, or lift her bottom
-out of it. A whole drill can be written as a plan, which is checked before anything moves.
+An icebreaker that's stuck can rock herself free by pumping ballast water from side to side. This
+console lets officers rehearse that on a simulated ship. It's a TCP server, on which they give orders
+to the pumps and watch her lean, trim and draft.
+
+The console simulates each order a second at a time before the pump starts. It refuses the order if
+any step would break one of her four limits: she must keep enough stability, she mustn't lean too
+far, her deck mustn't go under water, and her bottom mustn't come out of it. A whole drill can be
+written as a plan, which is checked in the same way before anything moves.
+
+## Running a rehearsal
+Build the server, and start it with the sample ship:
 
     stet build
     tmp/main --listen 127.0.0.1:7000 --ship ships/bothnia.json
 
-`--speed 10` runs the ship's clock ten times as fast. Everyone who connects shares the one ship.
-There's no sign-in, and nothing is saved.
+Then connect from another terminal, with netcat or any other client that sends lines:
 
-## A rehearsal
-Connect with any line-based client. `>` marks what the officer types.
+    nc 127.0.0.1 7000
+
+Everyone who connects shares the one ship, and she carries out one order or plan at a time. There's
+no sign-in, and nothing is saved. Starting the server with `--speed 10` runs the ship's clock ten
+times as fast, and the speed can be from 1 to 3600.
+
+The examples below follow on from each other, at the usual speed. Type what comes after each `>`.
+
+### Giving orders
+Look at the ship, and pump 50,000 liters from one side to the other. `gm` is her metacentric height
+(GM), which measures her stability.
 
     > STATUS
     OK lean=0.00 trim=0.000 draft=6.000 gm=1.763 alarm=none pumps=idle
+    > TRANSFER port starboard 50000
+    OK pump=heeling seconds=13
+    (wait 13 seconds)
+    > STATUS
+    OK lean=2.93 trim=0.000 draft=6.000 gm=1.760 alarm=none pumps=done
+
+Put her back as she was, and try two orders that aren't safe. Each refusal names the limit, and the
+second at which it would be broken. The transfer would have ended safely, but water sloshes in both
+of those wide tanks on the way.
+
+    > RESET
+    OK
     > TRANSFER bottom-fore bottom-aft 360000
     ERR stability second=0 gm=0.248 min_gm=0.500
     > ROCK port starboard 110000 2
     ERR lean second=26 lean=6.11 max_lean=6.00
+
+Rock her a little less, and fail a tank's level sensor while she rocks. That tank may now be
+sloshing, so the full swing is no longer safe, and the pumps halt.
+
     > ROCK port starboard 100000 2
     OK pump=heeling seconds=200
-
-Five seconds later, she has begun to lean:
-
-    > STATUS
-    OK lean=1.17 trim=0.000 draft=6.000 gm=1.763 alarm=none pumps=running seconds_left=195
+    (wait 5 seconds)
     > SENSOR bottom-aft FAIL
     OK pumps=halted limit=lean
 
-The first transfer would have ended safely, but both of those wide tanks slosh on the way. The
-failed sensor means that one of them may be sloshing, so the full swing is no longer safe.
-
-## A plan
+### Running a plan
 A plan is a named list of up to 32 legs. Each is a `TRANSFER`, a `ROCK` or `WAIT seconds`. Officers
-share up to 16 plans.
+share up to 16 plans. Begin with `RESET`, which puts the water back and repairs the sensor.
 
+    > RESET
+    OK
     > PLAN free 1 TRANSFER bow stern 100000
     OK legs=1
     > PLAN free 2 ROCK port starboard 110000 2
@@ -55,8 +81,12 @@ Each leg is judged as if it were typed the moment that the one before ended, and
 take a day. Those three readings are the worst at any of its steps. While it runs, `STATUS` ends
 like `pumps=running seconds_left=264 plan=free leg=2`.
 
-If she's free after one cycle, `SKIP` ends that leg and begins the next:
+### Skipping a leg
+If she's free after one cycle of rocking, `SKIP` ends that leg and begins the next. The first leg
+takes 50 seconds and a cycle takes 92, so type it 142 seconds after `RUN`. The reply is the same at
+any time in that leg, which ends 234 seconds after `RUN`.
 
+    (wait 142 seconds)
     > SKIP
     OK leg=3 seconds_left=80
 
@@ -84,7 +114,7 @@ and the plan goes on. The officer can try again at another second, or `STOP`.
 | `QUIT` | Closes the connection |
 
 Lengths are in meters, and the lean is in degrees. The lean is positive to starboard, and the trim
-is how much deeper the bow is than the stern. GM, the metacentric height, measures stability.
+is how much deeper the bow is than the stern.
 
 Her *dip* is half her trim, plus half her width times the tangent of her lean, both without their
 signs. Her `freeboard` is the hull's height less her draft and her dip, and her `least_draft` is her
@@ -104,6 +134,7 @@ only while her deck is above water and her bottom is under it, which is why thos
 The hull's own center of gravity may be above the deck, but not below the keel or beyond her ends or
 sides.
 
+## What's rounded
 A ship that's exactly at a limit is within it. Only two figures are rounded before she's judged:
 - **GM is rounded up,** on both axes, by at most 130 gram-millimeters divided by her weight. That's
   a millionth of a millimeter on a ship of 130 tonnes, and less on a heavier one. Her trim, her dip
