@@ -147,52 +147,61 @@ A ship that's exactly at a limit is within it. Only two figures are rounded befo
   by less than 0.00006 degrees.
 
 ## What's proved
-These hold for every ship and every sequence of commands. "Within her limits" means all four, by the
-program's own figures for the ship's weight and stability, rounded as above. A *step* is one second
-of an order or a wait.
+An officer can rely on these five promises, for every ship and every sequence of commands.
 
-The proofs begin after a command or a ship's file has been parsed. They cover what the server does,
-and the reasons and readings that it works out. Writing those into a reply is only tested, and so are
-a reply's `alarm` and `seconds_left`. Whether a reply begins `OK` or `ERR` is proved for `TRANSFER`,
-`ROCK`, `CHECK`, `RUN` and `SKIP`.
+1. **The pumps never take her past a limit.** She's within her limits at every step of an order or a
+   plan, and when it finishes or an officer stops it. A failed sensor can put her past one, but then
+   nothing is left running.
+2. **No water is gained or lost.** She always has exactly the liters that she was loaded with, and no
+   tank is overfilled or overdrawn.
+3. **A failed sensor never makes her look safer.** Its tank loses as much stability as a partly full
+   one. The failure itself never raises her GM, and never turns a limit from broken to kept.
+4. **An order or a run is only refused for a true reason.** The tank, liters, seconds or leg that go
+   with the reason are true too.
+5. **Asking does no harm.** A poll, a `CHECK` or a command that's answered `ERR` leaves her just as
+   time alone would have.
 
-**Limits**
+### Where the proofs stop
+- A *step* is one second of an order or a wait. She's proved to keep her stability and lean limits
+  between steps too, apart from a tiny rounding error. Freeboard and least draft are judged only at
+  the steps, so with a very fast pump her deck can go under between two.
+- "Within her limits" means all four, by the program's own figures for her weight and stability,
+  rounded as above.
+- The proofs begin after a command or a ship's file has been parsed. They cover what the server
+  does, and the reasons and readings that it works out.
+- Writing those into a reply is only tested, and so are a reply's `alarm` and `seconds_left`. Whether
+  a reply begins `OK` or `ERR` is proved for `TRANSFER`, `ROCK`, `CHECK`, `RUN` and `SKIP`.
+
+### What else is proved
+**Loading**
 - A ship that loads is as her file says, is within her limits, and has no two tanks with the same
   name. That a good file does load is only tested.
 - A hull whose center of gravity is below the keel, or beyond her ends or sides, never loads. That
   flaw is reported ahead of a broken limit, and only for such a hull.
+
+**Limits and readings**
 - When she's within her limits, no corner of her deck is under water, and no corner of her bottom is
   out of it.
-- She's within her limits at every step of an order or a plan, and when it finishes or an officer
-  stops it. A failed sensor can put her past one, but then nothing is left running.
-- Both tanks of an order count as sloshing while it runs, even when they're full or empty.
-- She keeps her stability and lean limits between steps too, apart from a tiny rounding error.
-  Freeboard and least draft are judged only at the steps, so with a very fast pump her deck can go
-  under between two.
 - The GM that she's judged by is never less than the formula's, and is more by at most the rounding
-  above.
-- Her GM reading is under the minimum exactly when she's past that limit.
+  above. Her GM reading is under the minimum exactly when she's past that limit.
 - Her freeboard and least draft readings are worked out exactly from that GM, and then rounded down
   to a millimeter. So each is negative, or `unstable`, exactly when she's past that limit.
+- A poll's reply is made from the ship as she is at that second.
 
-**Water**
-- She always has exactly the liters that she was loaded with, and no tank is overfilled or overdrawn.
+**Orders**
+- An order is answered `OK` exactly when the pumps are at rest, it names two tanks that share a
+  pump, they have the water and the room, it takes at most a day, and every step is within her
+  limits. It then starts, with the fastest such pump. `CHECK` of an order answers `OK` on the same
+  terms.
+- A refusal for `stability`, `lean`, `freeboard` or `least-draft` gives the first unsafe step, and
+  the first of those limits that's broken there.
+- Both tanks of an order count as sloshing while it runs, even when they're full or empty.
 - An order or a plan takes one step for each of the ship's seconds. Each step of an order moves some
   water, and no more than the pump's rate, and a wait moves none. Only `STOP`, `RESET`, `SKIP` or a
   failed sensor cuts one short.
 - A transfer that runs to its end has moved just the liters that were asked for. Each cycle of
   rocking takes them all to one side and then the other, and at its end rocking has put them all
   back.
-
-**Commands**
-- An order is answered `OK` exactly when the pumps are at rest, it names two tanks that share a
-  pump, they have the water and the room, it takes at most a day, and every step is within her
-  limits. It then starts, with the fastest such pump.
-- Every refusal of an order is true, and so are the tank, liters or seconds that go with it.
-  `stability`, `lean`, `freeboard` and `least-draft` give the first unsafe step, and the first of
-  those limits that's broken there.
-- A poll, or a command that's answered `ERR`, changes nothing: she's just as time alone would have
-  left her. A poll's reply is made from the ship as she is at that second.
 - `STOP` leaves the water where it is, and `RESET` puts her back as she was loaded.
 
 **Plans**
@@ -201,56 +210,53 @@ a reply's `alarm` and `seconds_left`. Whether a reply begins `OK` or `ERR` is pr
   give the same reply.
 - So a plan of orders is accepted exactly when they would be, typed one after another, and they take
   at most a day. Run to its end with nothing skipped, it leaves the water just where they would.
-- A plan's refusal is true, and names the first leg that would be refused. An unknown name is
-  reported ahead of `busy`.
-- `CHECK` of a single order answers `OK` exactly when the order itself would.
-- `CHECK`, a refused `RUN`, and writing or forgetting a plan change neither the ship nor a run that
-  has begun. No other command changes the plans.
+- A plan's refusal names the first leg that would be refused. An unknown name is reported ahead of
+  `busy`.
+- Writing or forgetting a plan changes neither the ship nor a run that has begun. No other command
+  changes the plans.
 - `PLAN` sets just the leg that it names, or else changes nothing. It refuses a gap in the legs'
   numbers, and a 17th plan. That it accepts every other good leg, and gives the right reason for a
   bad one, is only tested.
 - `FORGET` removes just the plan that it names. Each plan has its own name, and they stay in order.
 - `SKIP` answers `OK` exactly when a plan is running, and every later leg would be accepted starting
   from where the water is now. The next leg then begins, or the plan stops if there's none.
-- `SKIP` moves no water, and a refused one changes nothing. It answers `no-plan-running` exactly when
-  no plan is running. Any other refusal is true, names the first leg that would be refused, and is
-  never `too-long`.
+- `SKIP` moves no water. It answers `no-plan-running` exactly when no plan is running. Any other
+  refusal is true, names the first leg that would be refused, and is never `too-long`.
 
 **Sensors**
-- A tank with a failed sensor loses as much stability as a partly full one. The failure itself never
-  raises her GM, and never turns any of the four limits from broken to kept.
 - `SENSOR` moves no water, and changes no other tank's sensor. It halts an order or a plan exactly
   when the rest of it, in any leg, is no longer safe, which a repair never causes. It gives the limit
   and the leg of the first unsafe step. A halt can raise her GM, since a full or empty tank stops
   sloshing when its pump does.
 
 ## What's only tested
-- The formulas themselves, turning the lean limit into a tangent, and the lean, trim, draft, center
-  of gravity and sloshing loss that are shown. They're compared with worked examples, and with a
-  separate model over random rehearsals. Those run on the sample ship and on random lopsided ones,
-  about half of which are weaker fore and aft and some of which are deeply loaded, and compare every
-  field of `STATUS`, `STABILITY` and `TANKS` after each step. The rehearsals include plans and
-  skips.
-- That a ship that's exactly at a limit is within it, and reads as it would by hand. Her GM,
-  freeboard, least draft and alarm are compared with the formulas in exact fractions, on 4,000 ships
-  of round numbers, many of them exactly at a limit, and on ships of any sizes.
-- A plan's `peak_lean`, `lowest_gm` and `lowest_freeboard`, which are compared with that model too.
-- The listing of a plan's legs, the count in `PLAN`'s reply, and what `CHECK` of a single order says
-  after its `OK` or `ERR`.
-- That the lean which is shown agrees with a refusal. It's tried on both sides of all 3,000 limits.
-- Looking up whether a pump is piped to a tank.
-- Parsing the ship's file and the commands, the file's other flaws, and the wording of replies.
-- The ship's clock, a connection's limits on silence and line length, which unknown commands close
-  it, a full server, and officers acting at the same time.
-- That a connection that begins with an HTTP request changes nothing, and that any other line that
-  begins with a verb is never called unknown. Both are tried with random bytes in the line.
-- The largest ship, on the built server with 100 officers. A day-long order is checked in about 30 ms,
-  and a day-long plan of 32 legs in about 50 ms. A `SKIP` in its first leg takes about 30 ms.
+- The formulas themselves are compared with worked examples, and with a separate model over random
+  rehearsals. So are the lean limit's tangent, and the lean, trim, draft, center of gravity and
+  sloshing loss that are shown. The rehearsals include plans and skips, and compare every field of
+  `STATUS`, `STABILITY` and `TANKS` as they go. They run on the sample ship and on random lopsided
+  ones, about half of which are weaker fore and aft and some of which are deeply loaded.
+- A plan's `peak_lean`, `lowest_gm` and `lowest_freeboard` are compared with that model too.
+- A ship that's exactly at a limit is tested to be within it, and to read as it would by hand. Her
+  GM, freeboard, least draft and alarm are compared with the formulas in exact fractions, on 4,000
+  ships of round numbers, many of them exactly at a limit, and on ships of any sizes.
+- The lean that's shown is tested to agree with a refusal, on both sides of all 3,000 limits.
+- Examples test the listing of a plan's legs, the count in `PLAN`'s reply, what `CHECK` of a single
+  order says after its `OK` or `ERR`, and the wording of replies. They also test looking up whether
+  a pump is piped to a tank, parsing the commands and the ship's file, and the file's other flaws.
+- Tests of the whole server cover its options, the ship's clock, a connection's limits on silence
+  and line length, which unknown commands close it, a full server, officers acting at the same time,
+  and the examples on this page.
+- Lines with random bytes in them test that a connection that begins with an HTTP request changes
+  nothing, and that any other line that begins with a verb is never called unknown.
+- The largest ship is run on the built server with 100 officers. A day-long order is checked in about
+  30 ms, and a day-long plan of 32 legs in about 50 ms. A `SKIP` in its first leg takes about 30 ms.
 
 ## What's checked at run time
-- The ranges of the numbers in the ship's file, as it's read.
-- Overflow in working out her dip and readings. A claim says nothing about a command that
+- The ranges of the numbers in the ship's file are checked as it's read.
+- Working out her dip and readings is checked for overflow. A claim says nothing about a command that
   panics, which would end that officer's connection and leave the ship as she was. Tests on ships of
-  extreme sizes find none.
+  extreme sizes find no overflow.
 
-NOTES.md has the open questions and the smaller rules.
+## Where to read more
+NOTES.md has the rules that must always hold, and the smaller ones that aren't given here. AGENTS.md
+shows a programmer around the code, the proofs and the tests.
