@@ -33,6 +33,7 @@ pub fn first_breach(order: Order, start: Ship, from_second: Size = 0) -> Breach?
 
   walk = Walk(order, start)
   for second in from_second..order.seconds() + 1 {
+    // Every step so far is safe, so a breach is the first.
     invariant every earlier in from_second..second { is_safe_at(order, start, earlier) }
 
     state = walk.stability_at(second)

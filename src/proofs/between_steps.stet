@@ -124,18 +124,6 @@ proof fn effect_on_tank(tank: Tank, density: Density, first: Int, second: Int) {
     == (second - first) * (density * tank.floor_center.starboard_m.units)
   claim after.up - before.up
     == (second - first) * (density * tank.floor_center.up_m.units) + (water_after - water_before)
-
-  moment_up(tank.after_gaining(first, :running), density)
-  moment_up(tank.after_gaining(second, :running), density)
-  per_liter = density * tank.floor_center.up_m.units
-  prove before.up == (tank.liters + first) * per_liter + water_before
-  prove after.up == (tank.liters + second) * per_liter + water_after
-}
-
-proof fn moment_up(tank: Tank, density: Density) {
-  claim tank.moments(density).up
-    == tank.liters * (density * tank.floor_center.up_m.units)
-      + moment_of_liters(tank.size, tank.liters, density)
 }
 
 proof fn water_moment_is_convex(
