@@ -12,7 +12,7 @@ pub fn carry_out(edit rehearsal: Rehearsal, command: Command, now: Size) -> Text
   claim rehearsal.as_loaded == before.as_loaded and rehearsal.clock == before.clock
 
   // Every command acts on the ship as she is at this second.
-  claim has_answered(rehearsal, before, command, result) by { cases command }
+  claim has_answered(rehearsal, before, command, result)
 
   // Only writing or forgetting a plan changes the plans.
   claim command is :write_leg(_, _, _) | :forget(_) or rehearsal.book == before.book
@@ -31,6 +31,17 @@ pub fn carry_out(edit rehearsal: Rehearsal, command: Command, now: Size) -> Text
 }
 
 fn obey(edit rehearsal: Rehearsal, command: Command) -> Text fails Refusal | LegRefusal {
+  // Taking each way that it can end by itself keeps carry_out's proof short.
+  spec limits = (old rehearsal).as_loaded.limits
+  claim if succeeds { has_answered(rehearsal, old rehearsal, command, result) }
+  claim if fails Refusal(why) {
+    has_answered(rehearsal, old rehearsal, command, replies.refused(why, limits))
+  }
+
+  claim if fails LegRefusal(refused) {
+    has_answered(rehearsal, old rehearsal, command, replies.refused_leg(refused, limits))
+  }
+
   match command {
     :status => replies.status(rehearsal.ship(), rehearsal.activity)
     :stability => replies.stability(rehearsal.ship())
