@@ -31,7 +31,7 @@ pub fn carry_out(edit rehearsal: Rehearsal, command: Command, now: Size) -> Text
 }
 
 fn obey(edit rehearsal: Rehearsal, command: Command) -> Text fails Refusal | LegRefusal {
-  // Taking each way that it can end by itself keeps carry_out's proof short.
+  // With a claim for each way that this can end, carry_out's proof is much quicker.
   spec limits = (old rehearsal).as_loaded.limits
   claim if succeeds { has_answered(rehearsal, old rehearsal, command, result) }
   claim if fails Refusal(why) {

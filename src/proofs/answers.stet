@@ -1,4 +1,4 @@
-// What each command has to do and say, which commands.carry_out is proved to. In each of these,
+// What each command has to do and say, for the claims in commands.stet. In each of these,
 // `before` is the rehearsal once it has been brought up to date.
 import ../job { Halt }
 import ../leg { LegNumber }
